@@ -1,0 +1,91 @@
+// Compares the two versions: within one group, over all traffic, and at the same mix of users.
+import ./counts { Ledger, Pair, Tally }
+import ./groups { Group }
+
+// A margin is this many standard errors. The usual two would raise a false alarm in most rollouts,
+// since 25 comparisons are looked at every minute.
+pub const standard_errors = 3.5
+
+// A rate from 0 to 1, and how unsure it is.
+pub data Estimate { rate: F64 = 0.0, variance: F64 = 0.0 }
+
+fn estimate(hits: Int, out_of: Int) -> Estimate? {
+  if out_of == 0 { return none }
+
+  // Without two imagined hits and two misses, a few clean samples would look like certainty.
+  smoothed = (F64(hits) + 2.0) / (F64(out_of) + 4.0)
+  Estimate { rate: F64(hits) / F64(out_of), variance: smoothed * (1.0 - smoothed) / F64(out_of) }
+}
+
+pub fn error_rate(tally: Tally) -> Estimate? {
+  // With nothing measured there's no rate, and not a rate of zero.
+  claim (result is none) == (tally.successes == 0 and tally.errors == 0)
+
+  estimate(tally.errors, tally.samples())
+}
+
+pub proof fn missing_reports_never_dilute_errors(tally: Tally, missing: Size) {
+  claim identical(error_rate(Tally { ..tally, missing }), error_rate(tally))
+}
+
+fn missing_rate(tally: Tally) -> Estimate? { estimate(tally.missing, tally.requests()) }
+
+// Each version's rate. Luck alone could put them as far apart as the margin.
+pub data Comparison { baseline: F64, canary: F64, margin: F64 }
+
+fn Comparison.new(baseline: Estimate, canary: Estimate) -> Comparison {
+  margin = standard_errors * (baseline.variance + canary.variance).sqrt()
+  Comparison { baseline: baseline.rate, canary: canary.rate, margin }
+}
+
+// The gap is positive when the canary is worse.
+pub fn Comparison.gap(self) -> F64 { @canary - @baseline }
+pub fn Comparison.best_case(self) -> F64 { @gap() - @margin }
+pub fn Comparison.worst_case(self) -> F64 { @gap() + @margin }
+
+pub type Reading = better | unclear | worse
+
+pub fn Comparison.reading(self) -> Reading {
+  if @gap() > @margin { :worse } else if @gap() < -@margin { :better } else { :unclear }
+}
+
+pub fn errors(pair: Pair) -> Comparison? {
+  Comparison(try error_rate(pair.baseline), try error_rate(pair.canary))
+}
+
+pub fn missing_reports(pair: Pair) -> Comparison? {
+  Comparison(try missing_rate(pair.baseline), try missing_rate(pair.canary))
+}
+
+// What an ordinary dashboard shows: each version's errors, whoever its users were.
+pub fn overall(ledger: Ledger) -> Comparison? { errors(ledger.total) }
+
+fn comparable_requests(pair: Pair) -> Int {
+  if pair.fewest_samples() > 0 { pair.requests() } else { 0 }
+}
+
+// A group's share of the traffic, among the groups in which both versions have been measured.
+pub fn weight(ledger: Ledger, group: Group) -> F64 {
+  whole = Group.all.sum(other => comparable_requests(ledger.pair(other)))
+  if whole == 0 { 0.0 } else { F64(comparable_requests(ledger.pair(group))) / F64(whole) }
+}
+
+fn Estimate.add_weighted(edit self, part: Estimate, share: F64) {
+  @rate += share * part.rate
+  @variance += share * share * part.variance
+}
+
+// The error rate that each version would have if both served the same mix of users.
+pub fn same_mix(ledger: Ledger) -> Comparison? {
+  measured = Group.all.filter(group => ledger.pair(group).fewest_samples() > 0)
+  if measured.is_empty() { return none }
+
+  var baseline = Estimate {}, canary = Estimate {}
+  for group in measured {
+    share = weight(ledger, group)
+    baseline.add_weighted(try error_rate(ledger.pair(group).baseline), share)
+    canary.add_weighted(try error_rate(ledger.pair(group).canary), share)
+  }
+
+  Comparison(baseline, canary)
+}

@@ -1,0 +1,57 @@
+fn failing(failed: Size, out_of: Size) -> Tally {
+  Tally { successes: out_of - failed, errors: failed }
+}
+
+// Desktops are three quarters of all the traffic, and nine tenths of the canary's.
+fn skewed_ledger() -> Ledger {
+  var ledger = Ledger()
+  ledger.record(:desktop_europe_fast, Pair {
+    baseline: failing(210, 21_000),
+    canary: failing(180, 9000),
+  })
+
+  ledger.record(:phone_asia_slow, Pair {
+    baseline: failing(1800, 9000),
+    canary: failing(300, 1000),
+  })
+
+  ledger
+}
+
+test "a canary that's worse in every group can look better overall" {
+  found = overall(skewed_ledger()) else panic("both were measured")
+  expect found.baseline.is_near(0.067, 1e-9) and found.canary.is_near(0.048, 1e-9)
+  expect found.reading() == :better
+}
+
+test "at the same mix, that canary is clearly worse" {
+  found = same_mix(skewed_ledger()) else panic("both were measured")
+  expect found.baseline.is_near(0.75 * 0.01 + 0.25 * 0.2, 1e-9)
+  expect found.canary.is_near(0.75 * 0.02 + 0.25 * 0.3, 1e-9)
+  expect found.margin.to_fixed(4) == "0.0139"
+  expect found.reading() == :worse
+}
+
+test "a group with no canary samples is left out of the mix for both versions" {
+  var ledger = skewed_ledger()
+  ledger.record(:phone_asia_fast, Pair {
+    baseline: failing(0, 9000),
+    canary: Tally { missing: 500 },
+  })
+
+  expect weight(ledger, :phone_asia_fast) == 0.0
+  expect same_mix(ledger) == same_mix(skewed_ledger())
+}
+
+test "missing reports have a rate of their own, and stay out of the error rate" {
+  pair = Pair { baseline: failing(1, 100), canary: Tally { successes: 15, errors: 5, missing: 80 } }
+  expect errors(pair)?.canary == 0.25
+  expect missing_reports(pair)?.canary == 0.8
+}
+
+test "a handful of samples is clear neither way" {
+  canary = each(failing(1, 1), failing(2, 2), failing(0, 20))
+  expect errors(Pair { baseline: failing(500, 10_000), canary })?.reading() == :unclear
+}
+
+expect overall(Ledger()) is none and same_mix(Ledger()) is none
