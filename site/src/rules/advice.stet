@@ -1,0 +1,87 @@
+// Decides whether to widen, wait or revert. It sees the measurements, and never what was planted.
+import ./compare { Comparison }
+import ./counts { Ledger, Pair }
+import ./groups { Group }
+import ./stages { Stage }
+
+// A gap that's past this part of its margin isn't clear yet, but is worth waiting on.
+const suspicious_part = 0.7
+
+// What one group's measurements show, with the gravest first.
+pub type Finding = worse | silent | suspect | too_few | no_harm_seen
+
+fn is_clearly_worse(comparison: Comparison?) -> Bool {
+  claim result == (comparison is some(c) and c.canary - c.baseline > c.margin)
+
+  comparison?.reading() == :worse
+}
+
+pub fn finding(pair: Pair, stage: Stage) -> Finding {
+  errors = compare.errors(pair)
+  if is_clearly_worse(errors) { return :worse }
+
+  // A canary that crashes before it can report shows no errors, only silence.
+  if is_clearly_worse(compare.missing_reports(pair)) { return :silent }
+  if pair.fewest_samples() < stage.samples_needed { return :too_few }
+  if errors is some(found) and found.gap() > suspicious_part * found.margin { return :suspect }
+  :no_harm_seen
+}
+
+pub type Fault = errors_in(List<Group>) | silence_in(List<Group>) | errors_at_same_mix
+pub type Doubt = too_few_in(List<Group>) | suspect_in(List<Group>) | could_be_worse
+pub type Advice = widen | wait(Doubt) | revert(Fault)
+
+// Every group is required to have enough samples, unless the engineer has waived it.
+pub fn advise(ledger: Ledger, stage: Stage, waived: [Group]) -> Advice {
+  // Widening is never advised while a required group has too few samples of either version, and a
+  // missing report isn't a sample.
+  claim every group: Group {
+    spec (baseline, canary) = (ledger.pair(group).baseline, ledger.pair(group).canary)
+    if result is :widen and not waived.has(group) {
+      baseline.successes + baseline.errors >= stage.samples_needed
+        and canary.successes + canary.errors >= stage.samples_needed
+    }
+  }
+
+  // A group that's clearly worse, in errors or in missing reports, means reverting, even if waived.
+  claim every group: Group {
+    if is_clearly_worse(compare.errors(ledger.pair(group))) { result is :revert(_) }
+  }
+
+  claim every group: Group {
+    if is_clearly_worse(compare.missing_reports(ledger.pair(group))) { result is :revert(_) }
+  }
+
+  // Widening needs the worst case at the same mix to be tolerable.
+  claim if result is :widen {
+    compare.same_mix(ledger) is some(c) and c.worst_case() <= stage.tolerance
+  }
+
+  // It isn't merely timid: when nothing is wrong, it does advise widening.
+  spec is_all_clear = every group: Group { finding(ledger.pair(group), stage) == :no_harm_seen }
+  claim if is_all_clear and compare.same_mix(ledger) is some(c) and c.reading() != :worse {
+    (result is :widen) == (c.worst_case() <= stage.tolerance)
+  }
+
+  worse = groups_with(:worse, ledger, stage)
+  if not worse.is_empty() { return :revert(:errors_in(worse)) }
+  silent = groups_with(:silent, ledger, stage)
+  if not silent.is_empty() { return :revert(:silence_in(silent)) }
+  same_mix = compare.same_mix(ledger)
+  if is_clearly_worse(same_mix) { return :revert(:errors_at_same_mix) }
+
+  too_few = groups_with(:too_few, ledger, stage).filter(group => not waived.has(group))
+  if not too_few.is_empty() { return :wait(:too_few_in(too_few)) }
+  suspects = groups_with(:suspect, ledger, stage)
+  if not suspects.is_empty() { return :wait(:suspect_in(suspects)) }
+  if same_mix is some(found) and found.worst_case() <= stage.tolerance { return :widen }
+  :wait(:could_be_worse)
+}
+
+fn groups_with(wanted: Finding, ledger: Ledger, stage: Stage) -> List<Group> {
+  claim every group: Group {
+    result.has(group) == (finding(ledger.pair(group), stage) == wanted)
+  }
+
+  Group.all.filter(group => finding(ledger.pair(group), stage) == wanted)
+}

@@ -1,0 +1,88 @@
+import ./counts { Tally }
+
+const healthy = Tally { successes: 9900, errors: 100 }
+const odd_one = Group.phone_asia_slow
+
+// Every group is healthy, apart from the odd one.
+fn ledger_with(canary: Tally, baseline: Tally = healthy) -> Ledger {
+  var ledger = Ledger()
+  for group in Group.all {
+    ledger.record(
+      group,
+      if group == odd_one {
+        Pair { baseline, canary }
+      } else {
+        Pair { baseline: healthy, canary: healthy }
+      },
+    )
+  }
+
+  ledger
+}
+
+fn every_group_with(baseline: Tally, canary: Tally) -> Ledger {
+  var ledger = Ledger()
+  for group in Group.all { ledger.record(group, Pair { baseline, canary }) }
+  ledger
+}
+
+test "the first stage needs exactly 200 samples of each version" {
+  short = Advice.wait(:too_few_in([odd_one]))
+  expect advise(ledger_with(Tally { successes: 199 }), :first, []) == short
+  expect advise(ledger_with(healthy, baseline: Tally { successes: 199 }), :first, []) == short
+  expect advise(ledger_with(Tally { successes: 199, errors: 1 }), :first, []) == :widen
+  expect advise(ledger_with(Tally { successes: 199, errors: 1 }), :second, []) == short
+}
+
+test "missing reports never make up the samples" {
+  blackout = Tally { successes: 199, missing: 50_000 }
+  expect advise(ledger_with(blackout, baseline: blackout), :first, [])
+    == :wait(:too_few_in([odd_one]))
+}
+
+test "waiving a group excuses its samples, but not its errors" {
+  expect advise(ledger_with(Tally {}), :first, [odd_one]) == :widen
+  expect advise(ledger_with(Tally {}), :first, [:phone_asia_fast]) is :wait(_)
+  broken = ledger_with(Tally { successes: 20, errors: 20 })
+  expect advise(broken, :first, [odd_one]) == :revert(:errors_in([odd_one]))
+}
+
+test "a canary that goes silent is reverted, though it reports no errors" {
+  ledger = ledger_with(Tally { successes: 900, missing: 100 })
+  expect advise(ledger, :first, []) == :revert(:silence_in([odd_one]))
+}
+
+test "a group that's nearly clearly worse is waited on" {
+  ledger = ledger_with(Tally { successes: 974, errors: 26 })
+  expect advise(ledger, :first, []) == :wait(:suspect_in([odd_one]))
+}
+
+test "a small rise in every group adds up to a revert" {
+  ledger = every_group_with(healthy, Tally { successes: 9870, errors: 130 })
+  expect advise(ledger, :first, []) == :revert(:errors_at_same_mix)
+}
+
+test "equal rates aren't enough while a large rise can't be ruled out" {
+  noisy = Tally { successes: 160, errors: 40 }
+  expect advise(every_group_with(noisy, noisy), :first, []) == :wait(:could_be_worse)
+}
+
+test "with nothing measured, even waiving every group doesn't widen" {
+  expect advise(Ledger(), :first, Group.all) == :wait(:could_be_worse)
+}
+
+// This states the harm in whole numbers, without the statistics that the advice rests on.
+test "a canary that fails a fifth more of a group's users is never widened" (
+  stage: Stage,
+  successes: u16,
+  errors: u8,
+  canary_samples: u16,
+  missing: u16,
+) {
+  samples = Int(successes) + errors + 1
+  canary_errors = (Int(canary_samples) * (5 * Int(errors) + samples)).ceil_div(5 * samples)
+  if canary_errors > canary_samples { return }
+  baseline = Tally { successes: samples - errors, errors, missing }
+  canary = Tally { successes: canary_samples - canary_errors, errors: canary_errors }
+  expect advise(ledger_with(canary, baseline: baseline), stage, []) is not :widen
+}
