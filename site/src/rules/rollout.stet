@@ -1,0 +1,87 @@
+// One rollout, from its first minutes until it's shipped or reverted.
+import random
+import ./advice { Advice }
+import ./compare { Comparison }
+import ./counts { Ledger }
+import ./groups { Group, group_count }
+import ./scenario { Scenario }
+import ./stages { Stage }
+import ./traffic
+
+// A rollout opens with a little traffic already measured, so there's always something to look at.
+pub const opening_minutes = 3
+
+// After this, there's no more waiting.
+pub const window_minutes = 180
+
+pub type Ending = shipped | reverted
+
+// How things stood at the end of a minute.
+pub data Snapshot { stage: Stage, overall: Comparison?, same_mix: Comparison? }
+
+pub type Rollout {
+  pub readonly scenario: Scenario,
+  pub readonly stage: Stage = :first,
+  pub readonly ledger: Ledger,
+  pub readonly history: List<Snapshot> = [],
+  pub readonly ending: Ending? = none,
+  hurt_by_group: List<Int>,
+}
+  claim @hurt_by_group.size == group_count
+  // A user whom the canary hurt is never counted as a success, even if their report was lost.
+  claim every group: Group {
+    spec canary = @ledger.pair(group).canary
+    0 <= @hurt_by_group[Int(group)] <= canary.errors + canary.missing
+  }
+
+pub fn Rollout.new(scenario: Scenario) -> Rollout {
+  var rollout = Rollout { scenario, ledger: Ledger(), hurt_by_group: List.filled(group_count, 0) }
+  for _ in 0..opening_minutes { rollout.run_minute() }
+  rollout
+}
+
+pub fn Rollout.minute(self) -> Int { @history.size }
+pub fn Rollout.is_over(self) -> Bool { @ending is not none }
+pub fn Rollout.can_wait(self) -> Bool { not @is_over() and @minute() < window_minutes }
+pub fn Rollout.hurt_in(self, group: Group) -> Int { @hurt_by_group[Int(group)] }
+pub fn Rollout.hurt(self) -> Int { @hurt_by_group.sum() }
+
+pub fn Rollout.advice(self, waived: [Group]) -> Advice { advice.advise(@ledger, @stage, waived) }
+
+pub fn Rollout.run_minute(edit self) {
+  claim if not old @can_wait() { identical(self, old self) }
+
+  if not @can_wait() { return }
+
+  // Each minute has its own generator, so the same decisions always meet the same traffic.
+  var rng = random.stream(@scenario.seed, @minute())
+  for group in Group.all { @serve(edit rng, group) }
+  @history.push(Snapshot {
+    stage: @stage,
+    overall: compare.overall(@ledger),
+    same_mix: compare.same_mix(@ledger),
+  })
+}
+
+fn Rollout.serve(edit self, edit rng: random.Rng, group: Group) {
+  served = traffic.serve(edit rng, @scenario, group, @stage.percent)
+  @ledger.record(group, served.measured)
+  @hurt_by_group[Int(group)] += served.hurt
+}
+
+// The engineer has the last word, so this doesn't ask for the advice.
+pub fn Rollout.widen(edit self) {
+  claim if old @is_over() { identical(self, old self) }
+
+  // Widening never wipes out the evidence against a canary.
+  claim identical(@ledger, old @ledger)
+
+  if @is_over() { return }
+  if @stage.next() is some(next) { @stage = next } else { @ending = :shipped }
+}
+
+pub fn Rollout.revert(edit self) {
+  claim if old @is_over() { identical(self, old self) } else { @ending == :reverted }
+
+  if not @is_over() { @ending = :reverted }
+}
