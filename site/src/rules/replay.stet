@@ -1,0 +1,44 @@
+// Plays a whole rollout by a fixed habit, to show what other decisions would have cost.
+import ./compare
+import ./groups { group_count }
+import ./rollout { Rollout }
+import ./scenario { Scenario }
+
+pub type Habit = follow_advice | trust_overall_rate
+
+type Move = widen | wait | revert
+
+// If the window closes on a habit that's still waiting, it reverts.
+pub fn replay(scenario: Scenario, habit: Habit) -> Rollout {
+  var rollout = Rollout(scenario)
+  while not rollout.is_over() {
+    next_move = match habit {
+      :follow_advice => by_advice(rollout)
+      :trust_overall_rate => by_overall_rate(rollout)
+    }
+
+    match next_move {
+      :widen => rollout.widen()
+      :wait if rollout.can_wait() => rollout.run_minute()
+      :wait | :revert => rollout.revert()
+    }
+  }
+
+  rollout
+}
+
+fn by_advice(rollout: Rollout) -> Move {
+  match rollout.advice([]) {
+    :widen => :widen
+    :wait(_) => :wait
+    :revert(_) => :revert
+  }
+}
+
+// This wants as many samples as the advice does, and has the same tolerance, but sees only totals.
+fn by_overall_rate(rollout: Rollout) -> Move {
+  overall = compare.overall(rollout.ledger) else return :wait
+  if overall.reading() == :worse { return :revert }
+  has_samples = rollout.ledger.total.fewest_samples() >= group_count * rollout.stage.samples_needed
+  if has_samples and overall.worst_case() <= rollout.stage.tolerance { :widen } else { :wait }
+}
