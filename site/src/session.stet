@@ -1,0 +1,66 @@
+// The rollout that's on the screen, and its clock.
+import ./rules/advice { Advice }
+import ./rules/groups { Group }
+import ./rules/rollout { Rollout }
+import ./rules/scenario { Scenario }
+import ./rules/stories { Story }
+
+const time_for_a_minute = 250ms
+pub const minutes_in_a_skip = 30
+
+pub var current = Rollout(Story.hidden_bug.scenario())
+pub var waived: List<Group> = []
+pub var is_running = false
+
+pub live latest_advice = @current.advice(@waived)
+
+task clock {
+  run while @is_running
+
+  loop {
+    await sleep(time_for_a_minute)
+    @is_running = pass_minute()
+  }
+}
+
+// Returns false once there's something new to decide, so that the clock doesn't run past it.
+fn pass_minute() -> Bool {
+  before = @current.advice(@waived)
+  @current.run_minute()
+  @current.can_wait() and not is_news(before, @current.advice(@waived))
+}
+
+table is_news(before: Advice, after: Advice) -> Bool {
+  _          | :wait(_)   => false
+  :widen     | :widen     => false
+  :revert(_) | :revert(_) => false
+  _          | _          => true
+}
+
+pub fn start(planted: Scenario) {
+  @current = Rollout(planted)
+  @waived = []
+  pause()
+}
+
+pub fn resume() { @is_running = @current.can_wait() }
+pub fn pause() { @is_running = false }
+
+pub fn skip_ahead() {
+  pause()
+  for _ in 0..minutes_in_a_skip {
+    if not pass_minute() { break }
+  }
+}
+
+pub fn widen() {
+  @current.widen()
+
+  // After a long wait, the samples may already be enough for the next stage too.
+  if @latest_advice is :widen { pause() } else { resume() }
+}
+
+pub fn revert() {
+  @current.revert()
+  pause()
+}

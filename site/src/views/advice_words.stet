@@ -1,0 +1,71 @@
+// Puts the advice into sentences.
+import ../rules/advice { Advice, Doubt, Fault }
+import ../rules/compare
+import ../rules/groups { Group }
+import ../rules/rollout { Rollout }
+import ./figures { percent, points }
+
+pub fn headline(advised: Advice) -> Str {
+  match advised {
+    :widen => "Widen"
+    :wait(_) => "Wait"
+    :revert(_) => "Revert"
+  }
+}
+
+pub fn reason(advised: Advice, current: Rollout) -> Text {
+  match advised {
+    :widen => "Every required group has its {current.stage.samples_needed.with_commas()} samples, "
+      + "no group is clearly worse, and {intolerable_rise(current)} is ruled out."
+    :wait(doubt) => describe_doubt(doubt, current)
+    :revert(fault) => describe_fault(fault, current)
+  }
+}
+
+fn describe_doubt(doubt: Doubt, current: Rollout) -> Text {
+  match doubt {
+    :too_few_in(found) => describe_shortage(found, current)
+    :suspect_in(found) =>
+      "{found[0].label()} looks worse on the canary, but that could still be luck." + others(found)
+    :could_be_worse =>
+      "No group is clearly worse, but {intolerable_rise(current)} can't be ruled out yet."
+  }
+}
+
+fn describe_shortage(found: [Group], current: Rollout) -> Text {
+  thinnest = found.min_by(group => current.ledger.pair(group).fewest_samples())
+    else panic("a shortage has a group")
+  samples = current.ledger.pair(thinnest).fewest_samples().with_commas()
+  needed = current.stage.samples_needed.with_commas()
+  "{found.size.with_noun("required group is", "required groups are")} short of samples. "
+    + "{thinnest.label()} has {samples} of the {needed} it needs from each version."
+}
+
+fn describe_fault(fault: Fault, current: Rollout) -> Text {
+  match fault {
+    :errors_in(found) => {
+      rates = against(compare.errors(current.ledger.pair(found[0])))
+      "{found[0].label()} fails clearly more often: {rates}." + others(found)
+    }
+    :silence_in(found) => {
+      rates = against(compare.missing_reports(current.ledger.pair(found[0])))
+      "{found[0].label()} is losing reports, as a crash would: {rates}." + others(found)
+    }
+    :errors_at_same_mix => "No one group stands out, but at the same mix errors are clearly up: "
+      + "{against(compare.same_mix(current.ledger))}."
+  }
+}
+
+fn against(comparison: compare.Comparison?) -> Text {
+  rates = comparison else panic("a fault is found by a comparison")
+  "{percent(rates.canary)} on the canary, against {percent(rates.baseline)} on the old version"
+}
+
+fn others(found: [Group]) -> Text {
+  if found.size == 1 { return "" }
+  " The same goes for {(found.size - 1).with_noun("other group", "other groups")}."
+}
+
+fn intolerable_rise(current: Rollout) -> Text {
+  "a gap of over {points(current.stage.tolerance)} points at the same mix"
+}

@@ -1,0 +1,105 @@
+// The rollout's progress, the advice, and the engineer's three choices.
+import icons { Icon }
+import widgets/dialog
+import ../rules/advice { Advice }
+import ../rules/rollout { window_minutes }
+import ../rules/stages { Stage }
+import ../session
+import ./advice_words { headline, reason }
+
+table tone(advised: Advice) -> Literal {
+  :widen     => "tone-good"
+  :wait(_)   => "tone-doubt"
+  :revert(_) => "tone-bad"
+}
+
+pub view RolloutConsole() {
+  advised = session.latest_advice
+
+  <section class="panel console {tone(advised)}" aria-label="Rollout">
+    <div class="advice">
+      <h2 aria-live="polite">
+        <small>"Advice"</small><strong id="advice">{headline(advised)}</strong>
+      </h2>
+      <p id="reason">{reason(advised, session.current)}</p>
+    </div>
+    <div class="controls">
+      <Progress/>
+      <Choices/>
+    </div>
+  </section>
+}
+
+view Progress() {
+  current = session.current
+
+  <ol class="stages" aria-label="The canary's share of traffic">
+    for stage in Stage.all {
+      <li
+        class.done={Int(stage) < Int(current.stage)}
+        aria-current={if stage == current.stage { "step" }}
+      >
+        "{stage.percent}%"
+      </li>
+    }
+    <li>"100%"</li>
+  </ol>
+  <p id="clock">
+    if current.can_wait() {
+      "Minute {current.minute()} of {window_minutes}"
+    } else {
+      "Time is up. Decide now."
+    }
+  </p>
+}
+
+view Choices() {
+  advised = session.latest_advice
+  can_wait = session.current.can_wait()
+
+  <div class="choices">
+    <button
+      class="wait"
+      class.primary={advised is :wait(_)}
+      disabled={not can_wait}
+      on.click={if session.is_running { session.pause() } else { session.resume() }}
+    >
+      if session.is_running {
+        <Icon name={icons.pause}/>"Pause"
+      } else {
+        <Icon name={icons.play}/>"Run traffic"
+      }
+    </button>
+    <button
+      disabled={not can_wait}
+      data-tip="Jumps up to {session.minutes_in_a_skip} minutes, and stops early if there's something to decide"
+      on.click={session.skip_ahead()}
+    >
+      <Icon name={icons.fast_forward}/>"Skip ahead"
+    </button>
+    <button class.primary={advised is :widen} on.click={widen()}>
+      <Icon name={icons.trending_up}/>"Widen to {session.current.stage.next_percent()}%"
+    </button>
+    <button class.primary={advised is :revert(_)} on.click={session.revert()}>
+      <Icon name={icons.undo_2}/>"Revert now"
+    </button>
+  </div>
+}
+
+action widen() {
+  skip if running
+
+  if session.latest_advice is not :widen {
+    session.pause()
+    detail = reason(session.latest_advice, session.current)
+    is_sure = await dialog.confirm(
+      "Widen against the advice?",
+      detail: detail,
+      accept: "Widen anyway",
+      is_destructive: true,
+    )
+    if not is_sure { return }
+  }
+
+  session.widen()
+}

@@ -1,0 +1,28 @@
+import ../rules/stories { Story }
+import ../session
+
+pub view StoryPicker() {
+  <div class="stories" role="group" aria-label="Scenarios">
+    for story in Story.all {
+      <Card
+        title={story.title}
+        summary={story.summary}
+        is_chosen={session.current.scenario == story.scenario()}
+        on.choose={session.start(story.scenario())}
+      />
+    }
+  </div>
+}
+
+view Card(title: Str, summary: Str, is_chosen: Bool, on.choose) {
+  <button
+    class="plain story"
+    aria-label={title}
+    aria-description={summary}
+    aria-pressed={is_chosen}
+    on.click={on.choose()}
+  >
+    <strong>{title}</strong>
+    <span class="note">{summary}</span>
+  </button>
+}
