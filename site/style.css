@@ -15,11 +15,12 @@
   --neutral: light-dark(#566173, #a3adbd);
 }
 
-body {
+html, body {
   background: var(--page);
   font-variant-numeric: tabular-nums;
 }
 
+h1, h2, h3, p { margin: 0 }
 h2 { font-size: 1.05rem }
 
 .panel {
@@ -28,6 +29,14 @@ h2 { font-size: 1.05rem }
   border: 1px solid var(--border);
   border-radius: 12px;
   background: var(--panel);
+}
+
+.panel > header {
+  display: flex;
+  flex-wrap: wrap;
+  align-items: center;
+  justify-content: space-between;
+  gap: 0.3rem 1rem;
 }
 
 .note {
@@ -40,3 +49,27 @@ h2 { font-size: 1.05rem }
 .tone-bad { --tone: var(--bad) }
 .tone-doubt { --tone: var(--doubt) }
 .tone-neutral { --tone: var(--neutral) }
+
+.verdict {
+  padding: 0.15rem 0.6rem;
+  border-radius: 1rem;
+  background: color-mix(in srgb, var(--tone) 12%, var(--panel));
+  color: var(--tone);
+  font-size: 0.8rem;
+  font-weight: 600;
+  white-space: nowrap;
+}
+
+/* A key is a version's name, after a square of its color. */
+.baseline { --version: var(--baseline) }
+.canary { --version: var(--canary) }
+
+.key::before {
+  content: "";
+  display: inline-block;
+  width: 0.7em;
+  height: 0.7em;
+  margin-right: 0.4em;
+  border-radius: 2px;
+  background: var(--version);
+}

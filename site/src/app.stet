@@ -3,6 +3,7 @@ import widgets/dialog
 import widgets/tooltips
 import ./session
 import ./views/console { RolloutConsole }
+import ./views/rates { Rates }
 import ./views/story_picker { StoryPicker }
 
 view Page() {
@@ -13,6 +14,7 @@ view Page() {
   <main>
     <StoryPicker/>
     if not session.current.is_over() { <RolloutConsole/> }
+    <Rates/>
   </main>
   <dialog.ConfirmDialog/>
   <tooltips.Tooltips/>

@@ -1,0 +1,88 @@
+// The overall error rate, beside the one that's reweighted to the same mix.
+import ../rules/compare { Comparison, Reading }
+import ../rules/groups { Group, group_count }
+import ../rules/rollout { Snapshot }
+import ../session
+import ./axes { axis_end }
+import ./figures { percent, points }
+import ./trend { Trend }
+
+table describe(reading: Reading?) -> (Str, Literal) {
+  some(:better)  => ("Canary looks better", "tone-good")
+  some(:unclear) => ("No clear difference", "tone-neutral")
+  some(:worse)   => ("Canary looks worse", "tone-bad")
+  none           => ("Nothing to compare", "tone-neutral")
+}
+
+// The two charts share a scale, so that their gaps can be compared by eye.
+fn shared_reach(history: [Snapshot]) -> F64 {
+  overall = history.filter_map(snapshot => snapshot.overall?.gap())
+  same_mix = history.filter_map(snapshot => snapshot.same_mix?.gap())
+  latest_margin = history.last()?.same_mix?.margin else 0.0
+  axis_end(overall + same_mix + [latest_margin])
+}
+
+pub view Rates() {
+  history = session.current.history
+  compared = Group.all.count(group => session.current.ledger.pair(group).fewest_samples() > 0)
+
+  <div class="rates">
+    <RateCard
+      id="overall"
+      title="Overall error rate"
+      series={history.map(snapshot => snapshot.overall)}
+    >
+      "Each version, on whichever users it happened to get."
+    </RateCard>
+    <RateCard
+      id="same-mix"
+      title="At the same mix"
+      series={history.map(snapshot => snapshot.same_mix)}
+    >
+      if compared == group_count {
+        "The fair test: both versions, reweighted to the same users."
+      } else {
+        "Covers only the {compared} of {group_count} groups with samples of both versions."
+      }
+    </RateCard>
+  </div>
+}
+
+view RateCard(id: HtmlName, title: Str, series: List<Comparison?>, children: view()) {
+  history = session.current.history
+  latest: Comparison? = series.last() else none
+  (verdict, tone) = describe(latest?.reading())
+
+  <section id={id} class="panel {tone}" aria-label={title}>
+    <header>
+      <h2>{title}</h2>
+      <span class="verdict">{verdict}</span>
+    </header>
+    <p class="note">children()</p>
+    <dl>
+      <div>
+        <dt class="key baseline">"Old"</dt>
+        <dd>{latest.map(found => percent(found.baseline)) else "–"}</dd>
+      </div>
+      <div>
+        <dt class="key canary">"Canary"</dt>
+        <dd>{latest.map(found => percent(found.canary)) else "–"}</dd>
+      </div>
+      <div class="gap">
+        <dt>"Gap, in points"</dt>
+        <dd>
+          if latest is some(found) {
+            "{points(found.gap())} " <small>"± {(found.margin * 100.0).to_fixed(2)}"</small>
+          } else {
+            "–"
+          }
+        </dd>
+      </div>
+    </dl>
+    <Trend
+      series={series}
+      stages={history.map(snapshot => snapshot.stage)}
+      reach={shared_reach(history)}
+    />
+  </section>
+}
