@@ -73,3 +73,10 @@ h2 { font-size: 1.05rem }
   border-radius: 2px;
   background: var(--version);
 }
+
+.group-table { --background: var(--panel); margin-block: 0.5rem }
+.group-table tr:has(.tone-bad) { --row-background: color-mix(in srgb, var(--bad) 7%, var(--panel)) }
+
+@media (min-width: 40rem) {
+  .group-table td { height: 2.1rem; padding-block: 0.1rem; font-size: 0.86rem }
+}

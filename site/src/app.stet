@@ -3,6 +3,7 @@ import widgets/dialog
 import widgets/tooltips
 import ./session
 import ./views/console { RolloutConsole }
+import ./views/group_panel { GroupPanel }
 import ./views/rates { Rates }
 import ./views/story_picker { StoryPicker }
 
@@ -15,6 +16,7 @@ view Page() {
     <StoryPicker/>
     if not session.current.is_over() { <RolloutConsole/> }
     <Rates/>
+    <GroupPanel/>
   </main>
   <dialog.ConfirmDialog/>
   <tooltips.Tooltips/>

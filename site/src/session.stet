@@ -43,6 +43,11 @@ pub fn start(planted: Scenario) {
   pause()
 }
 
+pub fn set_required(group: Group, is_required: Bool) {
+  @waived.retain(other => other != group)
+  if not is_required { @waived.push(group) }
+}
+
 pub fn resume() { @is_running = @current.can_wait() }
 pub fn pause() { @is_running = false }
 

@@ -2,6 +2,10 @@
 
 pub fn percent(rate: F64, places: Int = 2) -> Text { "{(rate * 100.0).to_fixed(places)}%" }
 
+pub fn percent_or_dash(rate: F64?) -> Text { rate.map(known => percent(known)) else "–" }
+
+pub fn plus_or_minus(margin: F64) -> Text { "± {(margin * 100.0).to_fixed(2)}" }
+
 // A gap between two rates, in percentage points.
 pub fn points(gap: F64) -> Text {
   digits = (gap.abs() * 100.0).to_fixed(2)

@@ -4,7 +4,7 @@ import ../rules/groups { Group, group_count }
 import ../rules/rollout { Snapshot }
 import ../session
 import ./axes { axis_end }
-import ./figures { percent, points }
+import ./figures { percent_or_dash, plus_or_minus, points }
 import ./trend { Trend }
 
 table describe(reading: Reading?) -> (Str, Literal) {
@@ -62,17 +62,17 @@ view RateCard(id: HtmlName, title: Str, series: List<Comparison?>, children: vie
     <dl>
       <div>
         <dt class="key baseline">"Old"</dt>
-        <dd>{latest.map(found => percent(found.baseline)) else "–"}</dd>
+        <dd>{percent_or_dash(latest?.baseline)}</dd>
       </div>
       <div>
         <dt class="key canary">"Canary"</dt>
-        <dd>{latest.map(found => percent(found.canary)) else "–"}</dd>
+        <dd>{percent_or_dash(latest?.canary)}</dd>
       </div>
       <div class="gap">
         <dt>"Gap, in points"</dt>
         <dd>
           if latest is some(found) {
-            "{points(found.gap())} " <small>"± {(found.margin * 100.0).to_fixed(2)}"</small>
+            "{points(found.gap())} " <small>{plus_or_minus(found.margin)}</small>
           } else {
             "–"
           }

@@ -1,0 +1,114 @@
+// Compares the versions within each group.
+import fields
+import extra/data_table { column }
+import ../rules/advice { Finding }
+import ../rules/compare { Comparison }
+import ../rules/groups { Group }
+import ../rules/rollout { Rollout }
+import ../session
+import ./axes { axis_end }
+import ./figures { percent_or_dash, plus_or_minus, points }
+
+data Row {
+  group: Group,
+  name: Text,
+  baseline: F64?,
+  canary: F64?,
+  gap: F64?,
+  samples: Int,
+  finding: Finding,
+}
+
+Row is fields.Fields
+
+fn row_for(group: Group, current: Rollout) -> Row {
+  pair = current.ledger.pair(group)
+  Row {
+    group,
+    name: group.label(),
+    baseline: compare.error_rate(pair.baseline)?.rate,
+    canary: compare.error_rate(pair.canary)?.rate,
+    gap: compare.errors(pair)?.gap(),
+    samples: pair.fewest_samples(),
+    finding: advice.finding(pair, current.stage),
+  }
+}
+
+table describe(finding: Finding) -> (Str, Literal) {
+  :worse        => ("Clearly worse", "tone-bad")
+  :silent       => ("Losing reports", "tone-bad")
+  :suspect      => ("Maybe worse", "tone-doubt")
+  :too_few      => ("Too few samples", "tone-neutral")
+  :no_harm_seen => ("No harm seen", "tone-good")
+}
+
+pub view ComparisonTable() {
+  live rows = Group.all.map(group => row_for(group, session.current))
+  live reach = axis_end(@rows.filter_map(row => row.gap.map(gap => gap * 2.0)))
+  live columns = [
+    column("name", "Group"),
+    column("baseline", "Old", numeric: true),
+    column("canary", "Canary", numeric: true),
+    column("gap", "Gap and margin, in points", numeric: true),
+    column("samples", "Samples"),
+    column("finding", "Finding"),
+    column("required", "Required", has_data: false),
+  ]
+  live table = data_table.table(@rows, row => row.name, @columns)
+
+  <data_table.Table id="comparison" class="group-table" table={@table} label="Error rates by group">
+    view cell(row, field) { <Cell row={row} field={field} reach={@reach}/> }
+  </data_table.Table>
+  <p class="note">
+    "A bar that's wholly right of the line is clearly worse. Samples are those of the version that has "
+    "fewer. A group that isn't required can't hold up widening for lack of samples, but still can by being worse."
+  </p>
+}
+
+view Cell(row: Row, field: Str, reach: F64) {
+  needed = session.current.stage.samples_needed
+  (verdict, tone) = describe(row.finding)
+
+  match field {
+    "name" => "{row.name}"
+    "baseline" => "{percent_or_dash(row.baseline)}"
+    "canary" => "{percent_or_dash(row.canary)}"
+    "gap" => if compare.errors(session.current.ledger.pair(row.group)) is some(found) {
+      <GapBar found={found} reach={reach}/>
+    } else {
+      "–"
+    }
+    "samples" => <span class="samples">
+      "{row.samples.with_commas()} / {needed.with_commas()}"
+      <progress aria-hidden="true" value={row.samples} max={needed}></progress>
+    </span>
+    "finding" => <span class="verdict {tone}">{verdict}</span>
+    else => <input
+      type="checkbox"
+      aria-label="Require {row.name}"
+      checked={not session.waived.has(row.group)}
+      disabled={session.current.is_over()}
+      on.change={session.set_required(row.group, checked)}
+    />
+  }
+}
+
+// The bar runs from the best case to the worst, on a scale from `-reach` to `reach`.
+view GapBar(found: Comparison, reach: F64) {
+  <span class="gap {found.reading().name}">
+    <svg viewBox="-80 -12 160 24" aria-hidden="true">
+      <line
+        class="range"
+        x1={position(found.best_case(), reach)}
+        x2={position(found.worst_case(), reach)}
+      />
+      <line class="zero" y1="-12" y2="12"/>
+      <circle cx={position(found.gap(), reach)} r="3.5"/>
+    </svg>
+    <span class="figure">
+      "{points(found.gap())} " <small>{plus_or_minus(found.margin)}</small>
+    </span>
+  </span>
+}
+
+fn position(gap: F64, reach: F64) -> F64 { (75.0 * (gap / reach).clamp(-1.0, 1.0)).round_to(1) }

@@ -1,0 +1,55 @@
+import test_tabs { css }
+import ../helpers { open_story, text_of }
+
+with test_tabs
+
+test "the group with the hidden bug stands out, and no other does" {
+  tab = open_story("Hidden bug")
+  tab.click("Skip ahead")
+
+  // The old version failed 2,434 of 32,119 samples, and the canary 27 of 134.
+  expect tab.texts(css("#comparison tbody tr:last-child td"))[..6]
+    == ["Phone · Asia · Slow", "7.58%", "20.15%", "+12.57 ± 12.33", "134 / 200", "Clearly worse"]
+  expect text_of(tab, "#reason")
+    == "Phone · Asia · Slow fails clearly more often: "
+      + "20.15% on the canary, against 7.58% on the old version."
+
+  findings = tab.texts(css("#comparison .verdict"))
+  expect findings[..6].all(found => found == "No harm seen")
+  expect findings[6..11].all(found => found == "Too few samples")
+
+  // The scale has 2.5 units to a point.
+  expect tab.attribute(css(".gap.worse .range"), "x1") == "0.6"
+  expect tab.attribute(css(".gap.worse circle"), "cx") == "31.4"
+  expect tab.attribute(css(".gap.worse .range"), "x2") == "62.3"
+}
+
+test "a group with no reports shows no rate, and not a rate of zero" {
+  tab = open_story("Blind spot")
+  expect tab.texts(css("#comparison tbody tr:nth-child(3) td"))[..6]
+    == ["Desktop · Asia · Fast", "–", "–", "–", "0 / 200", "Too few samples"]
+}
+
+test "waiving a group lifts the wait, until it's required again or the rollout restarts" {
+  tab = open_story("Blind spot")
+  tab.click("Skip ahead")
+  tab.click("Require Desktop · Asia · Fast")
+  expect text_of(tab, "#advice") == "Widen"
+  tab.click(each("Require Desktop · Asia · Fast", "Blind spot"))
+  expect text_of(tab, "#advice") == "Wait" and tab.is_checked("Require Desktop · Asia · Fast")
+}
+
+test "waiving a group that's clearly worse changes nothing" {
+  tab = open_story("Hidden bug")
+  tab.click("Skip ahead")
+  tab.click("Require Phone · Asia · Slow")
+  expect text_of(tab, "#advice") == "Revert"
+}
+
+test "sorting by finding puts the gravest first" {
+  tab = open_story("Silent crash")
+  tab.click("Skip ahead")
+  tab.click("Finding")
+  cells = tab.texts(css("#comparison tbody tr:first-child td"))
+  expect (cells[0], cells[5]) == ("Phone · Europe · Fast", "Losing reports")
+}
