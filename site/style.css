@@ -74,9 +74,12 @@ h2 { font-size: 1.05rem }
   background: var(--version);
 }
 
-.group-table { --background: var(--panel); margin-block: 0.5rem }
+.group-table { margin-block: 0.5rem }
+.group-table tr { --row-background: var(--panel) }
+.group-table th { background: var(--panel); font-size: 0.82rem }
 .group-table tr:has(.tone-bad) { --row-background: color-mix(in srgb, var(--bad) 7%, var(--panel)) }
 
 @media (min-width: 40rem) {
+  .group-table :is(td, th):not(:first-child, :last-child) { padding-inline: 0.4rem }
   .group-table td { height: 2.1rem; padding-block: 0.1rem; font-size: 0.86rem }
 }
