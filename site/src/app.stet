@@ -3,6 +3,7 @@ import widgets/dialog
 import widgets/tooltips
 import ./session
 import ./views/console { RolloutConsole }
+import ./views/debrief { Debrief }
 import ./views/group_panel { GroupPanel }
 import ./views/rates { Rates }
 import ./views/story_picker { StoryPicker }
@@ -14,7 +15,7 @@ view Page() {
   </header>
   <main>
     <StoryPicker/>
-    if not session.current.is_over() { <RolloutConsole/> }
+    if session.current.is_over() { <Debrief/> } else { <RolloutConsole/> }
     <Rates/>
     <GroupPanel/>
   </main>

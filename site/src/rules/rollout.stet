@@ -46,6 +46,10 @@ pub fn Rollout.can_wait(self) -> Bool { not @is_over() and @minute() < window_mi
 pub fn Rollout.hurt_in(self, group: Group) -> Int { @hurt_by_group[Int(group)] }
 pub fn Rollout.hurt(self) -> Int { @hurt_by_group.sum() }
 
+pub fn Rollout.hurt_each_hour_after(self) -> Int {
+  if @ending == :shipped { traffic.hurt_an_hour(@scenario) } else { 0 }
+}
+
 pub fn Rollout.advice(self, waived: [Group]) -> Advice { advice.advise(@ledger, @stage, waived) }
 
 pub fn Rollout.run_minute(edit self) {

@@ -1,0 +1,96 @@
+// Once the rollout is over: what was planted, who was hurt, and how other habits would have fared.
+import icons { Icon }
+import ../rules/groups { Group }
+import ../rules/replay { replay }
+import ../rules/rollout { Ending, Rollout }
+import ../rules/scenario { Scenario }
+import ../session
+import ./truth_words { describe_bug, describe_outage, describe_skew }
+
+table judge(ending: Ending?, has_bug: Bool) -> (Str, Literal) {
+  some(:shipped) | true  => ("You shipped a bug to everyone.", "tone-bad")
+  some(:shipped) | false => ("You shipped a healthy release.", "tone-good")
+  _              | true  => ("You stopped a real bug.", "tone-good")
+  _              | false => ("You reverted a healthy release.", "tone-doubt")
+}
+
+pub view Debrief() {
+  live planted = session.current.scenario
+  live advised = replay(@planted, :follow_advice)
+  live trusting = replay(@planted, :trust_overall_rate)
+
+  own = session.current
+  (headline, tone) = judge(own.ending, @planted.bug.percent > 0)
+  most_hurt = max(toll(own), max(toll(@advised), toll(@trusting)))
+
+  <section id="debrief" class="panel debrief {tone}" aria-label="The truth">
+    <header>
+      <h2 id="judgment" tabindex="-1" autofocus>{headline}</h2>
+      <button class="primary" on.click={session.start(@planted)}>
+        <Icon name={icons.rotate_ccw}/>"Run it again"
+      </button>
+    </header>
+    <Truth planted={@planted}/>
+    <div class="outcomes">
+      <Outcome title="Your rollout" run={own} most_hurt={most_hurt}/>
+      <Outcome title="Following the advice" run={@advised} most_hurt={most_hurt}/>
+      <Outcome title="Trusting the overall rate" run={@trusting} most_hurt={most_hurt}/>
+    </div>
+    <p class="note">
+      "A user is hurt if the canary failed them where the old version would have worked. The other two "
+      "rollouts replay the same scenario and seed, and the advice there requires every group."
+    </p>
+  </section>
+}
+
+view Truth(planted: Scenario) {
+  victims = Group.all.filter(group => session.current.hurt_in(group) > 0)
+
+  <dl class="truth">
+    <dt>"Bug"</dt><dd>{describe_bug(planted.bug)}</dd>
+    <dt>"Skew"</dt><dd>{describe_skew(planted.skew)}</dd>
+    <dt>"Outage"</dt><dd>{describe_outage(planted.outage)}</dd>
+    <dt>"Hurt"</dt>
+    <dd class="victims">
+      if victims.is_empty() { "Nobody, during the rollout." }
+      for group in victims {
+        <span class="verdict tone-bad">
+          "{group.label()}: {session.current.hurt_in(group).with_commas()}"
+        </span>
+      }
+    </dd>
+  </dl>
+}
+
+// The users hurt during a rollout and in the hour after it.
+fn toll(run: Rollout) -> Int { run.hurt() + run.hurt_each_hour_after() }
+
+view Outcome(title: Str, run: Rollout, most_hurt: Int) {
+  (_, tone) = judge(run.ending, run.scenario.bug.percent > 0)
+  ending = if run.ending == :shipped { "Shipped" } else { "Reverted" }
+  hourly = run.hurt_each_hour_after()
+  percent_for_a_user = 100.0 / F64(max(most_hurt, 1))
+
+  <div class="outcome {tone}">
+    <h3>{title}</h3>
+    <p class="ending">"{ending} at minute {run.minute()}"</p>
+    <p>
+      <strong>{run.hurt().with_commas()}</strong>
+      if run.hurt() == 1 { " user hurt" } else { " users hurt" }
+    </p>
+    <div class="toll">
+      <span
+        class="during"
+        style.width="{(F64(run.hurt()) * percent_for_a_user).round_to(2)}%"
+      ></span>
+      <span class="after" style.width="{(F64(hourly) * percent_for_a_user).round_to(2)}%"></span>
+    </div>
+    <p class="note" class.ongoing={hourly > 0}>
+      if hourly > 0 {
+        "and about {hourly.with_commas()} more each hour"
+      } else {
+        "and none after that"
+      }
+    </p>
+  </div>
+}

@@ -1,0 +1,78 @@
+import test_tabs { BrowserTab, css, wait }
+import ../helpers { open_story, text_of }
+
+with test_tabs
+
+fn outcome(tab: BrowserTab, position: Int) -> List<Text> {
+  tab.texts(css(".outcome:nth-child({position}) :is(h3, p)"))
+}
+
+fn ship_on_advice(tab: BrowserTab) {
+  for percent in [10, 25, 50, 100] {
+    if text_of(tab, "#advice") != "Widen" { tab.click("Skip ahead") }
+    tab.click("Widen to {percent}%")
+  }
+}
+
+test "reverting reveals the truth, the users hurt, and what the overall rate would have cost" {
+  tab = open_story("Hidden bug")
+  tab.click("Skip ahead")
+  expect tab.count(css(".truth")) == 0
+  tab.click("Revert now")
+  expect text_of(tab, "#judgment") == "You stopped a real bug." and tab.is_focused(css("#judgment"))
+  expect tab.texts(css(".truth dd")) == [
+    "The canary broke 12% of the working requests from phone users in Asia on slow connections.",
+    "The canary was up to 6 times as likely to go to users on fast connections.",
+    "None.",
+    "Phone · Asia · Slow: 17",
+  ]
+
+  // She did just as she was advised, so the replay has to agree with her own rollout.
+  expect outcome(tab, 1)
+    == ["Your rollout", "Reverted at minute 12", "17 users hurt", "and none after that"]
+  expect outcome(tab, 2)[1..] == outcome(tab, 1)[1..]
+
+  // An hour brings 162,000 such users, and 162,000 × 92% × 12% is 17,885.
+  expect outcome(tab, 3) == [
+    "Trusting the overall rate",
+    "Shipped at minute 15",
+    "152 users hurt",
+    "and about 17,885 more each hour",
+  ]
+  expect tab.attribute(css(".outcome:last-child .during"), "style") == "width: 0.84%;"
+  expect tab.attribute(css(".outcome:last-child .after"), "style") == "width: 99.16%;"
+}
+
+test "following the advice ships a healthy release that the overall rate would revert" {
+  tab = open_story("False alarm")
+  ship_on_advice(tab)
+  expect text_of(tab, "#judgment") == "You shipped a healthy release."
+  expect tab.texts(css(".ending"))
+    == ["Shipped at minute 35", "Shipped at minute 35", "Reverted at minute 3"]
+  expect tab.texts(css(".outcome strong")) == ["0", "0", "0"]
+}
+
+test "waiving the group that never reports ships its bug" {
+  tab = open_story("Blind spot")
+  tab.click("Require Desktop · Asia · Fast")
+  ship_on_advice(tab)
+  expect text_of(tab, "#judgment") == "You shipped a bug to everyone."
+  expect tab.texts(css(".truth dd"))[2]
+    == "Both versions lost 100% of the reports from desktop users in Asia on fast connections."
+
+  // That's 144,000 × 99.3% × 5%.
+  expect outcome(tab, 1)[3] == "and about 7,150 more each hour"
+  expect outcome(tab, 2)[1] == "Reverted at minute 180"
+}
+
+test "reverting while traffic runs stops it, and running again starts paused" {
+  tab = open_story("False alarm")
+  tab.click("Run traffic")
+  tab.click("Revert now")
+  wait(2s)
+  expect text_of(tab, "#judgment") == "You reverted a healthy release."
+  expect outcome(tab, 1)[1] == "Reverted at minute 3"
+  tab.click("Run it again")
+  wait(2s)
+  expect text_of(tab, "#clock") == "Minute 3 of 180" and tab.count(css(".truth")) == 0
+}
