@@ -13,4 +13,16 @@
 h1 { display: flex; align-items: center; gap: 0.5rem; color: #fff; font-size: 1.2rem }
 h1 :global(svg) { width: 1.6rem; height: 1.6rem; color: #ffcd3c }
 
-main { display: grid; grid-template-columns: minmax(0, 1fr); gap: 0.9rem; padding-block: 0.9rem 3rem }
+main, .evidence { display: grid; grid-template-columns: minmax(0, 1fr); gap: 0.9rem }
+main { align-items: start; padding-block: 0.9rem 3rem }
+
+@media (min-width: 78rem) {
+  main { grid-template: "picker picker" "trap evidence" / 19rem minmax(0, 1fr) }
+  .picker { grid-area: picker }
+  .trap { grid-area: trap }
+  .evidence { grid-area: evidence }
+}
+
+@media (min-width: 78rem) and (min-height: 44rem) {
+  .trap { position: sticky; top: 0.5rem }
+}

@@ -6,6 +6,7 @@ import ./views/console { RolloutConsole }
 import ./views/debrief { Debrief }
 import ./views/group_panel { GroupPanel }
 import ./views/rates { Rates }
+import ./views/setup { Setup }
 import ./views/story_picker { StoryPicker }
 
 view Page() {
@@ -14,10 +15,13 @@ view Page() {
     <p>"Is the new release really worse, or did it just get different users?"</p>
   </header>
   <main>
-    <StoryPicker/>
-    if session.current.is_over() { <Debrief/> } else { <RolloutConsole/> }
-    <Rates/>
-    <GroupPanel/>
+    <div class="picker"><StoryPicker/></div>
+    <div class="evidence">
+      if session.current.is_over() { <Debrief/> } else { <RolloutConsole/> }
+      <Rates/>
+      <GroupPanel/>
+    </div>
+    <div class="trap"><Setup/></div>
   </main>
   <dialog.ConfirmDialog/>
   <tooltips.Tooltips/>

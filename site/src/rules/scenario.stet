@@ -1,9 +1,11 @@
 // The truth that the engineer plants, which the advice never sees.
 import ./groups { Group, Segment }
 
+pub const seed_count = 10_000
+
 pub type Percent = Int where 0 <= it <= 100
 pub type Factor = Int where 1 <= it <= 20
-pub type Seed = Int where 0 <= it <= 9999
+pub type Seed = Int where 0 <= it < seed_count
 
 // A crash fails the user too, but takes the report of it along.
 pub type Symptom = error | crash
@@ -22,6 +24,10 @@ pub data Scenario {
   skew: Skew = Skew {},
   outage: Outage = Outage {},
   seed: Seed = 1,
+}
+
+pub fn Scenario.with_next_seed(self) -> Scenario {
+  Scenario { ..self, seed: (@seed + 1) % seed_count }
 }
 
 pub fn Bug.chance(self, group: Group) -> F64 {
