@@ -7,6 +7,7 @@ import ./views/debrief { Debrief }
 import ./views/group_panel { GroupPanel }
 import ./views/rates { Rates }
 import ./views/setup { Setup }
+import ./views/skylines { Skylines }
 import ./views/story_picker { StoryPicker }
 
 view Page() {
@@ -19,6 +20,7 @@ view Page() {
     <div class="evidence">
       if session.current.is_over() { <Debrief/> } else { <RolloutConsole/> }
       <Rates/>
+      <Skylines/>
       <GroupPanel/>
     </div>
     <div class="trap"><Setup/></div>

@@ -1,0 +1,107 @@
+// Shows what reweighting does. Each group is a bar as wide as its share of a version's users and as
+// tall as its error rate, so the average height of a skyline is that version's error rate.
+import ../rules/compare
+import ../rules/counts { Ledger, Version }
+import ../rules/groups { Group }
+import ../session
+import ./figures { percent }
+
+table Mix    | title: Str {
+  as_served  | "As served"
+  reweighted | "Reweighted"
+}
+
+data Bar { key group: Group, share: F64, rate: F64 }
+
+// A group that this version has no samples of gets no bar.
+fn bar_for(group: Group, ledger: Ledger, version: Version, mix: Mix) -> Bar? {
+  tally = ledger.pair(group).side(version)
+  measured = try compare.error_rate(tally)
+  share = match mix {
+    :as_served => F64(tally.samples()) / F64(ledger.total.side(version).samples())
+    :reweighted => compare.weight(ledger, group)
+  }
+
+  if share == 0.0 { none } else { Bar { group, share, rate: measured.rate } }
+}
+
+fn whole_percent_above(bars: [Bar]) -> F64 {
+  tallest = bars.map(bar => bar.rate).max() else 0.0
+  max((tallest * 100.0).ceil(), 1.0) / 100.0
+}
+
+pub view Skylines() {
+  var mix = Mix.as_served
+
+  ledger = session.current.ledger
+  baseline = Group.all.filter_map(group => bar_for(group, ledger, :baseline, @mix))
+  canary = Group.all.filter_map(group => bar_for(group, ledger, :canary, @mix))
+  top = whole_percent_above(baseline + canary)
+  worse = Group.all.filter(group => compare.errors(ledger.pair(group))?.reading() == :worse)
+
+  <section class="panel" aria-label="Who got each version">
+    <header>
+      <div>
+        <h2>"Who got each version"</h2>
+        <p class="note">
+          "Each bar is a group: as wide as its share of the samples, and as tall as its error rate. Faint bars are fast connections."
+        </p>
+      </div>
+      <div class="segmented" role="group" aria-label="Mix of users">
+        for choice in Mix.all {
+          <button class="small" aria-pressed={choice == @mix} on.click={@mix = choice}>
+            {choice.title}
+          </button>
+        }
+      </div>
+    </header>
+    <div class="skylines">
+      <Skyline version={:baseline} title="Old" bars={baseline} top={top} flagged={[]}/>
+      <Skyline version={:canary} title="Canary" bars={canary} top={top} flagged={worse}/>
+    </div>
+  </section>
+}
+
+view Skyline(version: Version, title: Str, bars: List<Bar>, top: F64, flagged: List<Group>) {
+  average = bars.sum(bar => bar.share * bar.rate)
+  slow_share = bars.filter(bar => bar.group.connection == :slow).sum(bar => bar.share)
+
+  <figure class="skyline {version.name}">
+    <div class="plot">
+      <span class="top note">{percent(top, places: 0)}</span>
+      for bar in bars {
+        description = "{bar.group.label()}: {percent(bar.share, places: 1)} of the mix, {percent(bar.rate)} errors"
+        <div
+          class="slot"
+          role="img"
+          aria-label={description}
+          data-tip={description}
+          style.width="{in_percent(bar.share)}%"
+        >
+          <div
+            class="bar {bar.group.connection.name}"
+            class.flagged={flagged.has(bar.group)}
+            style.height="{in_percent(bar.rate / top)}%"
+          ></div>
+        </div>
+      }
+      if not bars.is_empty() {
+        <div class="average" style.bottom="{in_percent(average / top)}%">
+          "Average {percent(average)}"
+        </div>
+      }
+    </div>
+    <figcaption>
+      <strong class="key">{title}</strong>
+      <span class="note">
+        if bars.is_empty() {
+          "No samples"
+        } else {
+          "{percent(slow_share, places: 0)} on slow connections"
+        }
+      </span>
+    </figcaption>
+  </figure>
+}
+
+fn in_percent(part: F64) -> F64 { (part * 100.0).round_to(2) }
