@@ -6,6 +6,7 @@ import ./views/console { RolloutConsole }
 import ./views/debrief { Debrief }
 import ./views/group_panel { GroupPanel }
 import ./views/rates { Rates }
+import ./views/sealed { Sealed }
 import ./views/setup { Setup }
 import ./views/skylines { Skylines }
 import ./views/story_picker { StoryPicker }
@@ -23,7 +24,9 @@ view Page() {
       <Skylines/>
       <GroupPanel/>
     </div>
-    <div class="trap"><Setup/></div>
+    <div class="trap">
+      if session.is_sealed { <Sealed/> } else { <Setup/> }
+    </div>
   </main>
   <dialog.ConfirmDialog/>
   <tooltips.Tooltips/>

@@ -1,8 +1,9 @@
 // The rollout that's on the screen, and its clock.
 import ./rules/advice { Advice }
 import ./rules/groups { Group }
+import ./rules/mystery
 import ./rules/rollout { Rollout }
-import ./rules/scenario { Scenario }
+import ./rules/scenario { Scenario, seed_count }
 import ./rules/stories { Story }
 
 const time_for_a_minute = 250ms
@@ -11,8 +12,10 @@ pub const minutes_in_a_skip = 30
 pub var current = Rollout(Story.hidden_bug.scenario())
 pub var waived: List<Group> = []
 pub var is_running = false
+pub var is_mystery = false
 
 pub live latest_advice = @current.advice(@waived)
+pub live is_sealed = @is_mystery and not @current.is_over()
 
 task clock {
   run while @is_running
@@ -37,10 +40,15 @@ table is_news(before: Advice, after: Advice) -> Bool {
   _          | _          => true
 }
 
-pub fn start(planted: Scenario) {
+pub fn start(planted: Scenario, as_mystery: Bool = false) {
+  @is_mystery = as_mystery
   @current = Rollout(planted)
   @waived = []
   pause()
+}
+
+pub fn start_mystery() {
+  start(mystery.invent(Random.below(seed_count)), as_mystery: true)
 }
 
 pub fn set_required(group: Group, is_required: Bool) {
