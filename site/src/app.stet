@@ -1,5 +1,6 @@
 import icons { Icon }
 import widgets/dialog
+import widgets/toasts
 import widgets/tooltips
 import ./session
 import ./views/console { RolloutConsole }
@@ -29,5 +30,6 @@ view Page() {
     </div>
   </main>
   <dialog.ConfirmDialog/>
+  <toasts.ToastList/>
   <tooltips.Tooltips/>
 }

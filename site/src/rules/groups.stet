@@ -1,4 +1,5 @@
 // The groups of like users, and ways to pick several of them.
+import json { Json }
 
 pub table Device | label: Str {
   desktop        | "Desktop"
@@ -37,6 +38,8 @@ pub fn Group.label(self) -> Text { "{@device.label} · {@region.label} · {@conn
 
 // The groups that have some traits in common. A trait that's none matches any group.
 pub data Segment { device: Device? = none, region: Region? = none, connection: Connection? = none }
+
+Segment is Json
 
 pub fn Segment.has(self, group: Group) -> Bool {
   (@device is none or @device == group.device)

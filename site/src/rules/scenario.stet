@@ -1,4 +1,5 @@
 // The truth that the engineer plants, which the advice never sees.
+import json { Json }
 import ./groups { Group, Segment }
 
 pub const seed_count = 10_000
@@ -25,6 +26,11 @@ pub data Scenario {
   outage: Outage = Outage {},
   seed: Seed = 1,
 }
+
+Bug is Json
+Skew is Json
+Outage is Json
+Scenario is Json
 
 pub fn Scenario.with_next_seed(self) -> Scenario {
   Scenario { ..self, seed: (@seed + 1) % seed_count }

@@ -6,7 +6,9 @@
 }
 
 .intro, footer { grid-column: 1 / -1 }
-footer { display: flex; align-items: center; justify-content: space-between }
+footer { display: flex; flex-wrap: wrap; align-items: center; gap: 0.5rem }
+#seed { flex: auto }
+.share { flex: 0 1 17rem }
 
 fieldset { display: grid; gap: 0.2rem; min-width: 0; margin: 0; padding: 0; border: 0 }
 legend { display: flex; align-items: center; gap: 0.4rem; margin: 0 0 0.1rem; padding: 0; font-weight: 650 }

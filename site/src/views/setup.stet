@@ -1,5 +1,6 @@
 // Where the engineer plants a bug, a skew or an outage.
 import icons { Icon }
+import ../challenge
 import ../rules/groups { Connection, Device, Region, Segment }
 import ../rules/scenario { Bug, Outage, Scenario, Skew }
 import ../session
@@ -22,6 +23,9 @@ pub view Setup() {
       <span id="seed" class="note">"Traffic seed {planted.seed}"</span>
       <button class="small" on.click={session.start(planted.with_next_seed())}>
         <Icon name={icons.dices}/>"Reroll"
+      </button>
+      <button class="small share" on.click={challenge.copy_link()}>
+        <Icon name={icons.link}/>"Copy a link to challenge a friend"
       </button>
     </footer>
   </aside>

@@ -1,0 +1,26 @@
+// Sends a setup to a friend, for whom it opens as a mystery.
+import browser
+import router
+import widgets/toasts
+import ./rules/link_code
+import ./session
+
+pub action copy_link() {
+  skip if running
+
+  code = link_code.encode(session.current.scenario)
+  if await Clipboard.write("{window.origin}{window.location.pathname}?mystery={code}") {
+    toasts.show("Link copied. It opens this setup as a mystery.", kind: :success)
+  } else {
+    toasts.show("This browser wouldn't copy the link.", kind: :error)
+  }
+}
+
+task open_link {
+  code = router.query("mystery") else return
+  if link_code.decode(code) is some(planted) {
+    session.start(planted, as_mystery: true)
+  } else {
+    toasts.show("That link is damaged, so its mystery couldn't be opened.", kind: :error)
+  }
+}
