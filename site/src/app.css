@@ -10,6 +10,8 @@
   color: #b9c2d2;
 }
 
+.masthead button { margin-left: auto; background: #2c3445; color: #fff }
+
 h1 { display: flex; align-items: center; gap: 0.5rem; color: #fff; font-size: 1.2rem }
 h1 :global(svg) { width: 1.6rem; height: 1.6rem; color: #ffcd3c }
 

@@ -6,6 +6,7 @@ import ./session
 import ./views/console { RolloutConsole }
 import ./views/debrief { Debrief }
 import ./views/group_panel { GroupPanel }
+import ./views/help { Help }
 import ./views/rates { Rates }
 import ./views/sealed { Sealed }
 import ./views/setup { Setup }
@@ -13,9 +14,20 @@ import ./views/skylines { Skylines }
 import ./views/story_picker { StoryPicker }
 
 view Page() {
+  var shows_help = false
+
   <header class="masthead">
     <h1><Icon name={icons.bird}/>"Fair Canary Comparison"</h1>
     <p>"Is the new release really worse, or did it just get different users?"</p>
+    <button
+      class="small"
+      on.click={
+        session.pause()
+        @shows_help = true
+      }
+    >
+      <Icon name={icons.book_open}/>"How it works"
+    </button>
   </header>
   <main>
     <div class="picker"><StoryPicker/></div>
@@ -29,6 +41,7 @@ view Page() {
       if session.is_sealed { <Sealed/> } else { <Setup/> }
     </div>
   </main>
+  if @shows_help { <Help on.close={@shows_help = false}/> }
   <dialog.ConfirmDialog/>
   <toasts.ToastList/>
   <tooltips.Tooltips/>

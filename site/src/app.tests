@@ -1,4 +1,4 @@
-import test_tabs { open_tab, wait }
+import test_tabs { css, open_tab, wait }
 import ./helpers { open_story, text_of }
 
 with test_tabs
@@ -69,4 +69,15 @@ test "choosing a story while traffic runs starts over, paused" {
   tab.click("False alarm")
   wait(1s)
   expect text_of(tab, "#clock") == "Minute 3 of 180"
+}
+
+test "the help stops the clock, and gives each stage's bar" {
+  tab = open_tab("/")
+  tab.click("Run traffic")
+  tab.click("How it works")
+  wait(2s)
+  expect text_of(tab, "dialog li:last-child")
+    == "50% → 100%: 6,000 samples, and at worst +0.20 points"
+  tab.press("escape")
+  expect text_of(tab, "#clock") == "Minute 3 of 180" and tab.count(css("dialog")) == 0
 }

@@ -1,0 +1,51 @@
+import icons { Icon }
+import widgets/dialog
+import ../rules/compare { standard_errors }
+import ../rules/groups { group_count }
+import ../rules/stages { Stage }
+import ../rules/traffic { users_a_minute }
+import ./figures { points }
+
+pub view Help(on.close) {
+  <dialog.Dialog class="help" aria-label="How it works" on.close={on.close()}>
+    <header>
+      <h2>"How it works"</h2>
+      <button class="ghost icon" aria-label="Close" on.click={on.close()}>
+        <Icon name={icons.x}/>
+      </button>
+    </header>
+    <p>
+      "A canary is a new version that gets a small share of the traffic. Here, "
+      "{users_a_minute.with_commas()} made-up users arrive each minute, and each sends one request."
+    </p>
+    <h3>"Why the overall rate misleads"</h3>
+    <p>
+      "Slow connections fail more often on any version. A canary that gets fewer of them looks good "
+      "even if it's broken, and one that gets more looks bad even if it's fine. So the console compares "
+      "the versions within {group_count} groups, and then weights each group by its share of all traffic."
+    </p>
+    <h3>"When it says revert"</h3>
+    <p>
+      "A group's errors or missing reports are clearly higher on the canary, or the errors at the same "
+      "mix are. A gap is clear once it's past its margin, which is {standard_errors} standard errors."
+    </p>
+    <h3>"When it says widen"</h3>
+    <p>
+      "Nothing is clearly worse, no group is marked “Maybe worse”, every required group has enough samples of "
+      "both versions, and the same-mix gap plus its margin is small enough. Until then, it says wait."
+    </p>
+    <ul>
+      for stage in Stage.all {
+        <li>
+          "{stage.percent}% → {stage.next_percent()}%: {stage.samples_needed.with_commas()} samples, "
+          "and at worst {points(stage.tolerance)} points"
+        </li>
+      }
+    </ul>
+    <h3>"Silence isn't success"</h3>
+    <p>
+      "A request whose report never arrives doesn't count as a success, or as a sample. A few go "
+      "missing even on a good day."
+    </p>
+  </dialog.Dialog>
+}
