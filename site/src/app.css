@@ -15,10 +15,19 @@
 h1 { display: flex; align-items: center; gap: 0.5rem; color: #fff; font-size: 1.2rem }
 h1 :global(svg) { width: 1.6rem; height: 1.6rem; color: #ffcd3c }
 
-main, .evidence { display: grid; grid-template-columns: minmax(0, 1fr); gap: 0.9rem }
+main, .evidence, .trap { display: grid; grid-template-columns: minmax(0, 1fr); gap: 0.9rem }
 main { align-items: start; padding-block: 0.9rem 3rem }
 
+.unfold { justify-content: space-between; border: 1px solid var(--border); background: var(--panel) }
+.folded { display: none }
+
+@media (max-width: 40rem) {
+  .masthead p { flex: 1 1 10rem; font-size: 0.85rem }
+}
+
 @media (min-width: 78rem) {
+  .unfold { display: none }
+  .folded { display: block }
   main { grid-template: "picker picker" "trap evidence" / 19rem minmax(0, 1fr) }
   .picker { grid-area: picker }
   .trap { grid-area: trap }

@@ -31,18 +31,33 @@ view Page() {
   </header>
   <main>
     <div class="picker"><StoryPicker/></div>
+    <Trap/>
     <div class="evidence">
       if session.current.is_over() { <Debrief/> } else { <RolloutConsole/> }
       <Rates/>
       <Skylines/>
       <GroupPanel/>
     </div>
-    <div class="trap">
-      if session.is_sealed { <Sealed/> } else { <Setup/> }
-    </div>
   </main>
   if @shows_help { <Help on.close={@shows_help = false}/> }
   <dialog.ConfirmDialog/>
   <toasts.ToastList/>
   <tooltips.Tooltips/>
+}
+
+// Where the setup doesn't fit beside the evidence, it's folded away above it.
+view Trap() {
+  var is_open = false
+
+  <div class="trap">
+    if session.is_sealed {
+      <Sealed/>
+    } else {
+      <button class="unfold" aria-expanded={@is_open} on.click={@is_open = not @is_open}>
+        "Plant your own bug or skew"
+        <Icon name={if @is_open { icons.chevron_up } else { icons.chevron_down }}/>
+      </button>
+      <div class.folded={not @is_open}><Setup/></div>
+    }
+  </div>
 }

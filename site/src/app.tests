@@ -81,3 +81,13 @@ test "the help stops the clock, and gives each stage's bar" {
   tab.press("escape")
   expect text_of(tab, "#clock") == "Minute 3 of 180" and tab.count(css("dialog")) == 0
 }
+
+test "on a phone the setup unfolds, and nothing runs off the screen" {
+  tab = open_tab("/")
+  tab.resize(360, 740)
+  expect not tab.is_visible("Bug size")
+  tab.click("Plant your own bug or skew")
+  expect tab.is_visible("Bug size") and not tab.overflows_horizontally(css("html"))
+  tab.click("Revert now")
+  expect not tab.overflows_horizontally(css("html"))
+}

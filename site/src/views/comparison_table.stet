@@ -49,9 +49,9 @@ pub view ComparisonTable() {
     column("name", "Group"),
     column("baseline", "Old", numeric: true),
     column("canary", "Canary", numeric: true),
-    column("gap", "Gap and margin, in points", numeric: true),
+    column("gap", "Gap, in points", numeric: true),
     column("samples", "Samples"),
-    column("finding", "Finding"),
+    column("finding", "Finding", cell_class: "card-top"),
     column("required", "Required", has_data: false),
   ]
   live table = data_table.table(@rows, row => row.name, @columns)

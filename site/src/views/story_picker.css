@@ -1,6 +1,6 @@
 .stories {
   display: grid;
-  grid-auto-columns: minmax(10rem, 1fr);
+  grid-auto-columns: minmax(9.6rem, 1fr);
   grid-auto-flow: column;
   gap: 0.6rem;
   overflow-x: auto;
