@@ -83,3 +83,6 @@ h2 { font-size: 1.05rem }
   .group-table :is(td, th):not(:first-child, :last-child) { padding-inline: 0.4rem }
   .group-table td { height: 2.1rem; padding-block: 0.1rem; font-size: 0.86rem }
 }
+
+/* This keeps a focused control from scrolling under the sticky console. */
+.group-table :is(input, button) { scroll-margin-top: 10rem }

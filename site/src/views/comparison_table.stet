@@ -61,7 +61,7 @@ pub view ComparisonTable() {
   </data_table.Table>
   <p class="note">
     "A bar that's wholly right of the line is clearly worse. Samples are those of the version that has "
-    "fewer. A group that isn't required can't hold up widening for lack of samples, but still can by being worse."
+    "fewer. A group that isn't required can't hold up widening for lack of samples, but still can by being clearly worse."
   </p>
 }
 

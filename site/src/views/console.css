@@ -25,9 +25,9 @@ h2 strong { font-size: 1.8rem; letter-spacing: -0.02em }
 .controls {
   display: flex;
   flex-wrap: wrap;
-  align-items: center;
+  align-items: end;
   gap: 0.6rem 0.9rem;
-  padding: 0.65rem 1.15rem;
+  padding: 0.45rem 1.15rem 0.7rem;
 }
 
 .stages { display: flex; gap: 2px; margin: 0; padding: 0; list-style: none }

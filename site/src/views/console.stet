@@ -33,17 +33,20 @@ pub view RolloutConsole() {
 view Progress() {
   current = session.current
 
-  <ol class="stages" aria-label="The canary's share of traffic">
-    for stage in Stage.all {
-      <li
-        class.done={Int(stage) < Int(current.stage)}
-        aria-current={if stage == current.stage { "step" }}
-      >
-        "{stage.percent}%"
-      </li>
-    }
-    <li>"100%"</li>
-  </ol>
+  <div>
+    <p id="share" class="note">"The canary's share of traffic"</p>
+    <ol class="stages" aria-labelledby="share">
+      for stage in Stage.all {
+        <li
+          class.done={Int(stage) < Int(current.stage)}
+          aria-current={if stage == current.stage { "step" }}
+        >
+          "{stage.percent}%"
+        </li>
+      }
+      <li>"100%"</li>
+    </ol>
+  </div>
   <p id="clock">
     if current.can_wait() {
       "Minute {current.minute()} of {window_minutes}"

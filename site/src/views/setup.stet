@@ -71,7 +71,7 @@ view SkewFields(skew: Skew, on.change: Skew) {
       } else if skew.users == Segment {} {
         "No skew until you pick who's favored"
       } else {
-        "{skew.factor} times as likely to get it"
+        "Up to {skew.factor} times as likely to get it"
       }
     </p>
     <input

@@ -42,13 +42,14 @@ pub view Trend(series: List<Comparison?>, stages: List<Stage>, reach: F64) {
     }
     <text x={left + width} y={bottom + 14.0} text-anchor="end">"{axes.minutes} min"</text>
     <text x={left} y={bottom + 14.0}>"0"</text>
+    <text x={left + width / 2.0} y={bottom + 14.0} text-anchor="middle">
+      "Above zero, the canary is worse"
+    </text>
     <polygon class="band" points={band.join(" ")}/>
     <line class="zero" x1={left} x2={left + width} y1={middle} y2={middle}/>
     for minute in 1..stages.size if stages[minute] != stages[minute - 1] {
       <line class="widening" x1={axes.x(minute)} x2={axes.x(minute)} y1={top} y2={bottom}/>
     }
-    <text x={left + width - 6.0} y={top + 14.0} text-anchor="end">"↑ canary worse"</text>
-    <text x={left + width - 6.0} y={bottom - 7.0} text-anchor="end">"↓ canary better"</text>
     <polyline class="gap-line" points={axes.plot(series, found => found.gap()).join(" ")}/>
     if series.last() is some(some(latest)) {
       <circle cx={axes.x(series.size)} cy={axes.y(latest.gap())} r="3.5"/>
