@@ -54,7 +54,15 @@ fn draw(edit rng: Rng, tries: Size, chance: F64) -> Size {
   if chance <= 0.0 { return 0 }
   if chance >= 1.0 { return tries }
 
-  // Jumping from each hit straight to the next is exact, and far quicker than trying each one.
+  // The work grows with the number of hits, so count whichever outcome is rarer.
+  if chance > 0.5 { return tries - count_hits(edit rng, tries, 1.0 - chance) }
+  count_hits(edit rng, tries, chance)
+}
+
+// Jumping from each hit straight to the next is exact, and far quicker than trying each one.
+fn count_hits(edit rng: Rng, tries: Size, chance: F64) -> Size {
+  claim result <= tries
+
   miss = (-chance).log1p()
   var hits = 0, left: Int = tries
   loop {

@@ -36,11 +36,11 @@ test "reverting reveals the truth, the users hurt, and what the overall rate wou
   expect outcome(tab, 3) == [
     "Trusting the overall rate",
     "Shipped at minute 15",
-    "152 users hurt",
+    "173 users hurt",
     "and about 17,885 more each hour",
   ]
-  expect tab.attribute(css(".outcome:last-child .during"), "style") == "width: 0.84%;"
-  expect tab.attribute(css(".outcome:last-child .after"), "style") == "width: 99.16%;"
+  expect tab.attribute(css(".outcome:last-child .during"), "style") == "width: 0.96%;"
+  expect tab.attribute(css(".outcome:last-child .after"), "style") == "width: 99.04%;"
 }
 
 test "following the advice ships a healthy release that the overall rate would revert" {
@@ -48,7 +48,7 @@ test "following the advice ships a healthy release that the overall rate would r
   ship_on_advice(tab)
   expect text_of(tab, "#judgment") == "You shipped a healthy release."
   expect tab.texts(css(".ending"))
-    == ["Shipped at minute 35", "Shipped at minute 35", "Reverted at minute 3"]
+    == ["Shipped at minute 36", "Shipped at minute 36", "Reverted at minute 3"]
   expect tab.texts(css(".outcome strong")) == ["0", "0", "0"]
 }
 
