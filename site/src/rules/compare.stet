@@ -10,16 +10,30 @@ pub const standard_errors = 3.5
 pub data Estimate { rate: F64 = 0.0, variance: F64 = 0.0 }
 
 fn estimate(hits: Int, out_of: Int) -> Estimate? {
+  require 0 <= hits <= out_of
+
+  // These rough bounds are all that the proof about a badly broken group needs.
+  claim if result is some(found) and out_of >= 200 { 0.0 <= found.variance <= 0.006 }
+  claim if result is some(found) and 10 * hits <= out_of { 0.0 <= found.rate <= 0.101 }
+  claim if result is some(found) and 2 * hits >= out_of { 0.499 <= found.rate <= 1.001 }
+
   if out_of == 0 { return none }
 
   // Without two imagined hits and two misses, a few clean samples would look like certainty.
   smoothed = (F64(hits) + 2.0) / (F64(out_of) + 4.0)
+  prove 0.0 <= F64(hits) <= F64(out_of)
+  prove F64(hits) + 2.0 <= F64(out_of) + 4.0
+  prove 0.0 <= smoothed <= 1.0
+  prove 0.0 <= smoothed * (1.0 - smoothed) <= 1.01
   Estimate { rate: F64(hits) / F64(out_of), variance: smoothed * (1.0 - smoothed) / F64(out_of) }
 }
 
 pub fn error_rate(tally: Tally) -> Estimate? {
   // With nothing measured there's no rate, and not a rate of zero.
   claim (result is none) == (tally.successes == 0 and tally.errors == 0)
+  claim if result is some(found) {
+    identical(found.rate, F64(tally.errors) / F64(tally.successes + tally.errors))
+  }
 
   estimate(tally.errors, tally.samples())
 }
@@ -51,6 +65,17 @@ pub fn Comparison.reading(self) -> Reading {
 
 pub fn errors(pair: Pair) -> Comparison? {
   Comparison(try error_rate(pair.baseline), try error_rate(pair.canary))
+}
+
+// This states the harm in whole numbers, so that no slip in the statistics can excuse it.
+pub proof fn a_badly_broken_group_is_clearly_worse(pair: Pair) {
+  require pair.fewest_samples() >= 200
+  require 10 * pair.baseline.errors <= pair.baseline.samples()
+  require 2 * pair.canary.errors >= pair.canary.samples()
+  claim errors(pair)?.reading() == :worse
+
+  prove errors(pair) is some(found) and found.margin <= 0.39
+  prove errors(pair) is some(found) and found.gap() >= 0.395
 }
 
 pub fn missing_reports(pair: Pair) -> Comparison? {
