@@ -91,3 +91,16 @@ test "on a phone the setup unfolds, and nothing runs off the screen" {
   tab.click("Revert now")
   expect not tab.overflows_horizontally(css("html"))
 }
+
+test "a double click on Widen doesn't skip a stage" {
+  tab = open_story("Clean release")
+  tab.click("Skip ahead")
+  tab.double_click("Widen to 10%")
+  tab.press("escape")
+  expect text_of(tab, "[aria-current=step]") == "10%"
+}
+
+test "random use never breaks the page" {
+  set_time_limit(120s)
+  open_tab("/").run_random_steps(150)
+}
