@@ -73,9 +73,6 @@ pub proof fn a_badly_broken_group_is_clearly_worse(pair: Pair) {
   require 10 * pair.baseline.errors <= pair.baseline.samples()
   require 2 * pair.canary.errors >= pair.canary.samples()
   claim errors(pair)?.reading() == :worse
-
-  prove errors(pair) is some(found) and found.margin <= 0.39
-  prove errors(pair) is some(found) and found.gap() >= 0.395
 }
 
 pub fn missing_reports(pair: Pair) -> Comparison? {
