@@ -76,3 +76,11 @@ test "reverting while traffic runs stops it, and running again starts paused" {
   wait(2s)
   expect text_of(tab, "#clock") == "Minute 3 of 180" and tab.count(css(".truth")) == 0
 }
+
+test "a double click on Revert, far down the page, leaves the debrief in view" {
+  tab = open_story("Hidden bug")
+  tab.resize(1280, 800)
+  tab.click("Require Phone · Asia · Slow")
+  tab.double_click("Revert now")
+  expect 0.0 <= tab.bounding_box(css("#judgment")).y < 400.0
+}
