@@ -20,15 +20,13 @@ pub view StoryPicker() {
   </div>
 }
 
-// Ending a rollout can scroll a card under the pointer. A card ignores the second half of a double
-// click, which would otherwise throw the debrief away before it was read.
 view Card(title: Str, summary: Str, is_chosen: Bool, on.choose) {
   <button
     class="plain story"
     aria-label={title}
     aria-description={summary}
     aria-pressed={is_chosen}
-    on.click={if event.click_count <= 1 { on.choose() }}
+    on.click={on.choose()}
   >
     <strong>{title}</strong>
     <span class="note">{summary}</span>
