@@ -104,3 +104,10 @@ test "random use never breaks the page" {
   set_time_limit(120s)
   open_tab("/").run_random_steps(150)
 }
+
+test "the clock stays stopped if widening is advised again at once" {
+  tab = open_story("Clean release")
+  for _ in 0..4 { tab.click("Skip ahead") }
+  tab.click("Widen to 10%")
+  expect text_of(tab, "#advice") == "Widen" and tab.is_enabled("Run traffic")
+}

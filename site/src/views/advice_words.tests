@@ -1,0 +1,49 @@
+import test_tabs { css }
+import ../helpers { numbers_in, open_story, text_of }
+
+with test_tabs
+
+test "a shortage counts the table's short groups, and names the thinnest" {
+  tab = open_story("Hidden bug")
+  cells = tab.texts(css("#comparison .samples"))
+  samples = cells.filter_map(cell => cell.cut(' ').0.to_int())
+  expect samples.count(count => count < 200) == 7 and samples.min() == 9 and samples[6] == 9
+  expect text_of(tab, "#reason")
+    == "7 required groups are short of samples. "
+      + "Desktop · Americas · Slow has 9 of the 200 it needs from each version."
+}
+
+test "each stage raises the bar, in the table and in the advice" {
+  tab = open_story("Clean release")
+  tab.click("Skip ahead")
+  expect not tab.texts(css("#comparison .verdict")).has("Too few samples")
+  tab.click("Widen to 10%")
+  expect tab.texts(css("#comparison .verdict")).has("Too few samples")
+  tab.click("Skip ahead")
+  expect text_of(tab, "#reason")
+    == "Every required group has its 1,000 samples, no group is clearly worse, "
+      + "and a gap of over +0.50 points at the same mix is ruled out."
+}
+
+test "a thin bug in every group is reported with the same-mix rates" {
+  tab = open_story("Clean release")
+  tab.type("Bug size", "1")
+  tab.click("Skip ahead")
+  rates = tab.texts(css("#same-mix dd"))
+  expect rates[..2] != tab.texts(css("#overall dd"))[..2]
+  expect text_of(tab, "#reason")
+    == "No one group stands out, but at the same mix errors are clearly up: "
+      + "{rates[1]} on the canary, against {rates[0]} on the old version."
+}
+
+test "silence is reported as missing requests out of all requests" {
+  tab = open_story("Silent crash")
+  tab.click("Skip ahead")
+  tab.click("Raw counts")
+  counts = numbers_in(tab, "#counts tbody tr:nth-child(5) td:not(:first-child)")
+  baseline = (100.0 * F64(counts[2]) / F64(counts[0])).to_fixed(2)
+  canary = (100.0 * F64(counts[5]) / F64(counts[3])).to_fixed(2)
+  expect text_of(tab, "#reason")
+    == "Phone · Europe · Fast is losing reports, as a crash would: "
+      + "{canary}% on the canary, against {baseline}% on the old version."
+}
