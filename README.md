@@ -32,7 +32,7 @@ Everything that the page draws is only tested, and so are the randomness of the 
 
 - Each user sends one request. A user is *hurt* if the canary fails them where the old version would have worked.
 - Every group is *required* until you untick it. It needs 200, 1,000, 3,000 and then 6,000 samples, and samples carry over from stage to stage.
-- A gap is *clear* beyond 3.5 standard errors. That's wide because the page looks at 25 comparisons every minute. So the advice can be wrong: it reverted 1 of 400 healthy rollouts in a trial, and shipped a 1% bug in one of the smallest groups 21 times in 100.
+- A gap is *clear* beyond 3.5 standard errors. That's wide because the page looks at 25 comparisons every minute. So the advice can be wrong: it reverted 2 of 400 healthy rollouts in a trial, and shipped a 1% bug in one of the smallest groups 21 times in 100.
 - A canary that loses clearly more reports is reverted, since that's how a crash looks.
 - A group with no samples of one version is left out of the same mix for both, and the page says so.
 - Waiting ends at minute 180, when a replay that's still waiting reverts.
