@@ -68,6 +68,7 @@ pub fn Ledger.record(edit self, group: Group, batch: Pair) {
   }
 
   claim every other: Group { other == group or @pair(other) == old @pair(other) }
+  claim @total.requests() == old @total.requests() + batch.requests()
 
   @pairs[Int(group)] = @pair(group).plus(batch)
   @total = @total.plus(batch)

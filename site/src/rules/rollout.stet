@@ -27,6 +27,11 @@ pub type Rollout {
   pub readonly ending: Ending? = none,
   hurt_by_group: List<Int>,
 }
+  // Each user who has arrived is counted exactly once, and in their own group.
+  claim @ledger.total.requests() == @history.size * traffic.users_a_minute
+  claim every group: Group {
+    @ledger.pair(group).requests() == @history.size * traffic.arrivals_a_minute(group)
+  }
   claim @hurt_by_group.size == group_count
   // A user whom the canary hurt is never counted as a success, even if their report was lost.
   claim every group: Group {
@@ -53,24 +58,30 @@ pub fn Rollout.hurt_each_hour_after(self) -> Int {
 pub fn Rollout.advice(self, waived: [Group]) -> Advice { advice.advise(@ledger, @stage, waived) }
 
 pub fn Rollout.run_minute(edit self) {
-  claim if not old @can_wait() { identical(self, old self) }
+  claim if old @can_wait() { @minute() == old @minute() + 1 } else { identical(self, old self) }
 
   if not @can_wait() { return }
 
   // Each minute has its own generator, so the same decisions always meet the same traffic.
   var rng = random.stream(@scenario.seed, @minute())
-  for group in Group.all { @serve(edit rng, group) }
+  for at, group in Group.all {
+    invariant @ledger.total.requests()
+      == old @ledger.total.requests() + Group.all[..at].sum(traffic.arrivals_a_minute)
+    invariant every other: Group {
+      spec arrived = if Int(other) < at { traffic.arrivals_a_minute(other) } else { 0 }
+      @ledger.pair(other).requests() == old @ledger.pair(other).requests() + arrived
+    }
+
+    served = traffic.serve(edit rng, @scenario, group, @stage.percent)
+    @ledger.record(group, served.measured)
+    @hurt_by_group[Int(group)] += served.hurt
+  }
+
   @history.push(Snapshot {
     stage: @stage,
     overall: compare.overall(@ledger),
     same_mix: compare.same_mix(@ledger),
   })
-}
-
-fn Rollout.serve(edit self, edit rng: random.Rng, group: Group) {
-  served = traffic.serve(edit rng, @scenario, group, @stage.percent)
-  @ledger.record(group, served.measured)
-  @hurt_by_group[Int(group)] += served.hurt
 }
 
 // The engineer has the last word, so this doesn't ask for the advice.

@@ -19,6 +19,18 @@ test "every user who arrives is counted once, whatever is planted or decided" (
   expect rollout.ledger.total.requests() == 30_000 * rollout.minute()
 }
 
+test "a whole window, through every stage, counts 5,400,000 users" {
+  var rollout = Rollout(Scenario { bug: Bug { percent: 3, symptom: :crash } })
+  for minute in 1..200 {
+    rollout.run_minute()
+    if minute % 50 == 0 { rollout.widen() }
+  }
+
+  // Slow phones in Asia are 9% of them.
+  expect rollout.stage == :last and rollout.ledger.total.requests() == 5_400_000
+  expect rollout.ledger.pair(:phone_asia_slow).requests() == 486_000
+}
+
 test "the fourth widening ships it, and that's final" {
   var rollout = Rollout(Scenario {})
   for _ in 0..3 { rollout.widen() }

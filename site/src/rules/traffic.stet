@@ -12,23 +12,24 @@ const usual_loss = 0.005
 // However strong the skew, every group keeps some users on the old version to compare with.
 const most_on_canary = 0.9
 
-// Each group's part of all the users, and how often the old version fails them.
-table usual(group: Group) -> (F64, F64) {
-  :desktop_americas_fast => (0.14, 0.004)
-  :desktop_europe_fast   => (0.11, 0.005)
-  :desktop_asia_fast     => (0.08, 0.007)
-  :phone_americas_fast   => (0.14, 0.009)
-  :phone_europe_fast     => (0.11, 0.010)
-  :phone_asia_fast       => (0.12, 0.014)
-  :desktop_americas_slow => (0.03, 0.030)
-  :desktop_europe_slow   => (0.03, 0.035)
-  :desktop_asia_slow     => (0.04, 0.045)
-  :phone_americas_slow   => (0.06, 0.055)
-  :phone_europe_slow     => (0.05, 0.060)
-  :phone_asia_slow       => (0.09, 0.080)
+// How many of each group's users arrive in a minute, and how often the old version fails them.
+table usual(group: Group) -> (Size, F64) {
+  :desktop_americas_fast => (4200, 0.004)
+  :desktop_europe_fast   => (3300, 0.005)
+  :desktop_asia_fast     => (2400, 0.007)
+  :phone_americas_fast   => (4200, 0.009)
+  :phone_europe_fast     => (3300, 0.010)
+  :phone_asia_fast       => (3600, 0.014)
+  :desktop_americas_slow => (900, 0.030)
+  :desktop_europe_slow   => (900, 0.035)
+  :desktop_asia_slow     => (1200, 0.045)
+  :phone_americas_slow   => (1800, 0.055)
+  :phone_europe_slow     => (1500, 0.060)
+  :phone_asia_slow       => (2700, 0.080)
 }
 
-fn part_of_users(group: Group) -> F64 { usual(group).0 }
+pub fn arrivals_a_minute(group: Group) -> Size { usual(group).0 }
+fn part_of_users(group: Group) -> F64 { F64(arrivals_a_minute(group)) / F64(users_a_minute) }
 fn usual_error_rate(group: Group) -> F64 { usual(group).1 }
 
 // The chance that one of a group's users gets the canary. A skew changes who gets it, while the
@@ -92,9 +93,12 @@ pub data Served { measured: Pair, hurt: Size }
 
 // Serves one minute of a group's users, while the canary has `percent` of all the traffic.
 pub fn serve(edit rng: Rng, scenario: Scenario, group: Group, percent: Int) -> Served {
+  // Each user who arrives is counted once: on one version, and with one outcome.
+  claim result.measured.requests() == arrivals_a_minute(group)
+
   // Nobody who was hurt is counted as a success.
   claim result.hurt <= result.measured.canary.errors + result.measured.canary.missing
-  claim if not scenario.bug.users.has(group) { result.hurt == 0 }
+  claim if scenario.bug.percent == 0 or not scenario.bug.users.has(group) { result.hurt == 0 }
 
   users = arrivals_a_minute(group)
   on_canary = draw(edit rng, users, canary_chance(scenario.skew, group, F64(percent) / 100.0))
@@ -113,10 +117,6 @@ pub fn serve(edit rng: Rng, scenario: Scenario, group: Group, percent: Int) -> S
   }
 
   Served { measured: Pair { baseline, canary }, hurt }
-}
-
-fn arrivals_a_minute(group: Group) -> Size {
-  (part_of_users(group) * F64(users_a_minute)).round().to_int() else panic("it's finite")
 }
 
 // How many users the bug would hurt in a typical hour, once everyone has the new version.
