@@ -1,4 +1,5 @@
-import test_tabs { BrowserTab, css, open_tab }
+import test_tabs { BrowserTab, css, open_tab, wait }
+import ./rules/groups { Group }
 
 pub fn open_story(title: Str) -> BrowserTab {
   tab = open_tab("/")
@@ -16,4 +17,65 @@ pub fn text_of(tab: BrowserTab, selector: Str) -> Text {
 pub fn numbers_in(tab: BrowserTab, selector: Str) -> List<Int> {
   tab.texts(css(selector))
     .map(text => text.replace(",", "").to_int() else panic("it should be a number"))
+}
+
+// What an engineer can do while a rollout is under way.
+pub type Step = run_a_minute | skip_ahead | widen | toggle_required(Group)
+
+// A way through all four stages, which asks for no advice on the way.
+pub const tour: List<Step> = [
+  :run_a_minute,
+  :toggle_required(:desktop_asia_fast),
+  :skip_ahead,
+  :skip_ahead,
+  :widen,
+  :run_a_minute,
+  :toggle_required(:phone_asia_slow),
+  :skip_ahead,
+  :widen,
+  :skip_ahead,
+  :toggle_required(:desktop_asia_fast),
+  :widen,
+  :toggle_required(:desktop_americas_slow),
+  :toggle_required(:desktop_europe_slow),
+  :skip_ahead,
+  :toggle_required(:desktop_europe_slow),
+]
+
+// This stops short of shipping, so the rollout is never over.
+pub fn take_step(tab: BrowserTab, step: Step) {
+  match step {
+    :run_a_minute => if tab.is_enabled("Run traffic") {
+      tab.click("Run traffic")
+      wait(300ms)
+    }
+    :skip_ahead => if tab.is_enabled("Skip ahead") { tab.click("Skip ahead") }
+    :widen => if not tab.is_visible("Widen to 100%") {
+      tab.click(css(".choices button", showing: "Widen to"))
+      if tab.is_visible("Widen anyway") { tab.click("Widen anyway") }
+    }
+    :toggle_required(group) => tab.click("Require {group.label()}")
+  }
+
+  if tab.is_visible("Pause") { tab.click("Pause") }
+}
+
+// One version's part of a row in the table of raw counts.
+pub data ShownCounts { requests: Int, errors: Int, missing: Int }
+pub data ShownRow { baseline: ShownCounts, canary: ShownCounts }
+
+pub fn ShownCounts.known(self) -> Int { @requests - @missing }
+
+// Reads each group's raw counts off the screen, and goes back to the error rates.
+pub fn shown_rows(tab: BrowserTab) -> List<ShownRow> {
+  tab.click("Raw counts")
+  cells = numbers_in(tab, "#counts tbody tr:not(.total) td:not(:first-child)")
+  tab.click("Error rates")
+  List.filled_by(12, index => {
+    row = cells[6 * index..]
+    ShownRow {
+      baseline: ShownCounts { requests: row[0], errors: row[1], missing: row[2] },
+      canary: ShownCounts { requests: row[3], errors: row[4], missing: row[5] },
+    }
+  })
 }

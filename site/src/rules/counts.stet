@@ -56,6 +56,14 @@ pub fn Ledger.new() -> Ledger {
 
 pub fn Ledger.pair(self, group: Group) -> Pair { @pairs[Int(group)] }
 
+// The tables read their rows through `pair`, so this says that those rows add up too.
+pub proof fn rows_add_up_to_totals(ledger: Ledger, version: Version) {
+  spec total = ledger.total.side(version)
+  claim total.requests() == Group.all.sum(group => ledger.pair(group).side(version).requests())
+  claim total.errors == Group.all.sum(group => ledger.pair(group).side(version).errors)
+  claim total.missing == Group.all.sum(group => ledger.pair(group).side(version).missing)
+}
+
 pub fn Ledger.record(edit self, group: Group, batch: Pair) {
   // Each outcome is counted as what it was, so a missing one adds nothing to the successes.
   claim every version: Version {

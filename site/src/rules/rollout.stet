@@ -19,6 +19,9 @@ pub type Ending = shipped | reverted
 // How things stood at the end of a minute.
 pub data Snapshot { stage: Stage, overall: Comparison?, same_mix: Comparison? }
 
+// The two ways to compare the versions over all the groups.
+pub type Measure = overall | same_mix
+
 pub type Rollout {
   pub readonly scenario: Scenario,
   pub readonly stage: Stage = :first,
@@ -32,6 +35,11 @@ pub type Rollout {
   claim every group: Group {
     @ledger.pair(group).requests() == @history.size * traffic.arrivals_a_minute(group)
   }
+  // The last snapshot is never behind the counts.
+  claim if @history.last() is some(latest) {
+    identical(latest.overall, compare.overall(@ledger))
+      and identical(latest.same_mix, compare.same_mix(@ledger))
+  }
   claim @hurt_by_group.size == group_count
   // A user whom the canary hurt is never counted as a success, even if their report was lost.
   claim every group: Group {
@@ -40,6 +48,8 @@ pub type Rollout {
   }
 
 pub fn Rollout.new(scenario: Scenario) -> Rollout {
+  claim result.minute() == opening_minutes and not result.is_over()
+
   var rollout = Rollout { scenario, ledger: Ledger(), hurt_by_group: List.filled(group_count, 0) }
   for _ in 0..opening_minutes { rollout.run_minute() }
   rollout
@@ -56,6 +66,24 @@ pub fn Rollout.hurt_each_hour_after(self) -> Int {
 }
 
 pub fn Rollout.advice(self, waived: [Group]) -> Advice { advice.advise(@ledger, @stage, waived) }
+
+// What a rate card shows: a comparison for each minute so far.
+pub fn Rollout.series(self, measure: Measure) -> List<Comparison?> {
+  claim result.size == @minute()
+
+  // It ends with what the counts give now.
+  claim if result.last() is some(latest) {
+    match measure {
+      :overall => identical(latest, compare.errors(@ledger.total))
+      :same_mix => identical(latest, compare.same_mix(@ledger))
+    }
+  }
+
+  match measure {
+    :overall => @history.map(snapshot => snapshot.overall)
+    :same_mix => @history.map(snapshot => snapshot.same_mix)
+  }
+}
 
 pub fn Rollout.run_minute(edit self) {
   claim if old @can_wait() { @minute() == old @minute() + 1 } else { identical(self, old self) }

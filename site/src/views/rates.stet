@@ -23,22 +23,13 @@ fn shared_reach(history: [Snapshot]) -> F64 {
 }
 
 pub view Rates() {
-  history = session.current.history
   compared = Group.all.count(group => session.current.ledger.pair(group).fewest_samples() > 0)
 
   <div class="rates">
-    <RateCard
-      id="overall"
-      title="Overall error rate"
-      series={history.map(snapshot => snapshot.overall)}
-    >
+    <RateCard id="overall" title="Overall error rate" series={session.current.series(:overall)}>
       "Each version, on whichever users it happened to get."
     </RateCard>
-    <RateCard
-      id="same-mix"
-      title="At the same mix"
-      series={history.map(snapshot => snapshot.same_mix)}
-    >
+    <RateCard id="same-mix" title="At the same mix" series={session.current.series(:same_mix)}>
       if compared == group_count {
         "The fair test: both versions, reweighted to the same users."
       } else {

@@ -1,6 +1,7 @@
 // The expected figures were worked out separately, from each group's counts.
 import test_tabs { BrowserTab, css }
-import ../helpers { open_story, text_of }
+import ../helpers { ShownCounts, ShownRow, open_story, shown_rows, take_step, text_of, tour }
+import ../rules/stories { Story }
 
 with test_tabs
 
@@ -48,4 +49,35 @@ test "the same mix says when it leaves a group out" {
   tab = open_story("Blind spot")
   expect text_of(tab, "#same-mix .note")
     == "Covers only the 11 of 12 groups with samples of both versions."
+}
+
+// The next two work out a card's rate as a reader would, without any of the page's own code.
+fn plain_overall(rows: [ShownRow], side: fn(ShownRow) -> ShownCounts) -> Text {
+  rate = F64(rows.sum(row => side(row).errors)) / F64(rows.sum(row => side(row).known()))
+  "{(100.0 * rate).to_fixed(2)}%"
+}
+
+fn plain_same_mix(rows: [ShownRow], side: fn(ShownRow) -> ShownCounts) -> Text {
+  var users = 0.0, would_fail = 0.0
+  for row in rows {
+    if row.baseline.known() == 0 or row.canary.known() == 0 { continue }
+    in_group = F64(row.baseline.requests + row.canary.requests)
+    users += in_group
+    would_fail += in_group * F64(side(row).errors) / F64(side(row).known())
+  }
+
+  "{(100.0 * would_fail / users).to_fixed(2)}%"
+}
+
+test "after each step, both cards agree with the raw counts" {
+  set_time_limit(120s)
+  tab = open_story(each(Story.all).title)
+  for step in tour {
+    take_step(tab, step)
+    rows = shown_rows(tab)
+    expect tab.texts(css("#overall dd"))[..2]
+      == [plain_overall(rows, row => row.baseline), plain_overall(rows, row => row.canary)]
+    expect tab.texts(css("#same-mix dd"))[..2]
+      == [plain_same_mix(rows, row => row.baseline), plain_same_mix(rows, row => row.canary)]
+  }
 }
