@@ -2,6 +2,7 @@ import icons { Icon }
 import widgets/dialog
 import widgets/toasts
 import widgets/tooltips
+import ./rules/rollout { Rollout }
 import ./session
 import ./views/console { RolloutConsole }
 import ./views/debrief { Debrief }
@@ -12,6 +13,11 @@ import ./views/sealed { Sealed }
 import ./views/setup { Setup }
 import ./views/skylines { Skylines }
 import ./views/story_picker { StoryPicker }
+
+// The canary is widened only on advice, or after the engineer has confirmed that she overrules it.
+claim before session.widen() {
+  Rollout.advice returned :widen or dialog.confirm returned true
+}
 
 view Page() {
   var shows_help = false

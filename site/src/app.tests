@@ -1,5 +1,7 @@
 import test_tabs { css, open_tab, wait }
-import ./helpers { open_story, text_of }
+import ./helpers { open_story, shown_rows, take_step, text_of, tour }
+import ./rules/groups { Group }
+import ./rules/stories { Story }
 
 with test_tabs
 
@@ -110,4 +112,44 @@ test "the clock stays stopped if widening is advised again at once" {
   for _ in 0..4 { tab.click("Skip ahead") }
   tab.click("Widen to 10%")
   expect text_of(tab, "#advice") == "Widen" and tab.is_enabled("Run traffic")
+}
+
+table samples_needed_at(share: Str) -> Int {
+  "2%"  => 200
+  "10%" => 1000
+  "25%" => 3000
+  else  => 6000
+}
+
+test "after each step, the advice fits the counts, the stage and the ticks on the screen" {
+  set_time_limit(120s)
+  story = each(Story.all)
+  tab = open_story(story.title)
+  var said_widen = false
+  for step in tour {
+    take_step(tab, step)
+    needed = samples_needed_at(text_of(tab, "[aria-current=step]"))
+    rows = shown_rows(tab)
+    is_short = Group.all.any(group => {
+      row = rows[Int(group)]
+      min(row.baseline.known(), row.canary.known()) < needed
+        and tab.is_checked("Require {group.label()}")
+    })
+
+    findings = tab.texts(css("#comparison .verdict"))
+    advised = text_of(tab, "#advice")
+    if findings.has("Clearly worse") or findings.has("Losing reports") {
+      expect advised == "Revert"
+    }
+
+    if is_short { expect advised != "Widen" }
+    if advised == "Wait" {
+      expect text_of(tab, "#reason").contains("short of samples") == is_short
+    }
+
+    if advised == "Widen" { said_widen = true }
+  }
+
+  // The tour unticks the blind spot's group for a while.
+  expect said_widen == (story is :false_alarm | :clean_release | :blind_spot)
 }

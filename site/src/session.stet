@@ -10,11 +10,10 @@ const time_for_a_minute = 250ms
 pub const minutes_in_a_skip = 30
 
 pub var current = Rollout(Story.hidden_bug.scenario())
-pub var waived: List<Group> = []
 pub var is_running = false
 pub var is_mystery = false
 
-pub live latest_advice = @current.advice(@waived)
+pub live latest_advice = @current.advice()
 pub live is_sealed = @is_mystery and not @current.is_over()
 
 task clock {
@@ -28,9 +27,9 @@ task clock {
 
 // Returns false once there's something new to decide, so that the clock doesn't run past it.
 fn pass_minute() -> Bool {
-  before = @current.advice(@waived)
+  before = @current.advice()
   @current.run_minute()
-  @current.can_wait() and not is_news(before, @current.advice(@waived))
+  @current.can_wait() and not is_news(before, @current.advice())
 }
 
 table is_news(before: Advice, after: Advice) -> Bool {
@@ -43,7 +42,6 @@ table is_news(before: Advice, after: Advice) -> Bool {
 pub fn start(planted: Scenario, as_mystery: Bool = false) {
   @is_mystery = as_mystery
   @current = Rollout(planted)
-  @waived = []
   pause()
 }
 
@@ -51,10 +49,7 @@ pub fn start_mystery() {
   start(mystery.invent(Random.below(seed_count)), as_mystery: true)
 }
 
-pub fn set_required(group: Group, is_required: Bool) {
-  @waived.retain(other => other != group)
-  if not is_required { @waived.push(group) }
-}
+pub fn set_required(group: Group, is_required: Bool) { @current.set_required(group, is_required) }
 
 pub fn resume() { @is_running = @current.can_wait() }
 pub fn pause() { @is_running = false }

@@ -28,7 +28,7 @@ pub fn replay(scenario: Scenario, habit: Habit) -> Rollout {
 }
 
 fn by_advice(rollout: Rollout) -> Move {
-  match rollout.advice([]) {
+  match rollout.advice() {
     :widen => :widen
     :wait(_) => :wait
     :revert(_) => :revert

@@ -27,6 +27,7 @@ pub type Rollout {
   pub readonly stage: Stage = :first,
   pub readonly ledger: Ledger,
   pub readonly history: List<Snapshot> = [],
+  pub readonly waived: List<Group> = [],
   pub readonly ending: Ending? = none,
   hurt_by_group: List<Int>,
 }
@@ -49,6 +50,7 @@ pub type Rollout {
 
 pub fn Rollout.new(scenario: Scenario) -> Rollout {
   claim result.minute() == opening_minutes and not result.is_over()
+  claim result.stage == :first and result.waived.is_empty()
 
   var rollout = Rollout { scenario, ledger: Ledger(), hurt_by_group: List.filled(group_count, 0) }
   for _ in 0..opening_minutes { rollout.run_minute() }
@@ -65,7 +67,42 @@ pub fn Rollout.hurt_each_hour_after(self) -> Int {
   if @ending == :shipped { traffic.hurt_an_hour(@scenario) } else { 0 }
 }
 
-pub fn Rollout.advice(self, waived: [Group]) -> Advice { advice.advise(@ledger, @stage, waived) }
+pub fn Rollout.is_required(self, group: Group) -> Bool { not @waived.has(group) }
+
+pub fn Rollout.set_required(edit self, group: Group, is_required: Bool) {
+  claim @is_required(group) == is_required
+  claim every other: Group {
+    other == group or @is_required(other) == old @is_required(other)
+  }
+
+  claim identical(self, Rollout { ..old self, waived: @waived })
+
+  @waived.retain(other => other != group)
+  if not is_required { @waived.push(group) }
+}
+
+// The advice that the page shows. It has no parameters, so it can't be given the wrong ones.
+pub fn Rollout.advice(self) -> Advice {
+  claim identical(result, advice.advise(@ledger, @stage, @waived))
+
+  // Widening is never advised while a required group has too few samples.
+  claim every group: Group {
+    spec (baseline, canary) = (@ledger.pair(group).baseline, @ledger.pair(group).canary)
+    if result is :widen and @is_required(group) {
+      baseline.successes + baseline.errors >= @stage.samples_needed
+        and canary.successes + canary.errors >= @stage.samples_needed
+    }
+  }
+
+  // Any group that's clearly worse means reverting.
+  claim every group: Group {
+    spec errors = compare.errors(@ledger.pair(group))
+    spec missing = compare.missing_reports(@ledger.pair(group))
+    if errors?.reading() == :worse or missing?.reading() == :worse { result is :revert(_) }
+  }
+
+  advice.advise(@ledger, @stage, @waived)
+}
 
 // What a rate card shows: a comparison for each minute so far.
 pub fn Rollout.series(self, measure: Measure) -> List<Comparison?> {
@@ -87,6 +124,9 @@ pub fn Rollout.series(self, measure: Measure) -> List<Comparison?> {
 
 pub fn Rollout.run_minute(edit self) {
   claim if old @can_wait() { @minute() == old @minute() + 1 } else { identical(self, old self) }
+
+  // Time passing makes none of the engineer's decisions.
+  claim @stage == old @stage and @waived == old @waived and @ending == old @ending
 
   if not @can_wait() { return }
 
@@ -116,8 +156,17 @@ pub fn Rollout.run_minute(edit self) {
 pub fn Rollout.widen(edit self) {
   claim if old @is_over() { identical(self, old self) }
 
-  // Widening never wipes out the evidence against a canary.
-  claim identical(@ledger, old @ledger)
+  // Widening never wipes out the evidence against a canary, or waives a group.
+  claim identical(self, Rollout { ..old self, stage: @stage, ending: @ending })
+
+  // It goes one stage at a time, and ships only from the last.
+  claim if not old @is_over() {
+    if old @stage == :last {
+      @ending == :shipped
+    } else {
+      Int(@stage) == Int(old @stage) + 1 and not @is_over()
+    }
+  }
 
   if @is_over() { return }
   if @stage.next() is some(next) { @stage = next } else { @ending = :shipped }

@@ -86,7 +86,7 @@ view Cell(row: Row, field: Str, reach: F64) {
     else => <input
       type="checkbox"
       aria-label="Require {row.name}"
-      checked={not session.waived.has(row.group)}
+      checked={session.current.is_required(row.group)}
       disabled={session.current.is_over()}
       on.change={session.set_required(row.group, checked)}
     />

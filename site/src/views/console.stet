@@ -92,9 +92,10 @@ view Choices() {
 action widen() {
   skip if running
 
-  if session.latest_advice is not :widen {
+  advised = session.current.advice()
+  if advised is not :widen {
     session.pause()
-    detail = reason(session.latest_advice, session.current)
+    detail = reason(advised, session.current)
     is_sure = await dialog.confirm(
       "Widen against the advice?",
       detail: detail,
