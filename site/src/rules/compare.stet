@@ -1,6 +1,8 @@
 // Compares the two versions: within one group, over all traffic, and at the same mix of users.
-import ./counts { Ledger, Pair, Tally }
-import ./groups { Group }
+import ./counts { Ledger, Pair, Tally, Version }
+import ./groups { Group, group_count }
+
+part proofs/reweighting
 
 // A margin is this many standard errors. The usual two would raise a false alarm in most rollouts,
 // since 25 comparisons are looked at every minute.
@@ -83,6 +85,10 @@ pub fn missing_reports(pair: Pair) -> Comparison? {
 pub fn overall(ledger: Ledger) -> Comparison? { errors(ledger.total) }
 
 fn comparable_requests(pair: Pair) -> Int {
+  // Users whose reports went missing count too, so an outage doesn't shrink a group's weight.
+  spec has_both = pair.baseline.samples() > 0 and pair.canary.samples() > 0
+  claim result == if has_both { pair.baseline.requests() + pair.canary.requests() } else { 0 }
+
   if pair.fewest_samples() > 0 { pair.requests() } else { 0 }
 }
 
@@ -97,13 +103,41 @@ fn Estimate.add_weighted(edit self, part: Estimate, share: F64) {
   @variance += share * share * part.variance
 }
 
+spec fn is_compared(ledger: Ledger, group: Group) -> Bool {
+  ledger.pair(group).baseline.samples() > 0 and ledger.pair(group).canary.samples() > 0
+}
+
+spec fn plain_rate(tally: Tally) -> F64 { F64(tally.errors) / F64(tally.samples()) }
+
+// Adds up weight times error rate, over the first `count` groups.
+spec fn weighted_rate(ledger: Ledger, version: Version, count: Int) -> F64 {
+  require 0 <= count <= group_count
+
+  if count == 0 { return 0.0 }
+  group = Group.all[count - 1]
+  earlier = weighted_rate(ledger, version, count - 1)
+  if not is_compared(ledger, group) { return earlier }
+  earlier + weight(ledger, group) * plain_rate(ledger.pair(group).side(version))
+}
+
 // The error rate that each version would have if both served the same mix of users.
 pub fn same_mix(ledger: Ledger) -> Comparison? {
-  measured = Group.all.filter(group => ledger.pair(group).fewest_samples() > 0)
-  if measured.is_empty() { return none }
+  claim (result is none) == every group: Group { not is_compared(ledger, group) }
+
+  // Both versions get the same weights.
+  claim if result is some(found) {
+    identical(found.baseline, weighted_rate(ledger, :baseline, group_count))
+      and identical(found.canary, weighted_rate(ledger, :canary, group_count))
+  }
+
+  if Group.all.all(group => ledger.pair(group).fewest_samples() == 0) { return none }
 
   var baseline = Estimate {}, canary = Estimate {}
-  for group in measured {
+  for at, group in Group.all {
+    invariant identical(baseline.rate, weighted_rate(ledger, :baseline, at))
+    invariant identical(canary.rate, weighted_rate(ledger, :canary, at))
+
+    if ledger.pair(group).fewest_samples() == 0 { continue }
     share = weight(ledger, group)
     baseline.add_weighted(try error_rate(ledger.pair(group).baseline), share)
     canary.add_weighted(try error_rate(ledger.pair(group).canary), share)

@@ -32,6 +32,25 @@ test "at the same mix, that canary is clearly worse" {
   expect found.reading() == :worse
 }
 
+// The proof allows for rounding, but there's none here.
+test "equal rates give no gap at all, under any skew or loss" (
+  groups: [(u8, u8, u8, u8, u16); 12],
+) {
+  var ledger = Ledger()
+  for at, (failed, worked, on_baseline, on_canary, missing) in groups {
+    ledger.record(Group.all[at], Pair {
+      baseline: Tally { successes: Int(worked) * on_baseline, errors: Int(failed) * on_baseline },
+      canary: Tally {
+        successes: Int(worked) * on_canary,
+        errors: Int(failed) * on_canary,
+        missing,
+      },
+    })
+  }
+
+  if same_mix(ledger) is some(found) { expect found.gap() == 0.0 and found.reading() == :unclear }
+}
+
 test "a group with no canary samples is left out of the mix for both versions" {
   var ledger = skewed_ledger()
   ledger.record(:phone_asia_fast, Pair {

@@ -31,6 +31,7 @@ pub type Rollout {
   pub readonly ending: Ending? = none,
   hurt_by_group: List<Int>,
 }
+  claim @history.size <= window_minutes
   // Each user who has arrived is counted exactly once, and in their own group.
   claim @ledger.total.requests() == @history.size * traffic.users_a_minute
   claim every group: Group {
@@ -47,6 +48,11 @@ pub type Rollout {
     spec canary = @ledger.pair(group).canary
     0 <= @hurt_by_group[Int(group)] <= canary.errors + canary.missing
   }
+
+// The proofs about the reweighting bound the counts, and that leaves no rollout out.
+pub proof fn every_rollout_is_within_bounds(rollout: Rollout) {
+  claim compare.is_within_bounds(rollout.ledger)
+}
 
 pub fn Rollout.new(scenario: Scenario) -> Rollout {
   claim result.minute() == opening_minutes and not result.is_over()
