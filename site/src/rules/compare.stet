@@ -2,6 +2,7 @@
 import ./counts { Ledger, Pair, Tally, Version }
 import ./groups { Group, group_count }
 
+part proofs/margins
 part proofs/reweighting
 
 // A margin is this many standard errors. The usual two would raise a false alarm in most rollouts,
@@ -11,11 +12,25 @@ pub const standard_errors = 3.5
 // A rate from 0 to 1, and how unsure it is.
 pub data Estimate { rate: F64 = 0.0, variance: F64 = 0.0 }
 
+// A rate is least sure at one half, where its variance is a quarter divided by the count.
+spec fn is_as_sure_as(count: Int, variance: F64) -> Bool {
+  0.0 <= variance <= 0.2501
+    and (count < 200 or variance <= 0.2501 / 200.0)
+    and (count < 1000 or variance <= 0.2501 / 1000.0)
+    and (count < 3000 or variance <= 0.2501 / 3000.0)
+    and (count < 6000 or variance <= 0.2501 / 6000.0)
+}
+
 fn estimate(hits: Int, out_of: Int) -> Estimate? {
   require 0 <= hits <= out_of
 
-  // These rough bounds are all that the proof about a badly broken group needs.
-  claim if result is some(found) and out_of >= 200 { 0.0 <= found.variance <= 0.006 }
+  // The proofs of what's clearly worse rest on these bounds.
+  claim if result is some(found) { is_as_sure_as(out_of, found.variance) }
+  claim if result is some(found) and out_of <= most_requests { found.variance >= 1e-22 }
+  claim if result is some(found) and out_of >= 6000 {
+    found.variance <= (found.rate + 0.0004) / 6000.0
+  }
+
   claim if result is some(found) and 10 * hits <= out_of { 0.0 <= found.rate <= 0.101 }
   claim if result is some(found) and 2 * hits >= out_of { 0.499 <= found.rate <= 1.001 }
 
@@ -26,7 +41,11 @@ fn estimate(hits: Int, out_of: Int) -> Estimate? {
   prove 0.0 <= F64(hits) <= F64(out_of)
   prove F64(hits) + 2.0 <= F64(out_of) + 4.0
   prove 0.0 <= smoothed <= 1.0
-  prove 0.0 <= smoothed * (1.0 - smoothed) <= 1.01
+  prove (smoothed - 0.5) * (smoothed - 0.5) >= 0.0
+  prove smoothed * (1.0 - smoothed) + (smoothed - 0.5) * (smoothed - 0.5) <= 0.250001
+  prove 0.0 <= smoothed * (1.0 - smoothed) <= 0.25001
+  prove if out_of <= most_requests { 1e-7 <= smoothed <= 1.0 - 1e-7 }
+  prove if out_of >= 6000 { smoothed <= F64(hits) / F64(out_of) + 0.00035 }
   Estimate { rate: F64(hits) / F64(out_of), variance: smoothed * (1.0 - smoothed) / F64(out_of) }
 }
 

@@ -68,6 +68,21 @@ test "missing reports have a rate of their own, and stay out of the error rate" 
   expect missing_reports(pair)?.canary == 0.8
 }
 
+// Rates near a half have the widest margins, so the proved gaps can't be a point smaller.
+test "at worst, each stage's samples need a gap of 18, 8, 5 and 4 points" {
+  (count, points) = each((200, 18), (1000, 8), (3000, 5), (6000, 4))
+  gap = each(points - 1, points)
+  (low, high) = (count * (100 - gap) / 200, count * (100 + gap) / 200)
+  expected = if gap == points { Reading.worse } else { :unclear }
+  loud = Pair { baseline: failing(low, count), canary: failing(high, count) }
+  quiet = Pair {
+    baseline: Tally { successes: count - low, missing: low },
+    canary: Tally { successes: count - high, missing: high },
+  }
+
+  expect errors(loud)?.reading() == expected and missing_reports(quiet)?.reading() == expected
+}
+
 test "a handful of samples is clear neither way" {
   canary = each(failing(1, 1), failing(2, 2), failing(0, 20))
   expect errors(Pair { baseline: failing(500, 10_000), canary })?.reading() == :unclear

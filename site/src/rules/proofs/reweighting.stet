@@ -74,14 +74,15 @@ proof fn shares_add(so_far: F64, count: Int, earlier: Int, own: Int, whole: Int)
 }
 
 // The proofs below multiply two counts, so they need a bound. No rollout comes near it.
-const most_requests = 1_000_000_000
+pub const most_requests = 10_000_000
+const largest_factor = 1_000_000_000
 
 pub spec fn is_within_bounds(ledger: Ledger) -> Bool {
   every group: Group { ledger.pair(group).requests() <= most_requests }
 }
 
 // This compares two error rates as exact fractions, however many samples each has.
-spec fn fails_no_more_often(one: Tally, other: Tally) -> Bool {
+pub spec fn fails_no_more_often(one: Tally, other: Tally) -> Bool {
   one.errors * other.samples() <= other.errors * one.samples()
 }
 
@@ -171,8 +172,8 @@ proof fn terms_keep_their_order(
 }
 
 proof fn fractions_keep_their_order(low: Int, low_of: Int, high: Int, high_of: Int) {
-  require 0 <= low <= low_of and 0 < low_of <= most_requests
-  require 0 <= high <= high_of and 0 < high_of <= most_requests
+  require 0 <= low <= low_of and 0 < low_of <= largest_factor
+  require 0 <= high <= high_of and 0 < high_of <= largest_factor
   require low * high_of <= high * low_of
 
   spec (low_rate, high_rate) = (F64(low) / F64(low_of), F64(high) / F64(high_of))
@@ -201,8 +202,8 @@ proof fn quotients_keep_their_order(low: F64, low_of: F64, high: F64, high_of: F
 spec fn is_roughly_at_most(low: F64, high: F64) -> Bool { low <= high * 1.000000000000004 + 1e-20 }
 
 proof fn products_keep_their_order(a: Int, b: Int, c: Int, d: Int) {
-  require 0 <= a <= most_requests and 0 <= b <= most_requests
-  require 0 <= c <= most_requests and 0 <= d <= most_requests
+  require 0 <= a <= largest_factor and 0 <= b <= largest_factor
+  require 0 <= c <= largest_factor and 0 <= d <= largest_factor
   require a * b <= c * d
   claim is_roughly_at_most(F64(a) * F64(b), F64(c) * F64(d))
 
@@ -212,7 +213,7 @@ proof fn products_keep_their_order(a: Int, b: Int, c: Int, d: Int) {
 }
 
 proof fn a_product_barely_rounds(a: Int, b: Int, product: Int) {
-  require 0 <= a <= most_requests and 0 <= b <= most_requests and product == a * b
+  require 0 <= a <= largest_factor and 0 <= b <= largest_factor and product == a * b
   claim (F64(a) * F64(b) - F64(product)).abs() <= F64(product) * 1e-15 + 1e-30
 }
 

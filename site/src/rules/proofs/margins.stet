@@ -1,0 +1,168 @@
+// What "clearly worse" is proved to mean. It's stated in whole numbers, so that no slip in the
+// statistics can excuse a broken canary or frame a healthy one.
+part of compare
+
+// With this many of each version, a gap of this many percentage points is always clear.
+pub spec fn is_beyond_luck(count: Int, points: Int) -> Bool {
+  (count >= 200 and points == 18)
+    or (count >= 1000 and points == 8)
+    or (count >= 3000 and points == 5)
+    or (count >= 6000 and points == 4)
+}
+
+// As exact fractions, the first is at least so many percentage points above the second.
+spec fn is_ahead_by(points: Int, high: Int, high_of: Int, low: Int, low_of: Int) -> Bool {
+  100 * high * low_of >= (100 * low + points * low_of) * high_of
+}
+
+pub spec fn errors_are_up_by(points: Int, pair: Pair) -> Bool {
+  (canary, baseline) = (pair.canary, pair.baseline)
+  is_ahead_by(points, canary.errors, canary.samples(), baseline.errors, baseline.samples())
+}
+
+pub spec fn silence_is_up_by(points: Int, pair: Pair) -> Bool {
+  (canary, baseline) = (pair.canary, pair.baseline)
+  is_ahead_by(points, canary.missing, canary.requests(), baseline.missing, baseline.requests())
+}
+
+pub proof fn a_wide_gap_in_errors_is_clearly_worse(pair: Pair, points: Int) {
+  require pair.requests() <= most_requests
+  require is_beyond_luck(pair.fewest_samples(), points) and errors_are_up_by(points, pair)
+  claim errors(pair)?.reading() == :worse
+
+  spec (canary, baseline) = (pair.canary, pair.baseline)
+  a_wide_gap_is_clear(points, canary.errors, canary.samples(), baseline.errors, baseline.samples())
+}
+
+// This counts requests and not samples, so it covers a canary that never reports at all.
+pub proof fn a_wide_gap_in_silence_is_clearly_worse(pair: Pair, points: Int) {
+  require pair.requests() <= most_requests
+  require is_beyond_luck(min(pair.baseline.requests(), pair.canary.requests()), points)
+  require silence_is_up_by(points, pair)
+  claim missing_reports(pair)?.reading() == :worse
+
+  spec (canary, baseline) = (pair.canary, pair.baseline)
+  a_wide_gap_is_clear(
+    points,
+    canary.missing,
+    canary.requests(),
+    baseline.missing,
+    baseline.requests(),
+  )
+}
+
+// Where the old version loses at most 1% of its reports, a canary that loses 2% stands out.
+pub proof fn a_small_crash_is_clear_without_an_outage(pair: Pair) {
+  require pair.baseline.requests() >= 6000 and pair.canary.requests() >= 6000
+  require pair.requests() <= most_requests
+  require 100 * pair.baseline.missing <= pair.baseline.requests()
+  require 50 * pair.canary.missing >= pair.canary.requests()
+  claim missing_reports(pair)?.reading() == :worse
+
+  spec (canary, baseline) = (pair.canary, pair.baseline)
+  fractions_keep_their_order(baseline.missing, baseline.requests(), 1, 100)
+  fractions_keep_their_order(1, 50, canary.missing, canary.requests())
+  if missing_rate(baseline) is some(low) and missing_rate(canary) is some(high) {
+    a_doubled_small_rate_is_clear(low, high)
+  }
+}
+
+// A canary that's no worse stays in the lower half of its margin, so it isn't even suspected.
+pub proof fn a_canary_that_is_no_worse_is_never_blamed(pair: Pair) {
+  require pair.requests() <= most_requests
+
+  spec (canary, baseline) = (pair.canary, pair.baseline)
+  claim if errors(pair) is some(found) and fails_no_more_often(canary, baseline) {
+    is_well_inside_margin(found)
+  }
+
+  claim if missing_reports(pair) is some(found) and loses_no_more_often(canary, baseline) {
+    is_well_inside_margin(found)
+  }
+
+  no_gap_is_never_clear(canary.errors, canary.samples(), baseline.errors, baseline.samples())
+  no_gap_is_never_clear(canary.missing, canary.requests(), baseline.missing, baseline.requests())
+}
+
+pub spec fn loses_no_more_often(one: Tally, other: Tally) -> Bool {
+  one.missing * other.requests() <= other.missing * one.requests()
+}
+
+pub spec fn is_well_inside_margin(found: Comparison) -> Bool {
+  1e-13 <= found.margin <= 10.0 and -1.0 <= found.gap() <= 1e-14
+}
+
+proof fn no_gap_is_never_clear(low: Int, low_of: Int, high: Int, high_of: Int) {
+  require 0 <= low <= low_of <= most_requests and 0 <= high <= high_of <= most_requests
+  claim if estimate(low, low_of) is some(canary) and estimate(high, high_of) is some(baseline) {
+    if low * high_of <= high * low_of { is_well_inside_margin(Comparison(baseline, canary)) }
+  }
+
+  if estimate(low, low_of) is some(canary) and estimate(high, high_of) is some(baseline) {
+    if low * high_of <= high * low_of {
+      fractions_keep_their_order(low, low_of, high, high_of)
+      a_margin_is_never_zero(baseline, canary)
+    }
+  }
+}
+
+proof fn a_margin_is_never_zero(baseline: Estimate, canary: Estimate) {
+  require 1e-22 <= baseline.variance <= 0.26 and 1e-22 <= canary.variance <= 0.26
+  claim 1e-13 <= Comparison(baseline, canary).margin <= 10.0
+}
+
+proof fn a_doubled_small_rate_is_clear(low: Estimate, high: Estimate) {
+  require 0.0 <= low.rate <= 0.01001 and 0.01999 <= high.rate <= 1.0
+  require 0.0 <= low.variance <= (low.rate + 0.0004) / 6000.0
+  require 0.0 <= high.variance <= (high.rate + 0.0004) / 6000.0
+  claim Comparison(low, high).reading() == :worse
+
+  spec margin = Comparison(low, high).margin
+  prove if high.rate <= 0.03 { margin <= 0.0095 }
+  prove if high.rate <= 0.1 { margin <= 0.019 }
+  prove margin <= 0.05
+}
+
+proof fn a_wide_gap_is_clear(points: Int, high: Int, high_of: Int, low: Int, low_of: Int) {
+  require 0 <= low <= low_of <= most_requests and 0 <= high <= high_of <= most_requests
+  require is_beyond_luck(min(low_of, high_of), points)
+  require is_ahead_by(points, high, high_of, low, low_of)
+  claim estimate(low, low_of) is some(baseline)
+    and estimate(high, high_of) is some(canary)
+    and Comparison(baseline, canary).reading() == :worse
+
+  rates_keep_their_gap(points, high, high_of, low, low_of)
+  if estimate(low, low_of) is some(baseline) and estimate(high, high_of) is some(canary) {
+    a_margin_is_narrower(points, min(low_of, high_of), baseline, canary)
+  }
+}
+
+proof fn a_margin_is_narrower(points: Int, count: Int, baseline: Estimate, canary: Estimate) {
+  require is_beyond_luck(count, points)
+  require is_as_sure_as(count, baseline.variance) and is_as_sure_as(count, canary.variance)
+  claim Comparison(baseline, canary).margin < F64(points) / 100.0 - 1e-9
+}
+
+proof fn rates_keep_their_gap(points: Int, high: Int, high_of: Int, low: Int, low_of: Int) {
+  require 0 <= low <= low_of <= most_requests and 0 <= high <= high_of <= most_requests
+  require low_of > 0 and high_of > 0 and 0 <= points <= 100
+  require is_ahead_by(points, high, high_of, low, low_of)
+  claim F64(high) / F64(high_of) - F64(low) / F64(low_of) >= F64(points) / 100.0 - 1e-9
+
+  spec (raised, raised_of) = (100 * low + points * low_of, 100 * low_of)
+  prove raised * high_of <= raised_of * high_of
+  fractions_keep_their_order(raised, raised_of, high, high_of)
+  a_share_is_at_most_one(low, low_of)
+  points_add(points, low, low_of, raised, raised_of)
+}
+
+proof fn points_add(points: Int, low: Int, low_of: Int, raised: Int, raised_of: Int) {
+  require 0 <= low <= low_of <= most_requests and low_of > 0 and 0 <= points <= 100
+  require raised == 100 * low + points * low_of
+    and raised_of == 100 * low_of
+    and 0 <= raised <= raised_of
+  claim (F64(raised) / F64(raised_of) - F64(low) / F64(low_of) - F64(points) / 100.0).abs() <= 1e-12
+
+  a_share_is_at_most_one(low, low_of)
+  a_share_is_at_most_one(raised, raised_of)
+}
