@@ -27,6 +27,16 @@ pub fn finding(pair: Pair, stage: Stage) -> Finding {
   :no_harm_seen
 }
 
+// `advise` claims to widen when every group shows no harm, and this says that groups do show that.
+pub proof fn a_healthy_group_shows_no_harm(pair: Pair, stage: Stage) {
+  require pair.fewest_samples() >= stage.samples_needed and pair.requests() <= compare.most_requests
+  require compare.fails_no_more_often(pair.canary, pair.baseline)
+  require compare.loses_no_more_often(pair.canary, pair.baseline)
+  claim finding(pair, stage) == :no_harm_seen
+
+  compare.a_canary_that_is_no_worse_is_never_blamed(pair)
+}
+
 pub type Fault = errors_in(List<Group>) | silence_in(List<Group>) | errors_at_same_mix
 pub type Doubt = too_few_in(List<Group>) | suspect_in(List<Group>) | could_be_worse
 pub type Advice = widen | wait(Doubt) | revert(Fault)

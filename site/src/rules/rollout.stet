@@ -110,6 +110,32 @@ pub fn Rollout.advice(self) -> Advice {
   advice.advise(@ledger, @stage, @waived)
 }
 
+// The harm that the advice must never do, in numbers that don't come from the code.
+pub proof fn a_harmed_group_is_never_widened(rollout: Rollout, group: Group) {
+  require rollout.advice() is :widen and rollout.is_required(group)
+
+  spec pair = rollout.ledger.pair(group)
+  spec bar = match rollout.stage {
+    :first => (200, 18)
+    :second => (1000, 8)
+    :third => (3000, 5)
+    :last => (6000, 4)
+  }
+
+  spec (samples, points) = (bar.0, bar.1)
+  claim pair.baseline.samples() >= samples and pair.canary.samples() >= samples
+  claim not compare.errors_are_up_by(points, pair) and not compare.silence_is_up_by(points, pair)
+
+  every_rollout_is_within_bounds(rollout)
+  if compare.errors_are_up_by(points, pair) {
+    compare.a_wide_gap_in_errors_is_clearly_worse(pair, points)
+  }
+
+  if compare.silence_is_up_by(points, pair) {
+    compare.a_wide_gap_in_silence_is_clearly_worse(pair, points)
+  }
+}
+
 // What a rate card shows: a comparison for each minute so far.
 pub fn Rollout.series(self, measure: Measure) -> List<Comparison?> {
   claim result.size == @minute()
