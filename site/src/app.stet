@@ -56,14 +56,14 @@ view Trap() {
   var is_open = false
 
   <div class="trap">
-    if session.is_sealed {
-      <Sealed/>
-    } else {
+    if session.setup is some(planted) {
       <button class="unfold" aria-expanded={@is_open} on.click={@is_open = not @is_open}>
         "Plant your own bug or skew"
         <Icon name={if @is_open { icons.chevron_up } else { icons.chevron_down }}/>
       </button>
-      <div class.folded={not @is_open}><Setup/></div>
+      <div class.folded={not @is_open}><Setup planted={planted}/></div>
+    } else {
+      <Sealed/>
     }
   </div>
 }

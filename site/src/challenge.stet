@@ -3,12 +3,13 @@ import browser
 import router
 import widgets/toasts
 import ./rules/link_code
+import ./rules/scenario { Scenario }
 import ./session
 
-pub action copy_link() {
+pub action copy_link(planted: Scenario) {
   skip if running
 
-  code = link_code.encode(session.current.scenario)
+  code = link_code.encode(planted)
   if await Clipboard.write("{window.origin}{window.location.pathname}?mystery={code}") {
     toasts.show("Link copied. It opens this setup as a mystery.", kind: :success)
   } else {

@@ -11,10 +11,11 @@ pub const minutes_in_a_skip = 30
 
 pub var current = Rollout(Story.hidden_bug.scenario())
 pub var is_running = false
-pub var is_mystery = false
 
 pub live latest_advice = @current.advice()
-pub live is_sealed = @is_mystery and not @current.is_over()
+
+// What was planted, or none while that's sealed.
+pub live setup = @current.unsealed_truth()?.scenario
 
 task clock {
   run while @is_running
@@ -40,8 +41,7 @@ table is_news(before: Advice, after: Advice) -> Bool {
 }
 
 pub fn start(planted: Scenario, as_mystery: Bool = false) {
-  @is_mystery = as_mystery
-  @current = Rollout(planted)
+  @current = Rollout(planted, is_mystery: as_mystery)
   pause()
 }
 

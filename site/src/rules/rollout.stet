@@ -7,6 +7,7 @@ import ./groups { Group, group_count }
 import ./scenario { Scenario }
 import ./stages { Stage }
 import ./traffic
+import ./truth { Truth }
 
 // A rollout opens with a little traffic already measured, so there's always something to look at.
 pub const opening_minutes = 3
@@ -22,13 +23,15 @@ pub data Snapshot { stage: Stage, overall: Comparison?, same_mix: Comparison? }
 // The two ways to compare the versions over all the groups.
 pub type Measure = overall | same_mix
 
+// The private fields are a mystery's secret. Other files get them only from `unsealed_truth`.
 pub type Rollout {
-  pub readonly scenario: Scenario,
+  pub readonly is_mystery: Bool,
   pub readonly stage: Stage = :first,
   pub readonly ledger: Ledger,
   pub readonly history: List<Snapshot> = [],
   pub readonly waived: List<Group> = [],
   pub readonly ending: Ending? = none,
+  scenario: Scenario,
   hurt_by_group: List<Int>,
 }
   claim @history.size <= window_minutes
@@ -54,11 +57,13 @@ pub proof fn every_rollout_is_within_bounds(rollout: Rollout) {
   claim compare.is_within_bounds(rollout.ledger)
 }
 
-pub fn Rollout.new(scenario: Scenario) -> Rollout {
+pub fn Rollout.new(scenario: Scenario, is_mystery: Bool = false) -> Rollout {
   claim result.minute() == opening_minutes and not result.is_over()
   claim result.stage == :first and result.waived.is_empty()
+  claim result.is_mystery == is_mystery
 
-  var rollout = Rollout { scenario, ledger: Ledger(), hurt_by_group: List.filled(group_count, 0) }
+  hurt_by_group = List.filled(group_count, 0)
+  var rollout = Rollout { is_mystery, ledger: Ledger(), scenario, hurt_by_group }
   for _ in 0..opening_minutes { rollout.run_minute() }
   rollout
 }
@@ -66,10 +71,32 @@ pub fn Rollout.new(scenario: Scenario) -> Rollout {
 pub fn Rollout.minute(self) -> Int { @history.size }
 pub fn Rollout.is_over(self) -> Bool { @ending is not none }
 pub fn Rollout.can_wait(self) -> Bool { not @is_over() and @minute() < window_minutes }
-pub fn Rollout.hurt_in(self, group: Group) -> Int { @hurt_by_group[Int(group)] }
-pub fn Rollout.hurt(self) -> Int { @hurt_by_group.sum() }
+
+pub fn Rollout.unsealed_truth(self) -> Truth? {
+  claim (result is none) == (@is_mystery and @ending is none)
+
+  if @is_mystery and not @is_over() { return none }
+  Truth { scenario: @scenario, hurt_by_group: @hurt_by_group }
+}
+
+// Whatever a sealed mystery is asked, another secret would give the same answer. A new public
+// method that reads a Rollout needs a line here.
+pub proof fn a_sealed_mystery_gives_nothing_away(one: Rollout, other: Rollout) {
+  require one.is_mystery and other.is_mystery and one.ending is none and other.ending is none
+  require identical(one.ledger, other.ledger) and identical(one.history, other.history)
+  require one.stage == other.stage and one.waived == other.waived
+  claim identical(one.unsealed_truth(), other.unsealed_truth())
+  claim identical(one.advice(), other.advice())
+  claim every measure: Measure { identical(one.series(measure), other.series(measure)) }
+  claim every group: Group { one.is_required(group) == other.is_required(group) }
+  claim one.minute() == other.minute() and one.can_wait() == other.can_wait()
+  claim one.is_over() == other.is_over()
+}
 
 pub fn Rollout.hurt_each_hour_after(self) -> Int {
+  // This gives nothing away while a mystery is sealed.
+  claim if not @is_over() { result == 0 }
+
   if @ending == :shipped { traffic.hurt_an_hour(@scenario) } else { 0 }
 }
 
@@ -159,6 +186,7 @@ pub fn Rollout.run_minute(edit self) {
 
   // Time passing makes none of the engineer's decisions.
   claim @stage == old @stage and @waived == old @waived and @ending == old @ending
+  claim @is_mystery == old @is_mystery
 
   if not @can_wait() { return }
 

@@ -57,5 +57,7 @@ test "users whose canary crashed are hurt, and none of them is a success" {
   rollout = Rollout(Scenario { bug: Bug { users, percent: 100, symptom: :crash } })
   canary = rollout.ledger.pair(:phone_europe_fast).canary
   expect canary.successes == 0 and canary.missing > 150
-  expect rollout.hurt_in(:phone_europe_fast) == canary.missing and rollout.hurt() == canary.missing
+  revealed = rollout.unsealed_truth() else panic("it isn't a mystery")
+  expect revealed.hurt_in(:phone_europe_fast) == canary.missing
+    and revealed.hurt() == canary.missing
 }

@@ -3,7 +3,7 @@ import icons { Icon }
 import ../rules/groups { Group }
 import ../rules/replay { replay }
 import ../rules/rollout { Ending, Rollout }
-import ../rules/scenario { Scenario }
+import ../rules/truth { Truth }
 import ../session
 import ./truth_words { describe_bug, describe_outage, describe_skew }
 
@@ -14,8 +14,12 @@ table judge(ending: Ending?, has_bug: Bool) -> (Str, Literal) {
   _              | false => ("You reverted a healthy release.", "tone-doubt")
 }
 
+fn truth_of(run: Rollout) -> Truth {
+  run.unsealed_truth() else panic("a rollout that's over is unsealed")
+}
+
 pub view Debrief() {
-  live planted = session.current.scenario
+  live planted = truth_of(session.current).scenario
   live advised = replay(@planted, :follow_advice)
   live trusting = replay(@planted, :trust_overall_rate)
 
@@ -30,7 +34,7 @@ pub view Debrief() {
         <Icon name={icons.rotate_ccw}/>"Run it again"
       </button>
     </header>
-    <Truth planted={@planted}/>
+    <WhatHappened revealed={truth_of(own)}/>
     <div class="outcomes">
       <Outcome title="Your rollout" run={own} most_hurt={most_hurt}/>
       <Outcome title="Following the advice" run={@advised} most_hurt={most_hurt}/>
@@ -43,8 +47,9 @@ pub view Debrief() {
   </section>
 }
 
-view Truth(planted: Scenario) {
-  victims = Group.all.filter(group => session.current.hurt_in(group) > 0)
+view WhatHappened(revealed: Truth) {
+  planted = revealed.scenario
+  victims = Group.all.filter(group => revealed.hurt_in(group) > 0)
 
   <dl class="truth">
     <dt>"Bug"</dt><dd>{describe_bug(planted.bug)}</dd>
@@ -55,7 +60,7 @@ view Truth(planted: Scenario) {
       if victims.is_empty() { "Nobody, during the rollout." }
       for group in victims {
         <span class="verdict tone-bad">
-          "{group.label()}: {session.current.hurt_in(group).with_commas()}"
+          "{group.label()}: {revealed.hurt_in(group).with_commas()}"
         </span>
       }
     </dd>
@@ -63,11 +68,12 @@ view Truth(planted: Scenario) {
 }
 
 // The users hurt during a rollout and in the hour after it.
-fn toll(run: Rollout) -> Int { run.hurt() + run.hurt_each_hour_after() }
+fn toll(run: Rollout) -> Int { truth_of(run).hurt() + run.hurt_each_hour_after() }
 
 view Outcome(title: Str, run: Rollout, most_hurt: Int) {
-  (_, tone) = judge(run.ending, run.scenario.bug.percent > 0)
+  (_, tone) = judge(run.ending, truth_of(run).scenario.bug.percent > 0)
   ending = if run.ending == :shipped { "Shipped" } else { "Reverted" }
+  hurt = truth_of(run).hurt()
   hourly = run.hurt_each_hour_after()
   percent_for_a_user = 100.0 / F64(max(most_hurt, 1))
 
@@ -75,14 +81,11 @@ view Outcome(title: Str, run: Rollout, most_hurt: Int) {
     <h3>{title}</h3>
     <p class="ending">"{ending} at minute {run.minute()}"</p>
     <p>
-      <strong>{run.hurt().with_commas()}</strong>
-      if run.hurt() == 1 { " user hurt" } else { " users hurt" }
+      <strong>{hurt.with_commas()}</strong>
+      if hurt == 1 { " user hurt" } else { " users hurt" }
     </p>
     <div class="toll">
-      <span
-        class="during"
-        style.width="{(F64(run.hurt()) * percent_for_a_user).round_to(2)}%"
-      ></span>
+      <span class="during" style.width="{(F64(hurt) * percent_for_a_user).round_to(2)}%"></span>
       <span class="after" style.width="{(F64(hourly) * percent_for_a_user).round_to(2)}%"></span>
     </div>
     <p class="note" class.ongoing={hourly > 0}>

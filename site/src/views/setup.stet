@@ -5,9 +5,7 @@ import ../rules/groups { Connection, Device, Region, Segment }
 import ../rules/scenario { Bug, Outage, Scenario, Skew }
 import ../session
 
-pub view Setup() {
-  planted = session.current.scenario
-
+pub view Setup(planted: Scenario) {
   <aside class="panel setup" aria-label="Set the trap">
     <div class="intro">
       <h2>"Set the trap"</h2>
@@ -24,7 +22,7 @@ pub view Setup() {
       <button class="small" on.click={session.start(planted.with_next_seed())}>
         <Icon name={icons.dices}/>"Reroll"
       </button>
-      <button class="small share" on.click={challenge.copy_link()}>
+      <button class="small share" on.click={challenge.copy_link(planted)}>
         <Icon name={icons.link}/>"Copy a link to challenge a friend"
       </button>
     </footer>

@@ -7,14 +7,14 @@ pub view StoryPicker() {
       <Card
         title={story.title}
         summary={story.summary}
-        is_chosen={not session.is_mystery and session.current.scenario == story.scenario()}
+        is_chosen={not session.current.is_mystery and session.setup == story.scenario()}
         on.choose={session.start(story.scenario())}
       />
     }
     <Card
       title="Mystery"
       summary="A secret setup. Would you ship it?"
-      is_chosen={session.is_mystery}
+      is_chosen={session.current.is_mystery}
       on.choose={session.start_mystery()}
     />
   </div>
