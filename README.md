@@ -28,11 +28,26 @@ The margins that decide "clearly" in closer cases, and the reweighting, are only
 
 Everything that the page draws is only tested, and so are the randomness of the traffic, the number of users hurt, the replays and the links.
 
+## Where the advice can be wrong
+
+The rules are about what was measured, and the measurements can miss a bug. In a trial, the advice reverted 2 of 400 healthy rollouts, and shipped a 1% bug in one of the smallest groups 21 times in 100.
+
+**An outage can hide a crash.** A silent crash shows only as extra missing reports, and an outage makes their number far noisier. The advice reverts when the rise is clear, but doesn't wait until a rise is ruled out. This is how often following it shipped the crash on the seeds 0 to 29, with both planted in Desktop · Europe · Slow:
+
+| Silent crash | No outage | 10% outage | 20% outage | 50% outage |
+|-|-:|-:|-:|-:|
+| 2% | 0 | 4 | 19 | 24 |
+| 3% | 0 | 0 | 1 | 15 |
+| 5% | 0 | 0 | 0 | 1 |
+| 8% | 0 | 0 | 0 | 0 |
+
+Under a 50% outage, a 2% crash typically needs about 66,000 requests on each version to be clear. That's nearly 150 of the 180 minutes, with half of that group on the canary. A Mystery can deal such a case: of the 6,023 that have a bug, the advice ships 6, each a crash under an outage.
+
 ## Choices where the brief is silent
 
 - Each user sends one request. A user is *hurt* if the canary fails them where the old version would have worked.
 - Every group is *required* until you untick it. It needs 200, 1,000, 3,000 and then 6,000 samples, and samples carry over from stage to stage.
-- A gap is *clear* beyond 3.5 standard errors. That's wide because the page looks at 25 comparisons every minute. So the advice can be wrong: it reverted 2 of 400 healthy rollouts in a trial, and shipped a 1% bug in one of the smallest groups 21 times in 100.
+- A gap is *clear* beyond 3.5 standard errors. That's wide because the page looks at 25 comparisons every minute.
 - A canary that loses clearly more reports is reverted, since that's how a crash looks.
 - A group with no samples of one version is left out of the same mix for both, and the page says so.
 - Waiting ends at minute 180, when a replay that's still waiting reverts.

@@ -45,7 +45,8 @@ pub view Help(on.close) {
     <h3>"Silence isn't success"</h3>
     <p>
       "A request whose report never arrives doesn't count as a success, or as a sample. A few go "
-      "missing even on a good day."
+      "missing even on a good day. But where both versions lose many reports, a small crash can hide "
+      "among them, and the advice may still be to widen."
     </p>
   </dialog.Dialog>
 }
