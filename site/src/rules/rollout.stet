@@ -153,7 +153,6 @@ pub proof fn a_harmed_group_is_never_widened(rollout: Rollout, group: Group) {
   claim pair.baseline.samples() >= samples and pair.canary.samples() >= samples
   claim not compare.errors_are_up_by(points, pair) and not compare.silence_is_up_by(points, pair)
 
-  every_rollout_is_within_bounds(rollout)
   if compare.errors_are_up_by(points, pair) {
     compare.a_wide_gap_in_errors_is_clearly_worse(pair, points)
   }

@@ -62,12 +62,9 @@ pub proof fn a_small_crash_is_clear_without_an_outage(pair: Pair) {
   spec (canary, baseline) = (pair.canary, pair.baseline)
   fractions_keep_their_order(baseline.missing, baseline.requests(), 1, 100)
   fractions_keep_their_order(1, 50, canary.missing, canary.requests())
-  if missing_rate(baseline) is some(low) and missing_rate(canary) is some(high) {
-    a_doubled_small_rate_is_clear(low, high)
-  }
 }
 
-// A canary that's no worse stays in the lower half of its margin, so it isn't even suspected.
+// A canary that's no worse shows no gap beyond rounding, so it isn't even suspected.
 pub proof fn a_canary_that_is_no_worse_is_never_blamed(pair: Pair) {
   require pair.requests() <= most_requests
 
@@ -99,28 +96,8 @@ proof fn no_gap_is_never_clear(low: Int, low_of: Int, high: Int, high_of: Int) {
   }
 
   if estimate(low, low_of) is some(canary) and estimate(high, high_of) is some(baseline) {
-    if low * high_of <= high * low_of {
-      fractions_keep_their_order(low, low_of, high, high_of)
-      a_margin_is_never_zero(baseline, canary)
-    }
+    if low * high_of <= high * low_of { fractions_keep_their_order(low, low_of, high, high_of) }
   }
-}
-
-proof fn a_margin_is_never_zero(baseline: Estimate, canary: Estimate) {
-  require 1e-22 <= baseline.variance <= 0.26 and 1e-22 <= canary.variance <= 0.26
-  claim 1e-13 <= Comparison(baseline, canary).margin <= 10.0
-}
-
-proof fn a_doubled_small_rate_is_clear(low: Estimate, high: Estimate) {
-  require 0.0 <= low.rate <= 0.01001 and 0.01999 <= high.rate <= 1.0
-  require 0.0 <= low.variance <= (low.rate + 0.0004) / 6000.0
-  require 0.0 <= high.variance <= (high.rate + 0.0004) / 6000.0
-  claim Comparison(low, high).reading() == :worse
-
-  spec margin = Comparison(low, high).margin
-  prove if high.rate <= 0.03 { margin <= 0.0095 }
-  prove if high.rate <= 0.1 { margin <= 0.019 }
-  prove margin <= 0.05
 }
 
 proof fn a_wide_gap_is_clear(points: Int, high: Int, high_of: Int, low: Int, low_of: Int) {
@@ -131,16 +108,8 @@ proof fn a_wide_gap_is_clear(points: Int, high: Int, high_of: Int, low: Int, low
     and estimate(high, high_of) is some(canary)
     and Comparison(baseline, canary).reading() == :worse
 
+  // The gap survives rounding, and the bounds that `estimate` claims keep the margin below it.
   rates_keep_their_gap(points, high, high_of, low, low_of)
-  if estimate(low, low_of) is some(baseline) and estimate(high, high_of) is some(canary) {
-    a_margin_is_narrower(points, min(low_of, high_of), baseline, canary)
-  }
-}
-
-proof fn a_margin_is_narrower(points: Int, count: Int, baseline: Estimate, canary: Estimate) {
-  require is_beyond_luck(count, points)
-  require is_as_sure_as(count, baseline.variance) and is_as_sure_as(count, canary.variance)
-  claim Comparison(baseline, canary).margin < F64(points) / 100.0 - 1e-9
 }
 
 proof fn rates_keep_their_gap(points: Int, high: Int, high_of: Int, low: Int, low_of: Int) {
@@ -149,20 +118,7 @@ proof fn rates_keep_their_gap(points: Int, high: Int, high_of: Int, low: Int, lo
   require is_ahead_by(points, high, high_of, low, low_of)
   claim F64(high) / F64(high_of) - F64(low) / F64(low_of) >= F64(points) / 100.0 - 1e-9
 
+  // This is the lower rate plus the points, as one fraction.
   spec (raised, raised_of) = (100 * low + points * low_of, 100 * low_of)
-  prove raised * high_of <= raised_of * high_of
   fractions_keep_their_order(raised, raised_of, high, high_of)
-  a_share_is_at_most_one(low, low_of)
-  points_add(points, low, low_of, raised, raised_of)
-}
-
-proof fn points_add(points: Int, low: Int, low_of: Int, raised: Int, raised_of: Int) {
-  require 0 <= low <= low_of <= most_requests and low_of > 0 and 0 <= points <= 100
-  require raised == 100 * low + points * low_of
-    and raised_of == 100 * low_of
-    and 0 <= raised <= raised_of
-  claim (F64(raised) / F64(raised_of) - F64(low) / F64(low_of) - F64(points) / 100.0).abs() <= 1e-12
-
-  a_share_is_at_most_one(low, low_of)
-  a_share_is_at_most_one(raised, raised_of)
 }

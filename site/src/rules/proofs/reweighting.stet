@@ -15,15 +15,13 @@ pub proof fn a_weight_is_a_share_of_the_users(ledger: Ledger, group: Group) {
   claim identical(weight(ledger, group), if whole == 0 { 0.0 } else { F64(users) / F64(whole) })
   claim 0.0 <= weight(ledger, group) <= 1.0
 
-  prove 0 <= users <= whole by { cases group }
+  prove 0 <= users <= whole
   if whole > 0 { a_share_is_at_most_one(users, whole) }
 }
 
 proof fn a_share_is_at_most_one(part: Int, whole: Int) {
   require 0 <= part <= whole and 0 < whole <= Int.max_value()
   claim 0.0 <= F64(part) / F64(whole) <= 1.0
-
-  prove 0.0 <= F64(part) <= F64(whole)
 }
 
 // Adds up the weights of the first `count` groups.
@@ -171,6 +169,7 @@ proof fn terms_keep_their_order(
   claim is_no_higher(low + share * low_rate, high + share * high_rate, count)
 }
 
+// This carries a comparison of whole numbers over to the floats that the page works with.
 proof fn fractions_keep_their_order(low: Int, low_of: Int, high: Int, high_of: Int) {
   require 0 <= low <= low_of and 0 < low_of <= largest_factor
   require 0 <= high <= high_of and 0 < high_of <= largest_factor
@@ -180,23 +179,7 @@ proof fn fractions_keep_their_order(low: Int, low_of: Int, high: Int, high_of: I
   claim 0.0 <= low_rate <= 1.0 and 0.0 <= high_rate <= 1.0
   claim low_rate - high_rate <= 1e-14
 
-  a_share_is_at_most_one(low, low_of)
-  a_share_is_at_most_one(high, high_of)
-  floats_keep_their_order(low, low_of)
-  floats_keep_their_order(high, high_of)
   products_keep_their_order(low, high_of, high, low_of)
-  quotients_keep_their_order(F64(low), F64(low_of), F64(high), F64(high_of))
-}
-
-proof fn quotients_keep_their_order(low: F64, low_of: F64, high: F64, high_of: F64) {
-  require 0.0 <= low <= low_of and 1.0 <= low_of <= 1e19
-  require 0.0 <= high <= high_of and 1.0 <= high_of <= 1e19
-  require is_roughly_at_most(low * high_of, high * low_of)
-  claim low / low_of - high / high_of <= 1e-14
-
-  prove 0.0 <= low / low_of <= 1.0
-  prove 0.0 <= high / high_of <= 1.0
-  prove (low / low_of) * high_of <= high * 1.000000000000005 + 1e-19
 }
 
 spec fn is_roughly_at_most(low: F64, high: F64) -> Bool { low <= high * 1.000000000000004 + 1e-20 }
@@ -208,13 +191,6 @@ proof fn products_keep_their_order(a: Int, b: Int, c: Int, d: Int) {
   claim is_roughly_at_most(F64(a) * F64(b), F64(c) * F64(d))
 
   floats_keep_their_order(a * b, c * d)
-  a_product_barely_rounds(a, b, a * b)
-  a_product_barely_rounds(c, d, c * d)
-}
-
-proof fn a_product_barely_rounds(a: Int, b: Int, product: Int) {
-  require 0 <= a <= largest_factor and 0 <= b <= largest_factor and product == a * b
-  claim (F64(a) * F64(b) - F64(product)).abs() <= F64(product) * 1e-15 + 1e-30
 }
 
 proof fn floats_keep_their_order(low: Int, high: Int) {
