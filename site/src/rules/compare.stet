@@ -85,6 +85,12 @@ pub fn Comparison.reading(self) -> Reading {
 }
 
 pub fn errors(pair: Pair) -> Comparison? {
+  claim (result is none) == (pair.baseline.samples() == 0 or pair.canary.samples() == 0)
+  claim if result is some(found) {
+    identical(found.baseline, plain_rate(pair.baseline))
+      and identical(found.canary, plain_rate(pair.canary))
+  }
+
   Comparison(try error_rate(pair.baseline), try error_rate(pair.canary))
 }
 
@@ -97,6 +103,12 @@ pub proof fn a_badly_broken_group_is_clearly_worse(pair: Pair) {
 }
 
 pub fn missing_reports(pair: Pair) -> Comparison? {
+  claim (result is none) == (pair.baseline.requests() == 0 or pair.canary.requests() == 0)
+  claim if result is some(found) {
+    identical(found.baseline, F64(pair.baseline.missing) / F64(pair.baseline.requests()))
+      and identical(found.canary, F64(pair.canary.missing) / F64(pair.canary.requests()))
+  }
+
   Comparison(try missing_rate(pair.baseline), try missing_rate(pair.canary))
 }
 
