@@ -13,20 +13,54 @@ A rollout console that compares a new release with the old one among like users,
 
 ## The rules that it keeps
 
-**The groups' counts add up exactly to the totals.** This is proved for each version's requests, errors and missing reports.
+The bullets here are proved, and the text below each list says where the proof stops. No proof covers what a view draws.
 
-**Widening is never advised while a required group has too few samples or is clearly worse.** These are proved:
+**The groups' counts add up exactly to the totals.**
 
-- When the advice is to widen, every required group has the stage's number of samples from both versions.
+- That holds for each version's requests, errors and missing reports.
+- Each user is counted exactly once. Whatever is planted or decided, a group's requests equal its arrivals so far, and the total is 30,000 a minute.
+- Each rate card's series ends with what the current counts give. For the overall card, that's each version's total errors out of its known outcomes.
+
+That the cards and the table show those figures is tested, by working the cards out from the counts on the screen. The charts' earlier minutes are only tested.
+
+**Widening is never advised while a required group has too few samples or is clearly worse.** This is about the rollout's own advice, from its own counts, stage and unticked groups.
+
 - If any group is clearly worse, in errors or in missing reports, the advice is to revert, even if that group isn't required.
-- With 200 samples of each version, a group where the canary fails at least half and the old version at most a tenth always counts as clearly worse.
-- Widening *is* advised when every group shows no harm, and the same-mix gap is tolerable and not clearly worse.
+- When the advice is to widen, every required group has the samples below from both versions. Its canary is also worse by less than the gap below, in errors and in missing reports.
+- With that many samples of each version, such a gap in errors is always clearly worse. With that many requests, so is such a gap in missing reports.
+- With 6,000 requests to each, a canary that loses at least 2% of a group's reports is clearly worse, if the old version loses at most 1%.
+- A group with enough samples shows no harm if its canary is no worse in either way. Widening *is* advised when every group shows no harm, and the same-mix gap plus its margin is tolerable, and the gap isn't clearly worse.
+- Every group starts out required. Unticking one changes no other, and neither waiting nor widening unticks any.
+- The Widen command runs only on advice to widen, or after you've confirmed. This proof relies on Stet's experimental model of a page.
 
-The margins that decide "clearly" in closer cases, and the reweighting, are only tested.
+| Canary's share | 2% | 10% | 25% | 50% |
+|-|-:|-:|-:|-:|
+| Samples | 200 | 1,000 | 3,000 | 6,000 |
+| Gap, in percentage points | 18 | 8 | 5 | 4 |
 
-**Missing measurements never count as successes.** It's proved that recording one adds nothing to the successes, that none counts toward a group's samples, and that an error rate is errors out of known outcomes alone. It's also proved that a group's hurt users never outnumber its canary's errors and missing reports.
+Those gaps are for the noisiest rates, and smaller ones are usually clear too. The exact margins, including the same-mix one, are only tested. So is it that the advice on the screen fits the counts, stage and ticks beside it.
 
-Everything that the page draws is only tested, and so are the randomness of the traffic, the number of users hurt, the replays and the links.
+**Missing measurements never count as successes.**
+
+- Recording one adds nothing to the successes, none counts toward a group's samples, and an error rate is errors out of known outcomes alone.
+- A group's hurt users never outnumber its canary's errors and missing reports.
+
+**Both versions are reweighted to the same mix.**
+
+- Each version's same-mix rate is the sum of its groups' rates times their weights, and both get the same weights.
+- A group's weight is its share of the users, among the groups with samples of both versions. If there are any such groups, the weights add up to 1.
+- Equal rates in every group give no gap, under any skew. A version that's worse in no group is no worse at the same mix.
+
+The weights' sum and those gaps allow 10⁻¹² for rounding. The proofs that compare rates in whole numbers cover up to ten million requests in a group, and it's proved that no rollout has more.
+
+**A sealed mystery shows only its measurements.**
+
+- A mystery's rollout withholds its setup and the users hurt until it's over. They're private fields, so a view that reads them doesn't compile.
+- Two sealed mysteries with the same measurements and decisions give the same advice, rates and clock.
+
+That the whole screen is the same is only tested, on two pairs of setups, through every stage. A link has the setup in it, encoded but not encrypted.
+
+The randomness of the traffic, the exact number of users hurt, the replays and the links are only tested. A link's numbers are checked for range at run time, and so is any index or sum that Stet can't prove safe.
 
 ## Where the advice can be wrong
 
@@ -55,6 +89,6 @@ Under a 50% outage, a 2% crash typically needs about 66,000 requests on each ver
 
 ## The code
 
-site/src/rules has the rules and the simulation, with no vars or views. site/src/session.stet has the state, and site/src/views draws it.
+site/src/rules has the rules and the simulation, with no vars or views, and its proofs/ has the longer proofs. site/src/session.stet has the state, and site/src/views draws it.
 
 The page uses Stet's look, data table, dialog, tabs, toasts, tooltips and icons. It leaves out the combobox, since no list has more than four choices, the shortcuts, since there are only four commands and each is a button, and panes, since it scrolls as one page. Stet has no part for charts, so those are drawn by hand.
