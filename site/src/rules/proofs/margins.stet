@@ -62,6 +62,23 @@ pub proof fn a_small_crash_is_clear_without_an_outage(pair: Pair) {
   spec (canary, baseline) = (pair.canary, pair.baseline)
   fractions_keep_their_order(baseline.missing, baseline.requests(), 1, 100)
   fractions_keep_their_order(1, 50, canary.missing, canary.requests())
+  if missing_rate(baseline) is some(low) and missing_rate(canary) is some(high) {
+    // A small rate has a small variance, which is just what an outage takes away.
+    a_doubled_small_rate_is_clear(low, high)
+  }
+}
+
+proof fn a_doubled_small_rate_is_clear(low: Estimate, high: Estimate) {
+  require 0.0 <= low.rate <= 0.01001 and 0.01999 <= high.rate <= 1.0
+  require 0.0 <= low.variance <= (low.rate + 0.0004) / 6000.0
+  require 0.0 <= high.variance <= (high.rate + 0.0004) / 6000.0
+  claim Comparison(low, high).reading() == :worse
+
+  // As the canary's rate rises, the margin grows more slowly than the gap.
+  spec margin = Comparison(low, high).margin
+  prove if high.rate <= 0.03 { margin <= 0.0095 }
+  prove if high.rate <= 0.1 { margin <= 0.019 }
+  prove margin <= 0.05
 }
 
 // A canary that's no worse shows no gap beyond rounding, so it isn't even suspected.
