@@ -86,3 +86,9 @@ test "a canary that fails a fifth more of a group's users is never widened" (
   canary = Tally { successes: canary_samples - canary_errors, errors: canary_errors }
   expect advise(ledger_with(canary, baseline: baseline), stage, []) is not :widen
 }
+
+// One run in 135 loses all 22, and the page looks at 12 groups every minute.
+test "a short run of lost reports, under an outage, isn't taken for a crash" {
+  ledger = ledger_with(Tally { missing: 22 }, baseline: Tally { successes: 1000, missing: 4000 })
+  expect advise(ledger, :first, []) == :wait(:too_few_in([odd_one]))
+}
