@@ -89,3 +89,40 @@ test "a handful of samples is clear neither way" {
 }
 
 expect overall(Ledger()) is none and same_mix(Ledger()) is none
+
+// The exact chance of each number of hits, from 0 to `count`.
+fn binomial(count: Size, rate: F64) -> List<F64> {
+  var chances: List<F64> = [(1.0 - rate).powi(count)]
+  for hits in 0..count {
+    chances.push(chances[hits] * F64(count - hits) / F64(hits + 1) * rate / (1.0 - rate))
+  }
+
+  chances
+}
+
+fn losing(lost: Size, out_of: Size) -> Tally { Tally { successes: out_of - lost, missing: lost } }
+
+// Both versions have the same true rate, and one of them has a small sample. A count below 20
+// moves in steps too coarse for a margin to fit closely.
+test "at any rate, luck alone seldom makes either version look clearly worse" {
+  count = each(1, 2, 3, 4, 5, 8, 12, 20, 35, 60, 100, 150)
+  for percent in 1..100 {
+    var worse = [0.0; 4]
+    for hits, chance in binomial(count, F64(percent) / 100.0) {
+      (small, large) = (failing(hits, count), failing(percent * 1000, 100_000))
+      (quiet_small, quiet_large) = (losing(hits, count), losing(percent * 1000, 100_000))
+      comparisons = [
+        errors(Pair { baseline: large, canary: small }),
+        errors(Pair { baseline: small, canary: large }),
+        missing_reports(Pair { baseline: quiet_large, canary: quiet_small }),
+        missing_reports(Pair { baseline: quiet_small, canary: quiet_large }),
+      ]
+      for at, found in comparisons {
+        if found?.reading() == :worse { worse[at] += chance }
+      }
+    }
+
+    one_in = if count < 20 { 300.0 } else { 1000.0 }
+    expect worse.all(chance => chance < 1.0 / one_in)
+  }
+}
