@@ -9,28 +9,16 @@ part proofs/reweighting
 // since 25 comparisons are looked at every minute.
 pub const standard_errors = 3.5
 
-// A rate from 0 to 1, and how unsure it is.
-pub data Estimate { rate: F64 = 0.0, variance: F64 = 0.0 }
-
-// A rate is least sure at one half, where its variance is a quarter divided by the count.
-spec fn is_as_sure_as(count: Int, variance: F64) -> Bool {
-  0.0 <= variance <= 0.2501
-    and (count < 200 or variance <= 0.2501 / 200.0)
-    and (count < 1000 or variance <= 0.2501 / 1000.0)
-    and (count < 3000 or variance <= 0.2501 / 3000.0)
-    and (count < 6000 or variance <= 0.2501 / 6000.0)
-}
+// A rate from 0 to 1, out of so many requests. The spread is the variance of one of them.
+pub data Estimate { rate: F64, spread: F64, count: Int }
 
 fn estimate(hits: Int, out_of: Int) -> Estimate? {
   require 0 <= hits <= out_of
 
   // The proofs of what's clearly worse rest on these bounds.
-  claim if result is some(found) { is_as_sure_as(out_of, found.variance) }
-  claim if result is some(found) and out_of <= most_requests { found.variance >= 1e-22 }
-  claim if result is some(found) and out_of >= 6000 {
-    found.variance <= (found.rate + 0.0004) / 6000.0
-  }
-
+  claim if result is some(found) { 0.0 <= found.spread <= 0.25001 }
+  claim if result is some(found) and out_of <= most_requests { found.spread >= 1e-15 }
+  claim if result is some(found) and out_of >= 6000 { found.spread <= found.rate + 0.00036 }
   claim if result is some(found) and 10 * hits <= out_of { 0.0 <= found.rate <= 0.101 }
   claim if result is some(found) and 2 * hits >= out_of { 0.499 <= found.rate <= 1.001 }
 
@@ -43,10 +31,16 @@ fn estimate(hits: Int, out_of: Int) -> Estimate? {
   prove 0.0 <= smoothed <= 1.0
   prove (smoothed - 0.5) * (smoothed - 0.5) >= 0.0
   prove smoothed * (1.0 - smoothed) + (smoothed - 0.5) * (smoothed - 0.5) <= 0.250001
-  prove 0.0 <= smoothed * (1.0 - smoothed) <= 0.25001
   prove if out_of <= most_requests { 1e-7 <= smoothed <= 1.0 - 1e-7 }
   prove if out_of >= 6000 { smoothed <= F64(hits) / F64(out_of) + 0.00035 }
-  Estimate { rate: F64(hits) / F64(out_of), variance: smoothed * (1.0 - smoothed) / F64(out_of) }
+  Estimate { rate: F64(hits) / F64(out_of), spread: smoothed * (1.0 - smoothed), count: out_of }
+}
+
+// The luck that takes a small sample's rate toward 0 or 1 shrinks its spread too. So the smaller
+// of two samples is never taken to be steadier than the larger.
+fn Estimate.variance_beside(self, other: Estimate) -> F64 {
+  spread = if @count < other.count { max(@spread, other.spread) } else { @spread }
+  spread / F64(@count)
 }
 
 pub fn error_rate(tally: Tally) -> Estimate? {
@@ -69,7 +63,8 @@ fn missing_rate(tally: Tally) -> Estimate? { estimate(tally.missing, tally.reque
 pub data Comparison { baseline: F64, canary: F64, margin: F64 }
 
 fn Comparison.new(baseline: Estimate, canary: Estimate) -> Comparison {
-  margin = standard_errors * (baseline.variance + canary.variance).sqrt()
+  variance = baseline.variance_beside(canary) + canary.variance_beside(baseline)
+  margin = standard_errors * variance.sqrt()
   Comparison { baseline: baseline.rate, canary: canary.rate, margin }
 }
 
@@ -100,6 +95,10 @@ pub proof fn a_badly_broken_group_is_clearly_worse(pair: Pair) {
   require 10 * pair.baseline.errors <= pair.baseline.samples()
   require 2 * pair.canary.errors >= pair.canary.samples()
   claim errors(pair)?.reading() == :worse
+
+  if error_rate(pair.baseline) is some(baseline) and error_rate(pair.canary) is some(canary) {
+    the_margin_is_below_a_wide_gap(18, baseline, canary)
+  }
 }
 
 pub fn missing_reports(pair: Pair) -> Comparison? {
@@ -127,11 +126,6 @@ fn comparable_requests(pair: Pair) -> Int {
 pub fn weight(ledger: Ledger, group: Group) -> F64 {
   whole = Group.all.sum(other => comparable_requests(ledger.pair(other)))
   if whole == 0 { 0.0 } else { F64(comparable_requests(ledger.pair(group))) / F64(whole) }
-}
-
-fn Estimate.add_weighted(edit self, part: Estimate, share: F64) {
-  @rate += share * part.rate
-  @variance += share * share * part.variance
 }
 
 spec fn is_compared(ledger: Ledger, group: Group) -> Bool {
@@ -163,16 +157,18 @@ pub fn same_mix(ledger: Ledger) -> Comparison? {
 
   if Group.all.all(group => ledger.pair(group).fewest_samples() == 0) { return none }
 
-  var baseline = Estimate {}, canary = Estimate {}
+  var baseline = 0.0, canary = 0.0, margin_squared = 0.0
   for at, group in Group.all {
-    invariant identical(baseline.rate, weighted_rate(ledger, :baseline, at))
-    invariant identical(canary.rate, weighted_rate(ledger, :canary, at))
+    invariant identical(baseline, weighted_rate(ledger, :baseline, at))
+    invariant identical(canary, weighted_rate(ledger, :canary, at))
 
     if ledger.pair(group).fewest_samples() == 0 { continue }
     share = weight(ledger, group)
-    baseline.add_weighted(try error_rate(ledger.pair(group).baseline), share)
-    canary.add_weighted(try error_rate(ledger.pair(group).canary), share)
+    found = try errors(ledger.pair(group))
+    baseline += share * found.baseline
+    canary += share * found.canary
+    margin_squared += share * share * found.margin * found.margin
   }
 
-  Comparison(baseline, canary)
+  Comparison { baseline, canary, margin: margin_squared.sqrt() }
 }

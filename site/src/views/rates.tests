@@ -13,8 +13,8 @@ fn points_of(tab: BrowserTab, selector: Str) -> List<Text> {
 test "the overall rate flatters the hidden bug, and the same mix doesn't" {
   tab = open_story("Hidden bug")
   tab.click("Skip ahead")
-  expect tab.texts(css("#overall dd")) == ["2.30%", "1.21%", "−1.10 ± 0.47"]
-  expect tab.texts(css("#same-mix dd")) == ["2.28%", "3.20%", "+0.92 ± 1.58"]
+  expect tab.texts(css("#overall dd")) == ["2.30%", "1.21%", "−1.10 ± 0.63"]
+  expect tab.texts(css("#same-mix dd")) == ["2.28%", "3.20%", "+0.92 ± 1.59"]
   expect tab.texts(css(".rates .verdict")) == ["Canary looks better", "No clear difference"]
 }
 
@@ -25,9 +25,9 @@ test "each chart draws its own gap and margin, on one scale" {
 
   // Zero is at 56, and a point is 16 high. Minute 12 is the last one.
   expect points_of(tab, "#overall .gap-line")[11..] == ["278.0,73.5"]
-  expect points_of(tab, "#overall .band")[11..13] == ["278.0,66.0", "278.0,81.1"]
+  expect points_of(tab, "#overall .band")[11..13] == ["278.0,63.4", "278.0,83.7"]
   expect points_of(tab, "#same-mix .gap-line")[11..] == ["278.0,41.3"]
-  expect points_of(tab, "#same-mix .band")[11..13] == ["278.0,16.0", "278.0,66.6"]
+  expect points_of(tab, "#same-mix .band")[11..13] == ["278.0,15.9", "278.0,66.7"]
 }
 
 test "a widening is marked at the minute when it was made" {

@@ -70,15 +70,16 @@ pub proof fn a_small_crash_is_clear_without_an_outage(pair: Pair) {
 
 proof fn a_doubled_small_rate_is_clear(low: Estimate, high: Estimate) {
   require 0.0 <= low.rate <= 0.01001 and 0.01999 <= high.rate <= 1.0
-  require 0.0 <= low.variance <= (low.rate + 0.0004) / 6000.0
-  require 0.0 <= high.variance <= (high.rate + 0.0004) / 6000.0
+  require low.count >= 6000 and 0.0 <= low.spread <= low.rate + 0.0004
+  require high.count >= 6000 and 0.0 <= high.spread <= high.rate + 0.0004
   claim Comparison(low, high).reading() == :worse
 
   // As the canary's rate rises, the margin grows more slowly than the gap.
   spec margin = Comparison(low, high).margin
-  prove if high.rate <= 0.03 { margin <= 0.0095 }
-  prove if high.rate <= 0.1 { margin <= 0.019 }
-  prove margin <= 0.05
+  prove if high.rate <= 0.023 { margin <= 0.0099 }
+  prove if high.rate <= 0.04 { margin <= 0.0129 }
+  prove if high.rate <= 0.1 { margin <= 0.021 }
+  prove margin <= 0.07
 }
 
 // A canary that's no worse shows no gap beyond rounding, so it isn't even suspected.
@@ -125,8 +126,26 @@ proof fn a_wide_gap_is_clear(points: Int, high: Int, high_of: Int, low: Int, low
     and estimate(high, high_of) is some(canary)
     and Comparison(baseline, canary).reading() == :worse
 
-  // The gap survives rounding, and the bounds that `estimate` claims keep the margin below it.
+  // The gap survives rounding, and the margin is below it.
   rates_keep_their_gap(points, high, high_of, low, low_of)
+  if estimate(low, low_of) is some(baseline) and estimate(high, high_of) is some(canary) {
+    the_margin_is_below_a_wide_gap(points, baseline, canary)
+  }
+}
+
+// A spread is widest at a rate of one half, where it's a quarter.
+proof fn the_margin_is_below_a_wide_gap(points: Int, baseline: Estimate, canary: Estimate) {
+  require 0.0 <= baseline.spread <= 0.25001 and 0.0 <= canary.spread <= 0.25001
+  require is_beyond_luck(min(baseline.count, canary.count), points)
+  require 0.0 <= baseline.rate <= 1.001 and 0.0 <= canary.rate <= 1.001
+  require canary.rate - baseline.rate >= F64(points) / 100.0 - 1e-9
+  claim Comparison(baseline, canary).reading() == :worse
+
+  spec (count, margin) = (min(baseline.count, canary.count), Comparison(baseline, canary).margin)
+  prove 0.0 <= margin <= 0.176
+  prove if count >= 1000 { margin <= 0.079 }
+  prove if count >= 3000 { margin <= 0.046 }
+  prove if count >= 6000 { margin <= 0.033 }
 }
 
 proof fn rates_keep_their_gap(points: Int, high: Int, high_of: Int, low: Int, low_of: Int) {
