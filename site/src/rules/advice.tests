@@ -92,3 +92,10 @@ test "a short run of lost reports, under an outage, isn't taken for a crash" {
   ledger = ledger_with(Tally { missing: 22 }, baseline: Tally { successes: 1000, missing: 4000 })
   expect advise(ledger, :first, []) == :wait(:too_few_in([odd_one]))
 }
+
+// The gap is 3 points, and its margin 3.2.
+test "a group that's nearly clearly losing reports is waited on" {
+  canary = Tally { successes: 2820, missing: 3180 }
+  ledger = ledger_with(canary, baseline: Tally { successes: 3000, missing: 3000 })
+  expect advise(ledger, :first, []) is :wait(_)
+}

@@ -24,3 +24,13 @@ test "an outage hides a small crash as often as the README says" {
   set_time_limit(120s)
   expect times_shipped(2, 50) == 24
 }
+
+test "a thin crash in every group isn't shipped under an outage" {
+  planted = Scenario {
+    bug: Bug { percent: 1, symptom: :crash },
+    outage: Outage { percent: 30 },
+    seed: 89,
+  }
+
+  expect replay(planted, :follow_advice).ending == :reverted
+}
