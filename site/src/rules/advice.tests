@@ -99,3 +99,38 @@ test "a group that's nearly clearly losing reports is waited on" {
   ledger = ledger_with(canary, baseline: Tally { successes: 3000, missing: 3000 })
   expect advise(ledger, :first, []) is :wait(_)
 }
+
+type Small = Int where 0 <= it <= 40
+
+table severity(advised: Advice) -> Int {
+  :widen     => 0
+  :wait(_)   => 1
+  :revert(_) => 2
+}
+
+// The same requests go wrong in both ledgers, as errors in one and as missing reports in the other.
+// They have so many samples that neither has to wait for more.
+test "a rise in missing reports gets the same advice as that rise in errors" (
+  usual_percent: Small,
+  rise_everywhere: Small,
+  rise_in_one: Small,
+  unlucky: Group,
+  stage: Stage,
+) {
+  var loud = Ledger(), quiet = Ledger()
+  for group in Group.all {
+    usual = 10_000 * usual_percent
+    raised = usual + 20 * rise_everywhere + if group == unlucky { 60 * rise_in_one } else { 0 }
+    loud.record(group, Pair {
+      baseline: Tally { successes: 1_000_000 - usual, errors: usual },
+      canary: Tally { successes: 1_000_000 - raised, errors: raised },
+    })
+
+    quiet.record(group, Pair {
+      baseline: Tally { successes: 1_000_000 - usual, missing: usual },
+      canary: Tally { successes: 1_000_000 - raised, missing: raised },
+    })
+  }
+
+  expect severity(advise(quiet, stage, [])) == severity(advise(loud, stage, []))
+}
