@@ -25,11 +25,11 @@ That the cards and the table show those figures is tested, by working the cards 
 
 **Widening is never advised while a required group has too few samples or is clearly worse.** This is about the rollout's own advice, from its own counts, stage and unticked groups.
 
-- If any group is clearly worse, in errors or in missing reports, the advice is to revert, even if that group isn't required.
+- If any group is clearly worse, in errors or in missing reports, the advice is to revert, even if that group isn't required. So it is if the canary is clearly worse at the same mix, in either way.
 - When the advice is to widen, every required group has the samples below from both versions. Its canary is also worse by less than the gap below, in errors and in missing reports.
 - With that many samples of each version, such a gap in errors is always clearly worse. With that many requests, so is such a gap in missing reports.
 - With 6,000 requests to each, a canary that loses at least 2% of a group's reports is clearly worse, if the old version loses at most 1%.
-- A group with enough samples shows no harm if its canary is no worse in either way. Widening *is* advised when every group shows no harm, and the same-mix gap plus its margin is tolerable, and the gap isn't clearly worse.
+- A group with enough samples shows no harm if its canary is no worse in either way. Widening *is* advised when every group shows no harm, and the same-mix gap in errors plus its margin is tolerable, and neither same-mix gap is clearly worse.
 - Every group starts out required. Unticking one changes no other, and neither waiting nor widening unticks any.
 - The Widen command runs only on advice to widen, or after you've confirmed. This proof relies on Stet's experimental model of a page.
 
@@ -70,19 +70,19 @@ The rules are about what was measured, and the measurements can miss a bug. In a
 
 | Silent crash | No outage | 10% outage | 20% outage | 50% outage |
 |-|-:|-:|-:|-:|
-| 2% | 0 | 4 | 19 | 24 |
-| 3% | 0 | 0 | 1 | 15 |
-| 5% | 0 | 0 | 0 | 1 |
+| 2% | 0 | 1 | 12 | 21 |
+| 3% | 0 | 0 | 1 | 8 |
+| 5% | 0 | 0 | 0 | 0 |
 | 8% | 0 | 0 | 0 | 0 |
 
-Under a 50% outage, a 2% crash typically needs about 66,000 requests on each version to be clear. That's nearly 150 of the 180 minutes, with half of that group on the canary. A Mystery can deal such a case: of the 6,023 that have a bug, the advice ships 6, each a crash under an outage.
+Under a 50% outage, a 2% crash typically needs about 66,000 requests on each version to be clear. That's nearly 150 of the 180 minutes, with half of that group on the canary. A Mystery can deal such a case: of the 6,023 that have a bug, the advice ships 2, each a crash under an outage.
 
 ## Choices where the brief is silent
 
 - Each user sends one request. A user is *hurt* if the canary fails them where the old version would have worked.
 - Every group is *required* until you untick it. It needs 200, 1,000, 3,000 and then 6,000 samples, and samples carry over from stage to stage.
-- A gap is *clear* beyond 3.5 standard errors. That's wide because the page looks at 25 comparisons every minute.
-- A canary that loses clearly more reports is reverted, since that's how a crash looks.
+- A gap is *clear* beyond 3.5 standard errors. That's wide because the page looks at 26 comparisons every minute.
+- A crash shows as missing reports, so they're judged as errors are. A clear rise, in a group or at the same mix, means reverting. A group that has its samples and is past 70% of its margin means waiting.
 - A group with no samples of one version is left out of the same mix for both, and the page says so.
 - Waiting ends at minute 180, when a replay that's still waiting reverts.
 - Nothing is saved. The same setup, seed and decisions always give the same rollout.

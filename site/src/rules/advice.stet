@@ -1,5 +1,5 @@
 // Decides whether to widen, wait or revert. It sees the measurements, and never what was planted.
-import ./compare { Comparison }
+import ./compare { Comparison, Signal }
 import ./counts { Ledger, Pair }
 import ./groups { Group }
 import ./stages { Stage }
@@ -8,7 +8,7 @@ import ./stages { Stage }
 const suspicious_part = 0.7
 
 // What one group's measurements show, with the gravest first.
-pub type Finding = worse | silent | suspect | too_few | no_harm_seen
+pub type Finding = worse | silent | suspect | maybe_silent | too_few | no_harm_seen
 
 fn is_clearly_worse(comparison: Comparison?) -> Bool {
   claim result == (comparison is some(c) and c.canary - c.baseline > c.margin)
@@ -16,14 +16,21 @@ fn is_clearly_worse(comparison: Comparison?) -> Bool {
   comparison?.reading() == :worse
 }
 
-pub fn finding(pair: Pair, stage: Stage) -> Finding {
-  errors = compare.errors(pair)
-  if is_clearly_worse(errors) { return :worse }
+fn is_suspicious(comparison: Comparison?) -> Bool {
+  comparison is some(found) and found.gap() > suspicious_part * found.margin
+}
 
-  // A canary that crashes before it can report shows no errors, only silence.
-  if is_clearly_worse(compare.missing_reports(pair)) { return :silent }
+pub fn finding(pair: Pair, stage: Stage) -> Finding {
+  claim if result is :suspect | :maybe_silent | :no_harm_seen {
+    pair.fewest_samples() >= stage.samples_needed
+  }
+
+  (errors, silence) = (compare.errors(pair), compare.missing_reports(pair))
+  if is_clearly_worse(errors) { return :worse }
+  if is_clearly_worse(silence) { return :silent }
   if pair.fewest_samples() < stage.samples_needed { return :too_few }
-  if errors is some(found) and found.gap() > suspicious_part * found.margin { return :suspect }
+  if is_suspicious(errors) { return :suspect }
+  if is_suspicious(silence) { return :maybe_silent }
   :no_harm_seen
 }
 
@@ -37,8 +44,14 @@ pub proof fn a_healthy_group_shows_no_harm(pair: Pair, stage: Stage) {
   compare.a_canary_that_is_no_worse_is_never_blamed(pair)
 }
 
-pub type Fault = errors_in(List<Group>) | silence_in(List<Group>) | errors_at_same_mix
-pub type Doubt = too_few_in(List<Group>) | suspect_in(List<Group>) | could_be_worse
+pub type Fault = errors_in(List<Group>) | silence_in(List<Group>) | at_same_mix(Signal)
+
+pub type Doubt =
+  | too_few_in(List<Group>)
+  | suspect_in(List<Group>)
+  | maybe_silent_in(List<Group>)
+  | could_be_worse
+
 pub type Advice = widen | wait(Doubt) | revert(Fault)
 
 // Every group is required to have enough samples, unless the engineer has waived it.
@@ -62,14 +75,20 @@ pub fn advise(ledger: Ledger, stage: Stage, waived: [Group]) -> Advice {
     if is_clearly_worse(compare.missing_reports(ledger.pair(group))) { result is :revert(_) }
   }
 
-  // Widening needs the worst case at the same mix to be tolerable.
+  // So does being clearly worse at the same mix, in either way.
+  claim every signal: Signal {
+    if is_clearly_worse(compare.same_mix(ledger, signal)) { result is :revert(_) }
+  }
+
+  // Widening needs the worst case for errors at the same mix to be tolerable.
   claim if result is :widen {
-    compare.same_mix(ledger) is some(c) and c.worst_case() <= stage.tolerance
+    compare.same_mix(ledger, :errors) is some(c) and c.worst_case() <= stage.tolerance
   }
 
   // It isn't merely timid: when nothing is wrong, it does advise widening.
-  spec is_all_clear = every group: Group { finding(ledger.pair(group), stage) == :no_harm_seen }
-  claim if is_all_clear and compare.same_mix(ledger) is some(c) and c.reading() != :worse {
+  spec shows_no_harm = every group: Group { finding(ledger.pair(group), stage) == :no_harm_seen }
+  spec is_mix_worse = any signal: Signal { is_clearly_worse(compare.same_mix(ledger, signal)) }
+  claim if shows_no_harm and not is_mix_worse and compare.same_mix(ledger, :errors) is some(c) {
     (result is :widen) == (c.worst_case() <= stage.tolerance)
   }
 
@@ -77,13 +96,21 @@ pub fn advise(ledger: Ledger, stage: Stage, waived: [Group]) -> Advice {
   if not worse.is_empty() { return :revert(:errors_in(worse)) }
   silent = groups_with(:silent, ledger, stage)
   if not silent.is_empty() { return :revert(:silence_in(silent)) }
-  same_mix = compare.same_mix(ledger)
-  if is_clearly_worse(same_mix) { return :revert(:errors_at_same_mix) }
+  same_mix = compare.same_mix(ledger, :errors)
+  if is_clearly_worse(same_mix) { return :revert(:at_same_mix(:errors)) }
+  if is_clearly_worse(compare.same_mix(ledger, :silence)) { return :revert(:at_same_mix(:silence)) }
 
   too_few = groups_with(:too_few, ledger, stage).filter(group => not waived.has(group))
   if not too_few.is_empty() { return :wait(:too_few_in(too_few)) }
+  prove every group: Group {
+    waived.has(group)
+      or finding(ledger.pair(group), stage) is :suspect | :maybe_silent | :no_harm_seen
+  }
+
   suspects = groups_with(:suspect, ledger, stage)
   if not suspects.is_empty() { return :wait(:suspect_in(suspects)) }
+  maybe_silent = groups_with(:maybe_silent, ledger, stage)
+  if not maybe_silent.is_empty() { return :wait(:maybe_silent_in(maybe_silent)) }
   if same_mix is some(found) and found.worst_case() <= stage.tolerance { return :widen }
   :wait(:could_be_worse)
 }

@@ -59,7 +59,7 @@ test "a group that's nearly clearly worse is waited on" {
 
 test "a small rise in every group adds up to a revert" {
   ledger = every_group_with(healthy, Tally { successes: 9870, errors: 130 })
-  expect advise(ledger, :first, []) == :revert(:errors_at_same_mix)
+  expect advise(ledger, :first, []) == :revert(:at_same_mix(:errors))
 }
 
 test "equal rates aren't enough while a large rise can't be ruled out" {
@@ -97,7 +97,7 @@ test "a short run of lost reports, under an outage, isn't taken for a crash" {
 test "a group that's nearly clearly losing reports is waited on" {
   canary = Tally { successes: 2820, missing: 3180 }
   ledger = ledger_with(canary, baseline: Tally { successes: 3000, missing: 3000 })
-  expect advise(ledger, :first, []) is :wait(_)
+  expect advise(ledger, :first, []) == :wait(:maybe_silent_in([odd_one]))
 }
 
 type Small = Int where 0 <= it <= 40

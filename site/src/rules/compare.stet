@@ -6,7 +6,7 @@ part proofs/margins
 part proofs/reweighting
 
 // A margin is this many standard errors. The usual two would raise a false alarm in most rollouts,
-// since 25 comparisons are looked at every minute.
+// since 26 comparisons are looked at every minute.
 pub const standard_errors = 3.5
 
 // A rate from 0 to 1, out of so many requests. The spread is the variance of one of them.
@@ -82,8 +82,8 @@ pub fn Comparison.reading(self) -> Reading {
 pub fn errors(pair: Pair) -> Comparison? {
   claim (result is none) == (pair.baseline.samples() == 0 or pair.canary.samples() == 0)
   claim if result is some(found) {
-    identical(found.baseline, plain_rate(pair.baseline))
-      and identical(found.canary, plain_rate(pair.canary))
+    identical(found.baseline, plain_rate(pair.baseline, :errors))
+      and identical(found.canary, plain_rate(pair.canary, :errors))
   }
 
   Comparison(try error_rate(pair.baseline), try error_rate(pair.canary))
@@ -111,6 +111,17 @@ pub fn missing_reports(pair: Pair) -> Comparison? {
   Comparison(try missing_rate(pair.baseline), try missing_rate(pair.canary))
 }
 
+// The two ways in which harm shows. A canary that crashes before it can report shows no errors,
+// only silence.
+pub type Signal = errors | silence
+
+pub fn in_group(pair: Pair, signal: Signal) -> Comparison? {
+  match signal {
+    :errors => errors(pair)
+    :silence => missing_reports(pair)
+  }
+}
+
 // What an ordinary dashboard shows: each version's errors, whoever its users were.
 pub fn overall(ledger: Ledger) -> Comparison? { errors(ledger.total) }
 
@@ -132,39 +143,51 @@ spec fn is_compared(ledger: Ledger, group: Group) -> Bool {
   ledger.pair(group).baseline.samples() > 0 and ledger.pair(group).canary.samples() > 0
 }
 
-spec fn plain_rate(tally: Tally) -> F64 { F64(tally.errors) / F64(tally.samples()) }
+spec fn hit_count(tally: Tally, signal: Signal) -> Int {
+  if signal == :errors { tally.errors } else { tally.missing }
+}
 
-// Adds up weight times error rate, over the first `count` groups.
-spec fn weighted_rate(ledger: Ledger, version: Version, count: Int) -> F64 {
+spec fn whole_count(tally: Tally, signal: Signal) -> Int {
+  if signal == :errors { tally.samples() } else { tally.requests() }
+}
+
+spec fn plain_rate(tally: Tally, signal: Signal) -> F64 {
+  F64(hit_count(tally, signal)) / F64(whole_count(tally, signal))
+}
+
+// Adds up weight times rate, over the first `count` groups.
+spec fn weighted_rate(ledger: Ledger, signal: Signal, version: Version, count: Int) -> F64 {
+  opaque
+
   require 0 <= count <= group_count
 
   if count == 0 { return 0.0 }
   group = Group.all[count - 1]
-  earlier = weighted_rate(ledger, version, count - 1)
+  earlier = weighted_rate(ledger, signal, version, count - 1)
   if not is_compared(ledger, group) { return earlier }
-  earlier + weight(ledger, group) * plain_rate(ledger.pair(group).side(version))
+  earlier + weight(ledger, group) * plain_rate(ledger.pair(group).side(version), signal)
 }
 
-// The error rate that each version would have if both served the same mix of users.
-pub fn same_mix(ledger: Ledger) -> Comparison? {
+// The rate that each version would have if both served the same mix of users.
+pub fn same_mix(ledger: Ledger, signal: Signal) -> Comparison? {
   claim (result is none) == every group: Group { not is_compared(ledger, group) }
 
   // Both versions get the same weights.
   claim if result is some(found) {
-    identical(found.baseline, weighted_rate(ledger, :baseline, group_count))
-      and identical(found.canary, weighted_rate(ledger, :canary, group_count))
+    identical(found.baseline, weighted_rate(ledger, signal, :baseline, group_count))
+      and identical(found.canary, weighted_rate(ledger, signal, :canary, group_count))
   }
 
   if Group.all.all(group => ledger.pair(group).fewest_samples() == 0) { return none }
 
   var baseline = 0.0, canary = 0.0, margin_squared = 0.0
   for at, group in Group.all {
-    invariant identical(baseline, weighted_rate(ledger, :baseline, at))
-    invariant identical(canary, weighted_rate(ledger, :canary, at))
+    invariant identical(baseline, weighted_rate(ledger, signal, :baseline, at))
+    invariant identical(canary, weighted_rate(ledger, signal, :canary, at))
 
     if ledger.pair(group).fewest_samples() == 0 { continue }
     share = weight(ledger, group)
-    found = try errors(ledger.pair(group))
+    found = try in_group(ledger.pair(group), signal)
     baseline += share * found.baseline
     canary += share * found.canary
     margin_squared += share * share * found.margin * found.margin

@@ -25,7 +25,7 @@ test "a canary that's worse in every group can look better overall" {
 }
 
 test "at the same mix, that canary is clearly worse" {
-  found = same_mix(skewed_ledger()) else panic("both were measured")
+  found = same_mix(skewed_ledger(), :errors) else panic("both were measured")
   expect found.baseline.is_near(0.75 * 0.01 + 0.25 * 0.2, 1e-9)
   expect found.canary.is_near(0.75 * 0.02 + 0.25 * 0.3, 1e-9)
   expect found.margin.to_fixed(4) == "0.0139"
@@ -48,7 +48,9 @@ test "equal rates give no gap at all, under any skew or loss" (
     })
   }
 
-  if same_mix(ledger) is some(found) { expect found.gap() == 0.0 and found.reading() == :unclear }
+  if same_mix(ledger, :errors) is some(found) {
+    expect found.gap() == 0.0 and found.reading() == :unclear
+  }
 }
 
 test "a group with no canary samples is left out of the mix for both versions" {
@@ -59,7 +61,7 @@ test "a group with no canary samples is left out of the mix for both versions" {
   })
 
   expect weight(ledger, :phone_asia_fast) == 0.0
-  expect same_mix(ledger) == same_mix(skewed_ledger())
+  expect same_mix(ledger, :errors) == same_mix(skewed_ledger(), :errors)
 }
 
 test "missing reports have a rate of their own, and stay out of the error rate" {
@@ -88,7 +90,7 @@ test "a handful of samples is clear neither way" {
   expect errors(Pair { baseline: failing(500, 10_000), canary })?.reading() == :unclear
 }
 
-expect overall(Ledger()) is none and same_mix(Ledger()) is none
+expect overall(Ledger()) is none and same_mix(Ledger(), :errors) is none
 
 // The exact chance of each number of hits, from 0 to `count`.
 fn binomial(count: Size, rate: F64) -> List<F64> {

@@ -22,7 +22,7 @@ test "a small crash is caught without an outage, and a larger one even with it" 
 // This is a limit and not a goal. If the figure changes, change it in README.md too.
 test "an outage hides a small crash as often as the README says" {
   set_time_limit(120s)
-  expect times_shipped(2, 50) == 24
+  expect times_shipped(2, 50) == 21
 }
 
 test "a thin crash in every group isn't shipped under an outage" {

@@ -43,7 +43,7 @@ pub type Rollout {
   // The last snapshot is never behind the counts.
   claim if @history.last() is some(latest) {
     identical(latest.overall, compare.overall(@ledger))
-      and identical(latest.same_mix, compare.same_mix(@ledger))
+      and identical(latest.same_mix, compare.same_mix(@ledger, :errors))
   }
   claim @hurt_by_group.size == group_count
   // A user whom the canary hurt is never counted as a success, even if their report was lost.
@@ -170,7 +170,7 @@ pub fn Rollout.series(self, measure: Measure) -> List<Comparison?> {
   claim if result.last() is some(latest) {
     match measure {
       :overall => identical(latest, compare.errors(@ledger.total))
-      :same_mix => identical(latest, compare.same_mix(@ledger))
+      :same_mix => identical(latest, compare.same_mix(@ledger, :errors))
     }
   }
 
@@ -207,7 +207,7 @@ pub fn Rollout.run_minute(edit self) {
   @history.push(Snapshot {
     stage: @stage,
     overall: compare.overall(@ledger),
-    same_mix: compare.same_mix(@ledger),
+    same_mix: compare.same_mix(@ledger, :errors),
   })
 }
 

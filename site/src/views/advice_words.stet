@@ -27,6 +27,9 @@ fn describe_doubt(doubt: Doubt, current: Rollout) -> Text {
     :too_few_in(found) => describe_shortage(found, current)
     :suspect_in(found) =>
       "{found[0].label()} looks worse on the canary, but that could still be luck." + others(found)
+    :maybe_silent_in(found) =>
+      "{found[0].label()} loses more reports on the canary, but that could still be luck."
+        + others(found)
     :could_be_worse =>
       "No group is clearly worse, but {intolerable_rise(current)} can't be ruled out yet."
   }
@@ -51,8 +54,11 @@ fn describe_fault(fault: Fault, current: Rollout) -> Text {
       rates = against(compare.missing_reports(current.ledger.pair(found[0])))
       "{found[0].label()} is losing reports, as a crash would: {rates}." + others(found)
     }
-    :errors_at_same_mix => "No one group stands out, but at the same mix errors are clearly up: "
-      + "{against(compare.same_mix(current.ledger))}."
+    :at_same_mix(signal) => {
+      what = if signal == :errors { "errors" } else { "missing reports" }
+      rates = against(compare.same_mix(current.ledger, signal))
+      "No one group stands out, but at the same mix {what} are clearly up: {rates}."
+    }
   }
 }
 

@@ -1,5 +1,5 @@
 import test_tabs { css }
-import ../helpers { numbers_in, open_story, text_of }
+import ../helpers { numbers_in, open_story, shown_rows, take_step, text_of }
 
 with test_tabs
 
@@ -46,4 +46,32 @@ test "silence is reported as missing requests out of all requests" {
   expect text_of(tab, "#reason")
     == "Phone · Europe · Fast is losing reports, as a crash would: "
       + "{canary}% on the canary, against {baseline}% on the old version."
+}
+
+test "a thin crash in every group is reported with its missing reports at the same mix" {
+  tab = open_story("False alarm")
+  tab.type("Bug size", "1")
+  tab.click("Crashes without a report")
+  tab.click("Skip ahead")
+  var users = 0.0, baseline = 0.0, canary = 0.0
+  for row in shown_rows(tab) {
+    in_group = F64(row.baseline.requests + row.canary.requests)
+    users += in_group
+    baseline += in_group * 100.0 * F64(row.baseline.missing) / F64(row.baseline.requests)
+    canary += in_group * 100.0 * F64(row.canary.missing) / F64(row.canary.requests)
+  }
+
+  expect text_of(tab, "#reason")
+    == "No one group stands out, but at the same mix missing reports are clearly up: "
+      + "{(canary / users).to_fixed(2)}% on the canary, "
+      + "against {(baseline / users).to_fixed(2)}% on the old version."
+}
+
+test "a group that may be crashing is named in the advice, and marked in the table" {
+  tab = open_story("Silent crash")
+  tab.type("Outage size", "9")
+  for _ in 0..10 { take_step(tab, :run_a_minute) }
+  expect tab.texts(css("#comparison .verdict"))[4] == "Maybe crashing"
+  expect text_of(tab, "#reason")
+    == "Phone · Europe · Fast loses more reports on the canary, but that could still be luck."
 }

@@ -38,6 +38,7 @@ table describe(finding: Finding) -> (Str, Literal) {
   :worse        => ("Clearly worse", "tone-bad")
   :silent       => ("Losing reports", "tone-bad")
   :suspect      => ("Maybe worse", "tone-doubt")
+  :maybe_silent => ("Maybe crashing", "tone-doubt")
   :too_few      => ("Too few samples", "tone-neutral")
   :no_harm_seen => ("No harm seen", "tone-good")
 }

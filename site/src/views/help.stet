@@ -26,13 +26,14 @@ pub view Help(on.close) {
     </p>
     <h3>"When it says revert"</h3>
     <p>
-      "A group's errors or missing reports are clearly higher on the canary, or the errors at the same "
-      "mix are. A gap is clear once it's past its margin, which is {standard_errors} standard errors."
+      "Errors or missing reports are clearly higher on the canary, in one group or at the same mix. "
+      "A gap is clear once it's past its margin, which is {standard_errors} standard errors."
     </p>
     <h3>"When it says widen"</h3>
     <p>
-      "Nothing is clearly worse, no group is marked “Maybe worse”, every required group has enough samples of "
-      "both versions, and the same-mix gap plus its margin is small enough. Until then, it says wait."
+      "Nothing is clearly worse, no group is marked “Maybe worse” or “Maybe crashing”, every required "
+      "group has enough samples of both versions, and the same-mix gap in errors plus its margin is "
+      "small enough. Until then, it says wait."
     </p>
     <ul>
       for stage in Stage.all {

@@ -84,29 +84,32 @@ pub spec fn fails_no_more_often(one: Tally, other: Tally) -> Bool {
   one.errors * other.samples() <= other.errors * one.samples()
 }
 
-spec fn is_nowhere_worse(ledger: Ledger, one: Version, other: Version) -> Bool {
+spec fn is_nowhere_worse(ledger: Ledger, signal: Signal, one: Version, other: Version) -> Bool {
   every group: Group {
-    fails_no_more_often(ledger.pair(group).side(one), ledger.pair(group).side(other))
+    spec (low, high) = (ledger.pair(group).side(one), ledger.pair(group).side(other))
+    if signal == :errors { fails_no_more_often(low, high) } else { loses_no_more_often(low, high) }
   }
 }
 
 // No skew can make a version look worse at the same mix, if it isn't worse in any group.
-pub proof fn no_skew_invents_a_gap(ledger: Ledger) {
+pub proof fn no_skew_invents_a_gap(ledger: Ledger, signal: Signal) {
   require is_within_bounds(ledger)
-  claim if same_mix(ledger) is some(found) and is_nowhere_worse(ledger, :canary, :baseline) {
+  claim if same_mix(ledger, signal) is some(found)
+      and is_nowhere_worse(ledger, signal, :canary, :baseline) {
     found.gap() <= 1e-12
   }
 
-  claim if same_mix(ledger) is some(found) and is_nowhere_worse(ledger, :baseline, :canary) {
+  claim if same_mix(ledger, signal) is some(found)
+      and is_nowhere_worse(ledger, signal, :baseline, :canary) {
     found.gap() >= -1e-12
   }
 
-  if is_nowhere_worse(ledger, :canary, :baseline) {
-    no_worse_so_far(ledger, :canary, :baseline, group_count)
+  if is_nowhere_worse(ledger, signal, :canary, :baseline) {
+    no_worse_so_far(ledger, signal, :canary, :baseline, group_count)
   }
 
-  if is_nowhere_worse(ledger, :baseline, :canary) {
-    no_worse_so_far(ledger, :baseline, :canary, group_count)
+  if is_nowhere_worse(ledger, signal, :baseline, :canary) {
+    no_worse_so_far(ledger, signal, :baseline, :canary, group_count)
   }
 }
 
@@ -117,30 +120,39 @@ pub proof fn equal_rates_give_no_gap(ledger: Ledger) {
     canary.errors * baseline.samples() == baseline.errors * canary.samples()
   }
 
-  claim if same_mix(ledger) is some(found) { found.gap().abs() <= 1e-12 }
+  claim if same_mix(ledger, :errors) is some(found) { found.gap().abs() <= 1e-12 }
 
-  no_skew_invents_a_gap(ledger)
+  no_skew_invents_a_gap(ledger, :errors)
 }
 
-proof fn no_worse_so_far(ledger: Ledger, one: Version, other: Version, count: Int) {
+proof fn no_worse_so_far(ledger: Ledger, signal: Signal, one: Version, other: Version, count: Int) {
   require 0 <= count <= group_count and is_within_bounds(ledger)
-  require is_nowhere_worse(ledger, one, other)
-  claim is_no_higher(weighted_rate(ledger, one, count), weighted_rate(ledger, other, count), count)
+  require is_nowhere_worse(ledger, signal, one, other)
+  claim is_no_higher(
+    weighted_rate(ledger, signal, one, count),
+    weighted_rate(ledger, signal, other, count),
+    count,
+  )
 
   if count > 0 {
     spec group = Group.all[count - 1]
     spec (low, high) = (ledger.pair(group).side(one), ledger.pair(group).side(other))
-    no_worse_so_far(ledger, one, other, count - 1)
+    no_worse_so_far(ledger, signal, one, other, count - 1)
     if is_compared(ledger, group) {
       a_weight_is_a_share_of_the_users(ledger, group)
-      fractions_keep_their_order(low.errors, low.samples(), high.errors, high.samples())
+      fractions_keep_their_order(
+        hit_count(low, signal),
+        whole_count(low, signal),
+        hit_count(high, signal),
+        whole_count(high, signal),
+      )
       terms_keep_their_order(
-        weighted_rate(ledger, one, count - 1),
-        weighted_rate(ledger, other, count - 1),
+        weighted_rate(ledger, signal, one, count - 1),
+        weighted_rate(ledger, signal, other, count - 1),
         count,
         weight(ledger, group),
-        plain_rate(low),
-        plain_rate(high),
+        plain_rate(low, signal),
+        plain_rate(high, signal),
       )
     }
   }
