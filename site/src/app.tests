@@ -153,3 +153,12 @@ test "after each step, the advice fits the counts, the stage and the ticks on th
   // The tour unticks the blind spot's group for a while.
   expect said_widen == (story is :false_alarm | :clean_release | :blind_spot)
 }
+
+test "the clock stops if unticking a group turns the advice to widen" {
+  tab = open_story("Blind spot")
+  tab.click("Run traffic")
+  wait(5100ms)
+  tab.click("Require Desktop · Asia · Fast")
+  wait(2s)
+  expect (text_of(tab, "#advice"), text_of(tab, "#clock")) == ("Widen", "Minute 23 of 180")
+}
