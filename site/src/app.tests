@@ -1,5 +1,5 @@
 import test_tabs { css, open_tab, wait }
-import ./helpers { open_story, shown_rows, take_step, text_of, tour }
+import ./helpers { Step, act_out, open_story, shown_rows, take_step, text_of, tour }
 import ./rules/groups { Group }
 import ./rules/stories { Story }
 
@@ -161,4 +161,26 @@ test "the clock stops if unticking a group turns the advice to widen" {
   tab.click("Require Desktop · Asia · Fast")
   wait(2s)
   expect (text_of(tab, "#advice"), text_of(tab, "#clock")) == ("Widen", "Minute 23 of 180")
+}
+
+// Each kind of step is taken while traffic runs.
+test "the clock stops whenever the advice turns to widen or revert, whatever turned it" {
+  set_time_limit(120s)
+  tab = open_story(each("Hidden bug", "Blind spot", "Clean release"))
+  toggles = Group.all.map(group => Step.toggle_required(group))
+  var turns = 0
+  for step in [Step.skip_ahead, :widen] + List.filled(8, Step.run_a_minute) + toggles {
+    if tab.is_visible("Run traffic") { tab.click("Run traffic") }
+    before = text_of(tab, "#advice")
+    if step is :run_a_minute { wait(251ms) } else { act_out(tab, step) }
+    after = text_of(tab, "#advice")
+    if after != before and after != "Wait" {
+      turns += 1
+      expect text_of(tab, ".wait") == "Run traffic"
+    } else if step is :run_a_minute | :toggle_required(_) {
+      expect text_of(tab, ".wait") == "Pause"
+    }
+  }
+
+  expect turns > 0
 }

@@ -43,7 +43,7 @@ pub const tour: List<Step> = [
 ]
 
 // This stops short of shipping, so the rollout is never over.
-pub fn take_step(tab: BrowserTab, step: Step) {
+pub fn act_out(tab: BrowserTab, step: Step) {
   match step {
     :run_a_minute => if tab.is_enabled("Run traffic") {
       tab.click("Run traffic")
@@ -56,7 +56,11 @@ pub fn take_step(tab: BrowserTab, step: Step) {
     }
     :toggle_required(group) => tab.click("Require {group.label()}")
   }
+}
 
+// This leaves the clock stopped, so that the screen can be read.
+pub fn take_step(tab: BrowserTab, step: Step) {
+  act_out(tab, step)
   if tab.is_visible("Pause") { tab.click("Pause") }
 }
 
