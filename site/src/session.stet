@@ -49,7 +49,11 @@ pub fn start_mystery() {
   start(mystery.invent(Random.below(seed_count)), as_mystery: true)
 }
 
-pub fn set_required(group: Group, is_required: Bool) { @current.set_required(group, is_required) }
+pub fn set_required(group: Group, is_required: Bool) {
+  before = @current.advice()
+  @current.set_required(group, is_required)
+  if is_news(before, @current.advice()) { pause() }
+}
 
 pub fn resume() { @is_running = @current.can_wait() }
 pub fn pause() { @is_running = false }
