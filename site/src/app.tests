@@ -184,3 +184,10 @@ test "the clock stops whenever the advice turns to widen or revert, whatever tur
 
   expect turns > 0
 }
+
+test "a double click doesn't skip a stage, even if the next one is advised too" {
+  tab = open_story("Clean release")
+  for _ in 0..4 { tab.click("Skip ahead") }
+  tab.double_click("Widen to 10%")
+  expect text_of(tab, "[aria-current=step]") == "10%"
+}
