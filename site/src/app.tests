@@ -191,3 +191,31 @@ test "a double click doesn't skip a stage, even if the next one is advised too" 
   tab.double_click("Widen to 10%")
   expect text_of(tab, "[aria-current=step]") == "10%"
 }
+
+type Gesture = double_click | hold_enter | hold_space
+
+test "one gesture on Widen does just what one click does" {
+  set_time_limit(120s)
+  (skips, share) = each((1, 10), (4, 10), (4, 25))
+  label = "Widen to {share}%"
+  tabs = [open_story("Clean release"), open_story("Clean release")]
+  for tab in tabs {
+    for _ in 0..skips { tab.click("Skip ahead") }
+    if share == 25 { tab.click("Widen to 10%") }
+  }
+
+  tabs[0].click(label)
+  gesture = each(Gesture.all)
+  if gesture == :double_click {
+    tabs[1].double_click(label)
+  } else {
+    key = if gesture == :hold_enter { "enter" } else { "space" }
+    tabs[1].focus(label)
+    tabs[1].key_down(key)
+    tabs[1].key_repeat(key)
+    tabs[1].key_up(key)
+  }
+
+  shown = css("[aria-current=step], .wait, dialog")
+  expect tabs[1].texts(shown) == tabs[0].texts(shown)
+}
