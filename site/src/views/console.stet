@@ -80,7 +80,8 @@ view Choices() {
     >
       <Icon name={icons.fast_forward}/>"Skip ahead"
     </button>
-    <button class.primary={advised is :widen} on.click={widen()}>
+    // The second half of a double click would land on the next stage's offer.
+    <button class.primary={advised is :widen} on.click={if event.click_count <= 1 { widen() }}>
       <Icon name={icons.trending_up}/>"Widen to {session.current.stage.next_percent()}%"
     </button>
     <button class.primary={advised is :revert(_)} on.click={session.revert()}>
