@@ -1,4 +1,4 @@
-import test_tabs { css }
+import test_tabs { css, role, wait }
 import ../helpers { open_story }
 
 with test_tabs
@@ -31,4 +31,13 @@ test "with no samples, there are no bars and no average" {
   tab.click(each("As served", "Reweighted"))
   expect tab.count(css(".slot, .average")) == 0
   expect tab.texts(css("figcaption .note")) == ["No samples", "No samples"]
+}
+
+test "the keyboard can find out which group a bar is, and its share" {
+  tab = open_story("Hidden bug")
+  tab.click("Skip ahead")
+  tab.focus("Reweighted")
+  for key in ["tab", "tab", "end"] { tab.press(key) }
+  wait(1s)
+  expect tab.texts(role(:tooltip)) == ["Phone · Asia · Slow: 1.9% of the mix, 20.15% errors"]
 }
