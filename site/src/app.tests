@@ -219,3 +219,21 @@ test "one gesture on Widen does just what one click does" {
   shown = css("[aria-current=step], .wait, dialog")
   expect tabs[1].texts(shown) == tabs[0].texts(shown)
 }
+
+test "Tab and the arrows reach every tip that a mouse can bring up" {
+  set_time_limit(120s)
+  tab = open_story(each("Hidden bug", "Blind spot"))
+  tab.focus("How it works")
+  var reached = Set<Text>()
+  while not tab.is_focused("Require Phone · Asia · Slow") {
+    tip = tab.attribute(css(":focus"), "data-tip")
+    if tip is some(text) and not reached.has(text) {
+      _ = reached.add(text)
+      tab.press("right")
+    } else {
+      tab.press("tab")
+    }
+  }
+
+  expect reached.size == tab.count(css("[data-tip]"))
+}
