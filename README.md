@@ -91,4 +91,4 @@ Under a 50% outage, a 2% crash typically needs about 66,000 requests on each ver
 
 site/src/rules has the rules and the simulation, with no vars or views, and its proofs/ has the longer proofs. site/src/session.stet has the state, and site/src/views draws it.
 
-The page uses Stet's look, data table, dialog, tabs, toasts, tooltips and icons. It leaves out the combobox, since no list has more than four choices, the shortcuts, since there are only four commands and each is a button, and panes, since it scrolls as one page. Stet has no part for charts, so those are drawn by hand.
+The page uses Stet's look, data table, dialog, tabs, toasts, tooltips, list keys and icons. It leaves out the combobox, since no list has more than four choices, the shortcuts, since there are only four commands and each is a button, and panes, since it scrolls as one page. Stet has no part for charts, so those are drawn by hand.

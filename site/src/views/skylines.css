@@ -20,7 +20,7 @@ figcaption { display: flex; justify-content: space-between; margin-top: 0.3rem; 
 
 .top { position: absolute; font-size: 0.75rem }
 .slot { display: flex; align-items: end; min-width: 0 }
-.slot:hover { background: var(--page) }
+.slot:is(:hover, :focus-visible) { background: var(--page) }
 
 .bar { width: 100%; background: var(--version); box-shadow: inset -1px 0 var(--panel) }
 .bar.fast { opacity: 0.5 }

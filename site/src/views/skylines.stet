@@ -1,5 +1,6 @@
 // Shows what reweighting does. Each group is a bar as wide as its share of a version's users and as
 // tall as its error rate, so the average height of a skyline is that version's error rate.
+import widgets/list_keys
 import ../rules/compare
 import ../rules/counts { Ledger, Version }
 import ../rules/groups { Group }
@@ -63,20 +64,31 @@ pub view Skylines() {
 }
 
 view Skyline(version: Version, title: Str, bars: List<Bar>, top: F64, flagged: List<Group>) {
+  // A skyline is one stop for Tab, and the arrows go through its bars.
+  fn move_focus(from: Size, pressed: KeyEvent) {
+    move = list_keys.move_for(pressed.key, :row) else return
+    to = list_keys.item_after(move, from, bars.size, :stop, _ => true) else return
+    pressed.prevent_default()
+    Window.focus("bar-{version.name}-{to}")
+  }
+
   average = bars.sum(bar => bar.share * bar.rate)
   slow_share = bars.filter(bar => bar.group.connection == :slow).sum(bar => bar.share)
 
   <figure class="skyline {version.name}">
     <div class="plot">
       <span class="top note">{percent(top, places: 0)}</span>
-      for bar in bars {
+      for at, bar in bars {
         description = "{bar.group.label()}: {percent(bar.share, places: 1)} of the mix, {percent(bar.rate)} errors"
         <div
+          id="bar-{version.name}-{at}"
           class="slot"
+          tabindex={if at == 0 { 0 } else { -1 }}
           role="img"
           aria-label={description}
           data-tip={description}
           style.width="{in_percent(bar.share)}%"
+          on.keydown={move_focus(at, event)}
         >
           <div
             class="bar {bar.group.connection.name}"
