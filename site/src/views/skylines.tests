@@ -41,3 +41,14 @@ test "the keyboard can find out which group a bar is, and its share" {
   wait(1s)
   expect tab.texts(role(:tooltip)) == ["Phone · Asia · Slow: 1.9% of the mix, 20.15% errors"]
 }
+
+test "Reweighted comes out from behind the console when it takes the focus" {
+  tab = open_story("Hidden bug")
+  tab.resize(1280, 860)
+  tab.focus("Require Phone · Asia · Slow")
+  tab.focus("Error rates")
+  for _ in 0..3 { tab.press("shift+tab") }
+  console = tab.bounding_box(css(".console"))
+  expect tab.is_focused("Reweighted")
+  expect tab.bounding_box("Reweighted").y >= console.y + console.height
+}
