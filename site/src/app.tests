@@ -237,3 +237,16 @@ test "Tab and the arrows reach every tip that a mouse can bring up" {
 
   expect reached.size == tab.count(css("[data-tip]"))
 }
+
+test "going back by Shift+Tab never hides the focus behind the console" {
+  set_time_limit(120s)
+  tab = open_tab("/")
+  tab.resize(1280, each(860, 960))
+  tab.focus("Require Phone · Asia · Slow")
+  while not tab.is_focused("Revert now") {
+    console = tab.bounding_box(css(".console"))
+    focused = tab.bounding_box(css(":focus"))
+    expect focused.y + focused.height > console.y + console.height
+    tab.press("shift+tab")
+  }
+}
