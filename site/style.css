@@ -85,4 +85,4 @@ h2 { font-size: 1.05rem }
 }
 
 /* This keeps a focused control from scrolling under the sticky console. */
-.group-table :is(input, button) { scroll-margin-top: 10rem }
+.console ~ * :is(input, button, [tabindex]) { scroll-margin-top: 10rem }
