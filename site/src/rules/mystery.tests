@@ -13,3 +13,9 @@ test "the advice solves nearly every mystery, and the overall rate gets many wro
   expect mysteries.count(planted => is_solved(planted, :follow_advice)) >= 97
   expect mysteries.count(planted => is_solved(planted, :trust_overall_rate)) < 70
 }
+
+test "a healthy mystery with an outage in a small, slow group can be shipped on advice" {
+  planted = invent(889)
+  expect planted.bug.percent == 0 and planted.outage.users.connection == :slow
+  expect is_solved(planted, :follow_advice)
+}
