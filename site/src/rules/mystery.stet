@@ -6,8 +6,15 @@ import ./scenario { Bug, Outage, Scenario, Seed, Skew }
 pub fn invent(seed: Seed) -> Scenario {
   var rng = random.new(seed)
   bug = if rng.chance(0.6) { invent_bug(edit rng) } else { Bug {} }
-  skew = if rng.chance(0.8) { invent_skew(edit rng) } else { Skew {} }
+  var skew = if rng.chance(0.8) { invent_skew(edit rng) } else { Skew {} }
   outage = if rng.chance(0.25) { invent_outage(edit rng) } else { Outage {} }
+
+  // The slow groups are the smallest. With both an outage and a strong skew against them, their
+  // samples wouldn't come in before the window closes.
+  if outage.users.connection == :slow and skew.users.connection == :fast {
+    skew.factor = min(skew.factor, 2)
+  }
+
   Scenario { bug, skew, outage, seed }
 }
 
@@ -25,7 +32,6 @@ fn invent_skew(edit rng: Rng) -> Skew {
   Skew { users, factor: rng.between(2, 6) }
 }
 
-// An outage is mild enough that the samples still come in before the window closes.
 fn invent_outage(edit rng: Rng) -> Outage {
   Outage { users: one_group(edit rng), percent: rng.between(20, 50) }
 }
