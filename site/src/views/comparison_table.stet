@@ -62,7 +62,8 @@ pub view ComparisonTable() {
   </data_table.Table>
   <p class="note">
     "A bar that's wholly right of the line is clearly worse. Samples are those of the version that has "
-    "fewer. A group that isn't required can't hold up widening for lack of samples, but still can by being clearly worse."
+    "fewer. A group that isn't required needs no set number of samples. It can still hold up widening "
+    "by looking worse, or by having so few that the same-mix margin stays wide."
   </p>
 }
 

@@ -39,6 +39,18 @@ test "waiving a group lifts the wait, until it's required again or the rollout r
   expect text_of(tab, "#advice") == "Wait" and tab.is_checked("Require Desktop · Asia · Fast")
 }
 
+test "a waived group with a trickle of samples still widens the same-mix margin, as the note says" {
+  tab = open_story("Blind spot")
+  tab.type("Bug size", "0")
+  (outage, advised) = each(("100", "Widen"), ("99", "Wait"))
+  tab.type("Outage size", outage)
+  tab.click("Require Desktop · Asia · Fast")
+  tab.click("Skip ahead")
+  expect text_of(tab, "#advice") == advised
+  expect text_of(tab, "#reason").ends_with("can't be ruled out yet.") == (advised == "Wait")
+  expect tab.screen().contains("having so few that the same-mix margin stays wide")
+}
+
 test "waiving a group that's clearly worse changes nothing" {
   tab = open_story("Hidden bug")
   tab.click("Skip ahead")
