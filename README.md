@@ -25,37 +25,40 @@ That the cards and the table show those figures is tested, by working the cards 
 
 **Widening is never advised while a required group has too few samples or is clearly worse.** This is about the rollout's own advice, from its own counts, stage and unticked groups.
 
-- If any group is clearly worse, in errors or in missing reports, the advice is to revert, even if that group isn't required. So it is if the canary is clearly worse at the same mix, in either way.
+- If any group is clearly worse, in errors or in missing reports, the advice is to revert, even if that group isn't required. So it is if the canary is clearly worse at the same mix, in either way. Reverting is never advised otherwise.
 - When the advice is to widen, every required group has the samples below from both versions. Its canary is also worse by less than the gap below, in errors and in missing reports.
 - With that many samples of each version, such a gap in errors is always clearly worse. With that many requests, so is such a gap in missing reports.
 - With 6,000 requests to each, a canary that loses at least 2% of a group's reports is clearly worse, if the old version loses at most 1%.
 - A group with enough samples shows no harm if its canary is no worse in either way. Widening *is* advised when every group shows no harm, and the same-mix gap in errors plus its margin is tolerable, and neither same-mix gap is clearly worse.
 - Every group starts out required. Unticking one changes no other, and neither waiting nor widening unticks any.
-- The Widen command runs only on advice to widen, or after you've confirmed. This proof relies on Stet's experimental model of a page.
+- The Widen command runs only on advice to widen, or after you've confirmed, and nothing else widens your rollout. This proof relies on Stet's experimental model of a page.
 
 | Canary's share | 2% | 10% | 25% | 50% |
 |-|-:|-:|-:|-:|
 | Samples | 200 | 1,000 | 3,000 | 6,000 |
 | Gap, in percentage points | 18 | 8 | 5 | 4 |
 
-Those gaps are for the noisiest rates, and smaller ones are usually clear too. The exact margins, including the same-mix one, are only tested. So is it that the advice on the screen fits the counts, stage and ticks beside it.
+Those gaps are for the noisiest rates, and smaller ones are usually clear too. The exact margins, including the same-mix ones, are only tested, as are how seldom luck passes one and the wait on a group that's near one. So is it that the advice on the screen fits the counts, stage and ticks beside it.
 
 **Missing measurements never count as successes.**
 
 - Recording one adds nothing to the successes, none counts toward a group's samples, and an error rate is errors out of known outcomes alone.
 - A group's hurt users never outnumber its canary's errors and missing reports.
+- A minute in which a group loses all its reports brings it no successes.
+
+How many reports a partial outage loses isn't proved.
 
 **Both versions are reweighted to the same mix.**
 
 - Each version's same-mix rate is the sum of its groups' rates times their weights, and both get the same weights.
 - A group's weight is its share of the users, among the groups with samples of both versions. If there are any such groups, the weights add up to 1.
-- Equal rates in every group give no gap, under any skew. A version that's worse in no group is no worse at the same mix.
+- Equal rates in every group give no gap, under any skew. A version that's worse in no group is no worse at the same mix, in errors or in missing reports.
 
 The weights' sum and those gaps allow 10⁻¹² for rounding. The proofs that compare rates in whole numbers cover up to ten million requests in a group, and it's proved that no rollout has more.
 
 **A sealed mystery shows only its measurements.**
 
-- A mystery's rollout withholds its setup and the users hurt until it's over. They're private fields, so a view that reads them doesn't compile.
+- A mystery's rollout withholds its setup and the users hurt until it's over. They're private fields, so a view that reads them doesn't compile. The setup that it then reveals is the one that was planted.
 - Two sealed mysteries with the same measurements and decisions give the same advice, rates and clock.
 
 That the whole screen is the same is only tested, on two pairs of setups, through every stage. A link has the setup in it, encoded but not encrypted.

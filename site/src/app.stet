@@ -2,6 +2,7 @@ import icons { Icon }
 import widgets/dialog
 import widgets/toasts
 import widgets/tooltips
+import ./rules/replay { replay }
 import ./rules/rollout { Rollout }
 import ./session
 import ./views/console { RolloutConsole }
@@ -18,6 +19,9 @@ import ./views/story_picker { StoryPicker }
 claim before session.widen() {
   Rollout.advice returned :widen or dialog.confirm returned true
 }
+
+// Nothing else widens it. A replay has a rollout of its own.
+claim never uses Rollout.widen except [session.widen, replay]
 
 view Page() {
   var shows_help = false

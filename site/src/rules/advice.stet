@@ -80,9 +80,19 @@ pub fn advise(ledger: Ledger, stage: Stage, waived: [Group]) -> Advice {
     if is_clearly_worse(compare.same_mix(ledger, signal)) { result is :revert(_) }
   }
 
+  // Nothing else means reverting, so a lack of samples never does.
+  claim if result is :revert(_) {
+    any signal: Signal {
+      is_clearly_worse(compare.same_mix(ledger, signal)) or any group: Group {
+        is_clearly_worse(compare.in_group(ledger.pair(group), signal))
+      }
+    }
+  }
+
   // Widening needs the worst case for errors at the same mix to be tolerable.
   claim if result is :widen {
-    compare.same_mix(ledger, :errors) is some(c) and c.worst_case() <= stage.tolerance
+    compare.same_mix(ledger, :errors) is some(c)
+      and c.canary - c.baseline + c.margin <= stage.tolerance
   }
 
   // It isn't merely timid: when nothing is wrong, it does advise widening.

@@ -60,7 +60,7 @@ pub proof fn every_rollout_is_within_bounds(rollout: Rollout) {
 pub fn Rollout.new(scenario: Scenario, is_mystery: Bool = false) -> Rollout {
   claim result.minute() == opening_minutes and not result.is_over()
   claim result.stage == :first and result.waived.is_empty()
-  claim result.is_mystery == is_mystery
+  claim result.is_mystery == is_mystery and result.scenario == scenario
 
   hurt_by_group = List.filled(group_count, 0)
   var rollout = Rollout { is_mystery, ledger: Ledger(), scenario, hurt_by_group }
@@ -74,6 +74,11 @@ pub fn Rollout.can_wait(self) -> Bool { not @is_over() and @minute() < window_mi
 
 pub fn Rollout.unsealed_truth(self) -> Truth? {
   claim (result is none) == (@is_mystery and @ending is none)
+
+  // What it reveals is what was planted, which no method changes.
+  claim if result is some(revealed) {
+    revealed.scenario == @scenario and revealed.hurt_by_group == @hurt_by_group
+  }
 
   if @is_mystery and not @is_over() { return none }
   Truth { scenario: @scenario, hurt_by_group: @hurt_by_group }
@@ -185,7 +190,7 @@ pub fn Rollout.run_minute(edit self) {
 
   // Time passing makes none of the engineer's decisions.
   claim @stage == old @stage and @waived == old @waived and @ending == old @ending
-  claim @is_mystery == old @is_mystery
+  claim @is_mystery == old @is_mystery and @scenario == old @scenario
 
   if not @can_wait() { return }
 
@@ -233,6 +238,7 @@ pub fn Rollout.widen(edit self) {
 
 pub fn Rollout.revert(edit self) {
   claim if old @is_over() { identical(self, old self) } else { @ending == :reverted }
+  claim identical(self, Rollout { ..old self, ending: @ending })
 
   if not @is_over() { @ending = :reverted }
 }

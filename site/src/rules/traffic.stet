@@ -51,6 +51,7 @@ fn canary_chance(skew: Skew, group: Group, share: F64) -> F64 {
 fn draw(edit rng: Rng, tries: Size, chance: F64) -> Size {
   claim result <= tries
   claim if chance <= 0.0 { result == 0 }
+  claim if chance >= 1.0 { result == tries }
 
   if chance <= 0.0 { return 0 }
   if chance >= 1.0 { return tries }
@@ -78,6 +79,7 @@ fn count_hits(edit rng: Rng, tries: Size, chance: F64) -> Size {
 fn report(edit rng: Rng, worked: Size, failed: Size, crashed: Size, loss: F64) -> Tally {
   claim result.requests() == worked + failed + crashed
   claim result.successes <= worked and result.missing >= crashed
+  claim if loss >= 1.0 { result.successes == 0 and result.errors == 0 }
 
   lost_successes = draw(edit rng, worked, loss)
   lost_errors = draw(edit rng, failed, loss)
@@ -99,6 +101,11 @@ pub fn serve(edit rng: Rng, scenario: Scenario, group: Group, percent: Int) -> S
   // Nobody who was hurt is counted as a success.
   claim result.hurt <= result.measured.canary.errors + result.measured.canary.missing
   claim if scenario.bug.percent == 0 or not scenario.bug.users.has(group) { result.hurt == 0 }
+
+  // Where no report gets through, nothing is counted as a success.
+  claim if scenario.outage.percent == 100 and scenario.outage.users.has(group) {
+    result.measured.baseline.successes == 0 and result.measured.canary.successes == 0
+  }
 
   users = arrivals_a_minute(group)
   on_canary = draw(edit rng, users, canary_chance(scenario.skew, group, F64(percent) / 100.0))
