@@ -11,6 +11,16 @@ A rollout console that compares a new release with the old one among like users,
 3. **Widen or revert.** The canary goes from 2% to 10%, 25%, 50% and everyone. You may overrule the advice.
 4. **See the truth:** what was planted, how many users were hurt, and what following the advice or trusting the overall rate would have cost.
 
+## Questions for the owner
+
+The brief doesn't settle these. The figures are under "Where the advice can be wrong".
+
+1. **Should widening wait until harm is ruled out in each group?** Today it rules out only a rise in errors at the same mix, so a small bug in a small group can ship, and so can a crash under an outage. Ruling those out would stall healthy releases. In a trial that also ruled out a crash at the same mix, only 18 of 400 shipped under a 50% outage, and no more of the small group's crashes were caught.
+2. **Should an unticked group leave the same mix?** Today it stays in once it has a sample of each version, so a trickle of samples holds up widening for longer than none at all. Leaving it out would be quicker, and would ignore what little is known of it.
+3. **Should waiting end at minute 180?** Under a strong skew or a wide outage, the samples can't come in by then. The debrief then shows "Following the advice" as a revert, though the advice was still to wait. The window could be open-ended instead.
+4. **Should a setup outlast a reload?** Nothing is saved. A reload or a story's card discards your setup and rollout without asking, and after a friend's link, a reload goes back to that mystery. The setup could be kept in the address.
+5. **Is a link secret enough?** A friend who decodes it can read the answer. Only a server could prevent that.
+
 ## The rules that it keeps
 
 The bullets here are proved, and the text below each list says where the proof stops. No proof covers what a view draws.
@@ -67,9 +77,21 @@ The randomness of the traffic, the exact number of users hurt, the replays and t
 
 ## Where the advice can be wrong
 
-The rules are about what was measured, and the measurements can miss a bug. In a trial, the advice reverted 2 of 400 healthy rollouts, and shipped a 1% bug in one of the smallest groups 21 times in 100.
+The rules are about what was measured, and the measurements can miss a bug. In a trial, the advice shipped a 1% bug in one of the smallest groups 21 times in 100.
 
-**An outage can hide a crash.** A silent crash shows only as extra missing reports, and an outage makes their number far noisier. The advice reverts when the rise is clear, but doesn't wait until a rise is ruled out. This is how often following it shipped the crash on the seeds 0 to 29, with both planted in Desktop · Europe · Slow:
+**A healthy release isn't always shipped.** This is how following the advice ended on the seeds 0 to 399:
+
+| Setup | Shipped | False alarm | Still waiting at minute 180 |
+|-|-:|-:|-:|
+| Nothing planted | 395 | 5 | 0 |
+| 20% outage everywhere | 384 | 15 | 1 |
+| 50% outage everywhere | 369 | 31 | 0 |
+| 95% outage everywhere | 0 | 8 | 392 |
+| Skew of 6 toward fast connections | 365 | 6 | 29 |
+| Skew of 7 toward fast connections | 1 | 10 | 389 |
+| The 3,977 healthy mysteries, on their own seeds | 3,867 | 88 | 22 |
+
+**An outage can hide a crash.** A silent crash shows only as extra missing reports, and an outage makes their number far noisier. The advice reverts when the rise is clear, and waits when it's nearly clear, but doesn't wait until a rise is ruled out. This is how often following it shipped the crash on the seeds 0 to 29, with both planted in Desktop · Europe · Slow:
 
 | Silent crash | No outage | 10% outage | 20% outage | 50% outage |
 |-|-:|-:|-:|-:|
@@ -84,7 +106,7 @@ Under a 50% outage, a 2% crash typically needs about 66,000 requests on each ver
 
 - Each user sends one request. A user is *hurt* if the canary fails them where the old version would have worked.
 - Every group is *required* until you untick it. It needs 200, 1,000, 3,000 and then 6,000 samples, and samples carry over from stage to stage.
-- A gap is *clear* beyond 3.5 standard errors. That's wide because the page looks at 26 comparisons every minute.
+- A gap is *clear* beyond 3.5 standard errors. That's wide because the page looks at 26 comparisons every minute. The smaller of two samples is never taken to be steadier than the larger.
 - A crash shows as missing reports, so they're judged as errors are. A clear rise, in a group or at the same mix, means reverting. A group that has its samples and is past 70% of its margin means waiting.
 - A group with no samples of one version is left out of the same mix for both, and the page says so.
 - Waiting ends at minute 180, when a replay that's still waiting reverts.
