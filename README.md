@@ -11,15 +11,23 @@ A rollout console that compares a new release with the old one among like users,
 3. **Widen or revert.** The canary goes from 2% to 10%, 25%, 50% and everyone. You may overrule the advice.
 4. **See the truth:** what was planted, how many users were hurt, and what following the advice or trusting the overall rate would have cost.
 
-## Questions for the owner
+## What the owner has decided
 
-The brief doesn't settle these. The figures are under "Where the advice can be wrong".
+**Advice to widen says what could still be hidden.** It doesn't wait until harm is ruled out in each group, so it comes with these:
 
-1. **Should widening wait until harm is ruled out in each group?** Today it rules out only a rise in errors at the same mix, so a small bug in a small group can ship, and so can a crash under an outage. Ruling those out would stall healthy releases. In a trial that also ruled out a crash at the same mix, only 18 of 400 shipped under a 50% outage, and no more of the small group's crashes were caught.
-2. **Should an unticked group leave the same mix?** Today it stays in once it has a sample of each version, so a trickle of samples holds up widening for longer than none at all. Leaving it out would be quicker, and would ignore what little is known of it.
-3. **Should waiting end at minute 180?** Under a strong skew or a wide outage, the samples can't come in by then. The debrief then shows "Following the advice" as a revert, though the advice was still to wait. The window could be open-ended instead.
-4. **Should a setup outlast a reload?** Nothing is saved. A reload or a story's card discards your setup and rollout without asking, and after a friend's link, a reload goes back to that mystery. The setup could be kept in the address.
-5. **Is a link secret enough?** A friend who decodes it can read the answer. Only a server could prevent that.
+- The largest rise in errors that isn't ruled out, in points, and its group. For a group, that's its gap plus its margin.
+- The largest silent crash that isn't ruled out, as a percent of requests, and its group. For a group, that's its gap in missing reports plus that gap's margin, divided by the share of the old version's requests that were reported. So under a 50% outage, 2.8 points could be a crash of 5.6%.
+- The *unchecked* groups, which are unticked and short of samples, and their combined share of the users. Up to three are named, largest first, and the rest are counted.
+
+Both figures are taken over the groups that have this stage's samples, ticked or not, and are left out if there are none. The largest is picked first, and then it's kept between 0 and 100 and rounded up to one decimal. A tie goes to the earlier group in the usual order.
+
+**An unticked group stays in the same mix,** so a trickle of samples can hold up widening for longer than none at all. If the only thing left to wait for is ruling out the same-mix gap, and the group with the largest weight times margin is unticked and short of samples, the advice names it and gives its samples.
+
+**Waiting ends at minute 180.**
+
+**Setups aren't saved.**
+
+**A link is secret enough** for a game between friends, though one who decodes it can read the answer.
 
 ## The rules that it keeps
 
