@@ -84,3 +84,10 @@ test "a double click on Revert, far down the page, leaves the debrief in view" {
   tab.double_click("Revert now")
   expect 0.0 <= tab.bounding_box(css("#judgment")).y < 400.0
 }
+
+test "advice that waited to the end ran out of time, and didn't revert" {
+  tab = open_story("Blind spot")
+  tab.click("Revert now")
+  expect outcome(tab, 2)[..3]
+    == ["Following the advice", "Ran out of time at minute 180", "407 users hurt"]
+}
