@@ -8,10 +8,25 @@ pub type Habit = follow_advice | trust_overall_rate
 
 type Move = widen | wait | revert
 
+// A replay is shipped or reverted just when its habit called for that, even in the last minute.
+spec fn ended_as_called_for(rollout: Rollout, habit: Habit) -> Bool {
+  (to_widen, to_revert) = match habit {
+    :follow_advice => (rollout.advice() is :widen, rollout.advice() is :revert(_))
+    :trust_overall_rate =>
+      (by_overall_rate(rollout) == :widen, compare.overall(rollout.ledger)?.reading() == :worse)
+  }
+
+  (rollout.ending == :shipped) == to_widen and (rollout.ending == :reverted) == to_revert
+}
+
 // If the window closes on a habit that's still waiting, it reverts.
 pub fn replay(scenario: Scenario, habit: Habit) -> Rollout {
+  claim result.is_over() and ended_as_called_for(result, habit)
+
   var rollout = Rollout(scenario)
   while not rollout.is_over() {
+    invariant if rollout.is_over() { ended_as_called_for(rollout, habit) }
+
     next_move = match habit {
       :follow_advice => by_advice(rollout)
       :trust_overall_rate => by_overall_rate(rollout)
