@@ -23,7 +23,7 @@ Both figures are taken over the groups that have this stage's samples, ticked or
 
 **An unticked group stays in the same mix,** so a trickle of samples can hold up widening for longer than none at all. If the only thing left to wait for is ruling out the same-mix gap, and the group with the largest weight times margin is unticked and short of samples, the advice names it and gives its samples.
 
-**Waiting ends at minute 180.**
+**Waiting ends at minute 180.** You're then asked to decide. A replay that's still waiting says "Ran out of time" and that the canary was withdrawn, and is colored as neither a good call nor a bad one. The advice's replay also says what it was waiting for. A real decision at minute 180 is shown as one.
 
 **Setups aren't saved.**
 
@@ -81,7 +81,14 @@ The weights' sum and those gaps allow 10⁻¹² for rounding. The proofs that co
 
 That the whole screen is the same is only tested, on two pairs of setups, through every stage. A link has the setup in it, encoded but not encrypted.
 
-The randomness of the traffic, the exact number of users hurt, the replays and the links are only tested. A link's numbers are checked for range at run time, and so is any index or sum that Stet can't prove safe.
+**A replay reports only the decisions that were made.**
+
+- The advice's replay ends as shipped just when its last advice was to widen, and as reverted just when that was to revert. The other replay ends as reverted just when the overall rate is clearly worse.
+- No rollout runs out of time before minute 180.
+
+A replay's earlier moves, and the debrief's words and colors, are only tested.
+
+The randomness of the traffic, the exact number of users hurt and the links are only tested. A link's numbers are checked for range at run time, and so is any index or sum that Stet can't prove safe.
 
 ## Where the advice can be wrong
 
@@ -117,7 +124,6 @@ Under a 50% outage, a 2% crash typically needs about 66,000 requests on each ver
 - A gap is *clear* beyond 3.5 standard errors. That's wide because the page looks at 26 comparisons every minute. The smaller of two samples is never taken to be steadier than the larger.
 - A crash shows as missing reports, so they're judged as errors are. A clear rise, in a group or at the same mix, means reverting. A group that has its samples and is past 70% of its margin means waiting.
 - A group with no samples of one version is left out of the same mix for both, and the page says so.
-- Waiting ends at minute 180, when a replay that's still waiting reverts.
 - Nothing is saved. The same setup, seed and decisions always give the same rollout.
 
 ## The code

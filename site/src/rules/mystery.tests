@@ -2,7 +2,8 @@ import ./replay { Habit, replay }
 import ./rollout { Rollout }
 
 fn is_solved(planted: Scenario, habit: Habit) -> Bool {
-  (replay(planted, habit).ending == :reverted) == (planted.bug.percent > 0)
+  ending = replay(planted, habit).ending
+  if planted.bug.percent > 0 { ending == :reverted } else { ending == :shipped }
 }
 
 test "the advice solves nearly every mystery, and the overall rate gets many wrong" {

@@ -19,7 +19,6 @@ spec fn ended_as_called_for(rollout: Rollout, habit: Habit) -> Bool {
   (rollout.ending == :shipped) == to_widen and (rollout.ending == :reverted) == to_revert
 }
 
-// If the window closes on a habit that's still waiting, it reverts.
 pub fn replay(scenario: Scenario, habit: Habit) -> Rollout {
   claim result.is_over() and ended_as_called_for(result, habit)
 
@@ -35,7 +34,8 @@ pub fn replay(scenario: Scenario, habit: Habit) -> Rollout {
     match next_move {
       :widen => rollout.widen()
       :wait if rollout.can_wait() => rollout.run_minute()
-      :wait | :revert => rollout.revert()
+      :wait => rollout.run_out_of_time()
+      :revert => rollout.revert()
     }
   }
 

@@ -15,7 +15,8 @@ pub const opening_minutes = 3
 // After this, there's no more waiting.
 pub const window_minutes = 180
 
-pub type Ending = shipped | reverted
+// A rollout that's out of time has its canary withdrawn, though nobody decided against it.
+pub type Ending = shipped | reverted | out_of_time
 
 // How things stood at the end of a minute.
 pub data Snapshot { stage: Stage, overall: Comparison?, same_mix: Comparison? }
@@ -35,6 +36,7 @@ pub type Rollout {
   hurt_by_group: List<Int>,
 }
   claim @history.size <= window_minutes
+  claim if @ending == :out_of_time { @history.size == window_minutes }
   // Each user who has arrived is counted exactly once, and in their own group.
   claim @ledger.total.requests() == @history.size * traffic.users_a_minute
   claim every group: Group {
@@ -241,4 +243,12 @@ pub fn Rollout.revert(edit self) {
   claim identical(self, Rollout { ..old self, ending: @ending })
 
   if not @is_over() { @ending = :reverted }
+}
+
+// Only a replay ends this way. The engineer is asked to decide.
+pub fn Rollout.run_out_of_time(edit self) {
+  proved require not @is_over() and not @can_wait()
+  claim identical(self, Rollout { ..old self, ending: :out_of_time })
+
+  @ending = :out_of_time
 }

@@ -4,7 +4,8 @@ import ./rollout { Ending }
 test "each story ends as its title says, by the advice and by the overall rate" {
   story = each(Story.all)
   expected: (Ending?, Ending?) = match story {
-    :hidden_bug | :silent_crash | :blind_spot => (:reverted, :shipped)
+    :hidden_bug | :silent_crash => (:reverted, :shipped)
+    :blind_spot => (:out_of_time, :shipped)
     :false_alarm => (:shipped, :reverted)
     :clean_release => (:shipped, :shipped)
   }

@@ -36,12 +36,41 @@ fn describe_doubt(doubt: Doubt, current: Rollout) -> Text {
 }
 
 fn describe_shortage(found: [Group], current: Rollout) -> Text {
-  thinnest = found.min_by(group => current.ledger.pair(group).fewest_samples())
-    else panic("a shortage has a group")
+  thinnest = thinnest_of(found, current)
   samples = current.ledger.pair(thinnest).fewest_samples().with_commas()
   needed = current.stage.samples_needed.with_commas()
   "{found.size.with_noun("required group is", "required groups are")} short of samples. "
     + "{thinnest.label()} has {samples} of the {needed} it needs from each version."
+}
+
+// What the advice was still waiting for when time ran out.
+pub fn last_doubt(doubt: Doubt, run: Rollout) -> Text {
+  "The advice was waiting " + match doubt {
+    :too_few_in(found) => {
+      thinnest = thinnest_of(found, run)
+      "for {thinnest.label()}, which had {samples_so_far(thinnest, run)}{and_for_others(found)}."
+    }
+    :suspect_in(found) =>
+      "for {found[0].label()}, which looked worse but not clearly so{and_for_others(found)}."
+    :maybe_silent_in(found) =>
+      "for {found[0].label()}, which may have been crashing{and_for_others(found)}."
+    :could_be_worse => "to rule out {intolerable_rise(run)}."
+  }
+}
+
+fn thinnest_of(found: [Group], current: Rollout) -> Group {
+  found.min_by(group => current.ledger.pair(group).fewest_samples())
+    else panic("a shortage has a group")
+}
+
+fn samples_so_far(group: Group, current: Rollout) -> Text {
+  samples = current.ledger.pair(group).fewest_samples()
+  "{samples.with_commas()} of its {current.stage.samples_needed.with_commas()} samples"
+}
+
+fn and_for_others(found: [Group]) -> Text {
+  if found.size == 1 { return "" }
+  ", and for {(found.size - 1).with_noun("other group", "other groups")}"
 }
 
 fn describe_fault(fault: Fault, current: Rollout) -> Text {

@@ -12,6 +12,7 @@ h3 { font-size: 0.95rem }
 .outcome { padding: 0.8rem 1rem; border-radius: 10px; background: var(--page) }
 .outcome strong { font-size: 2.1rem; letter-spacing: -0.02em }
 .ending { color: var(--tone); font-size: 0.88rem }
+.withdrawn { margin-top: 0.4rem; font-size: 0.88rem }
 .ongoing { color: var(--bad); font-weight: 700 }
 
 .toll {

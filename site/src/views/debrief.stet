@@ -1,10 +1,12 @@
 // Once the rollout is over: what was planted, who was hurt, and how other habits would have fared.
 import icons { Icon }
+import ../rules/advice { Advice }
 import ../rules/groups { Group }
 import ../rules/replay { replay }
 import ../rules/rollout { Ending, Rollout }
 import ../rules/truth { Truth }
 import ../session
+import ./advice_words { last_doubt }
 import ./truth_words { describe_bug, describe_outage, describe_skew }
 
 table judge(ending: Ending?, has_bug: Bool) -> (Str, Literal) {
@@ -37,7 +39,12 @@ pub view Debrief() {
     <WhatHappened revealed={truth_of(own)}/>
     <div class="outcomes">
       <Outcome title="Your rollout" run={own} most_hurt={most_hurt}/>
-      <Outcome title="Following the advice" run={@advised} most_hurt={most_hurt}/>
+      <Outcome
+        title="Following the advice"
+        run={@advised}
+        most_hurt={most_hurt}
+        last_advice={@advised.advice()}
+      />
       <Outcome title="Trusting the overall rate" run={@trusting} most_hurt={most_hurt}/>
     </div>
     <p class="note">
@@ -70,9 +77,15 @@ view WhatHappened(revealed: Truth) {
 // The users hurt during a rollout and in the hour after it.
 fn toll(run: Rollout) -> Int { truth_of(run).hurt() + run.hurt_each_hour_after() }
 
-view Outcome(title: Str, run: Rollout, most_hurt: Int) {
+// Running out of time is neither a good call nor a bad one.
+fn describe_ending(run: Rollout) -> (Str, Literal) {
+  if run.ending == :out_of_time { return ("Ran out of time", "tone-neutral") }
   (_, tone) = judge(run.ending, truth_of(run).scenario.bug.percent > 0)
-  ending = if run.ending == :shipped { "Shipped" } else { "Reverted" }
+  (if run.ending == :shipped { "Shipped" } else { "Reverted" }, tone)
+}
+
+view Outcome(title: Str, run: Rollout, most_hurt: Int, last_advice: Advice? = none) {
+  (ending, tone) = describe_ending(run)
   hurt = truth_of(run).hurt()
   hourly = run.hurt_each_hour_after()
   percent_for_a_user = 100.0 / F64(max(most_hurt, 1))
@@ -95,5 +108,11 @@ view Outcome(title: Str, run: Rollout, most_hurt: Int) {
         "and none after that"
       }
     </p>
+    if run.ending == :out_of_time {
+      <p class="withdrawn">
+        "The canary was withdrawn."
+        if last_advice is some(:wait(doubt)) { " {last_doubt(doubt, run)}" }
+      </p>
+    }
   </div>
 }

@@ -1,5 +1,8 @@
-import test_tabs { BrowserTab, css, wait }
+import test_tabs { BrowserTab, css, open_tab, wait }
 import ../helpers { open_story, text_of }
+import ../rules/groups { Segment }
+import ../rules/link_code
+import ../rules/scenario { Bug, Outage, Percent, Scenario, Seed }
 
 with test_tabs
 
@@ -62,7 +65,7 @@ test "waiving the group that never reports ships its bug" {
 
   // That's 144,000 × 99.3% × 5%.
   expect outcome(tab, 1)[3] == "and about 7,150 more each hour"
-  expect outcome(tab, 2)[1] == "Reverted at minute 180"
+  expect outcome(tab, 2)[1] == "Ran out of time at minute 180"
 }
 
 test "reverting while traffic runs stops it, and running again starts paused" {
@@ -88,6 +91,69 @@ test "a double click on Revert, far down the page, leaves the debrief in view" {
 test "advice that waited to the end ran out of time, and didn't revert" {
   tab = open_story("Blind spot")
   tab.click("Revert now")
-  expect outcome(tab, 2)[..3]
-    == ["Following the advice", "Ran out of time at minute 180", "407 users hurt"]
+  expect outcome(tab, 2) == [
+    "Following the advice",
+    "Ran out of time at minute 180",
+    "407 users hurt",
+    "and none after that",
+    "The canary was withdrawn. "
+      + "The advice was waiting for Desktop · Asia · Fast, which had 0 of its 200 samples.",
+  ]
+  expect tab.texts(css(".outcome.tone-neutral h3")) == ["Following the advice"]
+}
+
+test "with no reports at all, both replays run out of time, and her own revert stands" {
+  tab = open_story("Clean release")
+  tab.type("Outage size", "100")
+  tab.click("Revert now")
+  expect tab.texts(css(".ending"))
+    == ["Reverted at minute 3", "Ran out of time at minute 180", "Ran out of time at minute 180"]
+  expect tab.texts(css(".outcome.tone-neutral .withdrawn")) == [
+    "The canary was withdrawn. The advice was waiting for Desktop · Americas · Fast, "
+      + "which had 0 of its 200 samples, and for 11 other groups.",
+    "The canary was withdrawn.",
+  ]
+}
+
+test "her own revert, once time is up, is shown as a revert" {
+  tab = open_story("Blind spot")
+  for _ in 0..6 { tab.click("Skip ahead") }
+  tab.click("Revert now")
+  expect tab.texts(css(".outcome.tone-good .ending")) == ["Reverted at minute 180"]
+}
+
+// Under this outage, the last stage's samples come in at about minute 180.
+fn late_debrief(bug_percent: Percent, seed: Seed) -> BrowserTab {
+  users = Segment { device: :desktop, region: :europe, connection: :slow }
+  planted = Scenario {
+    bug: Bug { users, percent: bug_percent },
+    outage: Outage { percent: 80 },
+    seed,
+  }
+
+  tab = open_tab("/?mystery={link_code.encode(planted)}")
+  tab.click("Revert now")
+  tab
+}
+
+test "advice that ships in the last minute is shown as shipping" {
+  tab = late_debrief(0, 7)
+  expect text_of(tab, ".outcome:nth-child(2).tone-good .ending") == "Shipped at minute 180"
+  expect tab.count(css(".withdrawn")) == 0
+}
+
+test "advice that reverts in the last minute is shown as reverting" {
+  tab = late_debrief(1, 30)
+  expect text_of(tab, ".outcome:nth-child(2).tone-good .ending") == "Reverted at minute 180"
+  expect tab.count(css(".withdrawn")) == 0
+}
+
+test "advice that ran out of time on a suspicion names the group" {
+  (seed, suspicion) = each(
+    (8, "Desktop · Europe · Slow, which looked worse but not clearly so"),
+    (6, "Phone · Europe · Slow, which may have been crashing"),
+  )
+
+  expect text_of(late_debrief(1, seed), ".withdrawn")
+    == "The canary was withdrawn. The advice was waiting for {suspicion}."
 }
