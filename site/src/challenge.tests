@@ -22,3 +22,13 @@ test "a damaged link says so, and opens the first story" {
   expect tab.is_visible("That link is damaged, so its mystery couldn't be opened.")
   expect text_of(tab, ".story[aria-pressed=true] strong") == "Hidden bug"
 }
+
+test "a reload keeps a friend's mystery, until she has left it" {
+  tab = open_tab("/?mystery={link_code.encode(Scenario { seed: 7 })}")
+  first_seen = tab.texts(css("#comparison td"))
+  tab.reload()
+  expect tab.count(css(".sealed")) == 1 and tab.texts(css("#comparison td")) == first_seen
+  tab.click("Clean release")
+  tab.reload()
+  expect text_of(tab, ".story[aria-pressed=true] strong") == "Hidden bug"
+}
