@@ -1,5 +1,6 @@
-import test_tabs { css, open_tab }
-import ./helpers { open_story, text_of }
+import test_tabs { BrowserTab, css, open_tab }
+import ./helpers { Step, open_story, take_step, text_of }
+import ./rules/stories { Story }
 
 with test_tabs
 
@@ -31,4 +32,39 @@ test "a reload keeps a friend's mystery, until she has left it" {
   tab.click("Clean release")
   tab.reload()
   expect text_of(tab, ".story[aria-pressed=true] strong") == "Hidden bug"
+}
+
+// Sets a field to a value that Silent crash doesn't have, or presses a button.
+fn use_control(tab: BrowserTab, label: Str) {
+  match label.cut(' ').1 else "" {
+    "size" => tab.type(label, "9")
+    "device" => tab.type(label, "Desktop")
+    "region" => tab.type(label, "Asia")
+    "connection" => tab.type(label, "Slow")
+    else => tab.click(label)
+  }
+}
+
+test "the address names a friend's mystery for just as long as that rollout is on the screen" {
+  set_time_limit(120s)
+  link = "/?mystery={link_code.encode(Story.silent_crash.scenario())}"
+  tab = open_tab(link)
+  for step in [Step.skip_ahead, :toggle_required(:phone_asia_slow), :widen] { take_step(tab, step) }
+  tab.click("Revert now")
+
+  var labels = tab.texts(css(".story strong, .setup button, .symptom, #debrief button"))
+  for subject in ["Bug", "Skew", "Outage"] {
+    for field in ["size", "device", "region", "connection"] { labels.push("{subject} {field}") }
+  }
+
+  expect labels.size == tab.count(css(":is(.stories, .setup, #debrief) :is(button, input, select)"))
+  for label in labels {
+    expect tab.address() == link
+    use_control(tab, label)
+    has_left = not tab.is_visible(css("#debrief"))
+    expect has_left == (label != "Copy a link to challenge a friend")
+    expect tab.address() == if has_left { "/" } else { link }
+    tab.visit(link)
+    tab.click("Revert now")
+  }
 }
