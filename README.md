@@ -25,7 +25,7 @@ Both figures are taken over the groups that have this stage's samples, ticked or
 
 **Waiting ends at minute 180.** You're then asked to decide. A replay that's still waiting says "Ran out of time" and that the canary was withdrawn, and is colored as neither a good call nor a bad one. The advice's replay also says what it was waiting for. A real decision at minute 180 is shown as one.
 
-**Setups aren't saved.**
+**Setups aren't saved.** A reload opens a friend's mystery again, until you start any other rollout, even by "Run it again". The address then drops that mystery, and a reload opens Hidden bug.
 
 **A link is secret enough** for a game between friends, though one who decodes it can read the answer.
 
@@ -124,7 +124,7 @@ Under a 50% outage, a 2% crash typically needs about 66,000 requests on each ver
 - A gap is *clear* beyond 3.5 standard errors. That's wide because the page looks at 26 comparisons every minute. The smaller of two samples is never taken to be steadier than the larger.
 - A crash shows as missing reports, so they're judged as errors are. A clear rise, in a group or at the same mix, means reverting. A group that has its samples and is past 70% of its margin means waiting.
 - A group with no samples of one version is left out of the same mix for both, and the page says so.
-- Nothing is saved. The same setup, seed and decisions always give the same rollout.
+- The same setup, seed and decisions always give the same rollout.
 
 ## The code
 

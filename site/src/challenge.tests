@@ -68,3 +68,12 @@ test "the address names a friend's mystery for just as long as that rollout is o
     tab.click("Revert now")
   }
 }
+
+test "leaving a mystery keeps the rest of the address, and Back doesn't return to it" {
+  tab = open_tab("/earlier")
+  tab.visit("/canary/?from=ann&mystery={link_code.encode(Scenario {})}&to=bo#top")
+  tab.click("Mystery")
+  expect tab.address() == "/canary/?from=ann&to=bo#top" and tab.is_focused("Mystery")
+  tab.back()
+  expect tab.address() == "/earlier"
+}

@@ -1,4 +1,5 @@
 // The rollout that's on the screen, and its clock.
+import ./challenge
 import ./rules/advice { Advice }
 import ./rules/groups { Group }
 import ./rules/mystery
@@ -43,7 +44,11 @@ table is_news(before: Advice, after: Advice) -> Bool {
 pub fn start(planted: Scenario, as_mystery: Bool = false) {
   @current = Rollout(planted, is_mystery: as_mystery)
   pause()
+  challenge.forget_link()
 }
+
+// This is the one rollout that the address goes on naming, so that a reload opens it again.
+pub fn start_from_link(planted: Scenario) { @current = Rollout(planted, is_mystery: true) }
 
 pub fn start_mystery() {
   start(mystery.invent(Random.below(seed_count)), as_mystery: true)
