@@ -8,6 +8,7 @@ import ./scenario { Scenario }
 import ./stages { Stage }
 import ./traffic
 import ./truth { Truth }
+import ./unknowns { Unknowns }
 
 // A rollout opens with a little traffic already measured, so there's always something to look at.
 pub const opening_minutes = 3
@@ -94,6 +95,7 @@ pub proof fn a_sealed_mystery_gives_nothing_away(one: Rollout, other: Rollout) {
   require one.stage == other.stage and one.waived == other.waived
   claim identical(one.unsealed_truth(), other.unsealed_truth())
   claim identical(one.advice(), other.advice())
+  claim identical(one.unknowns(), other.unknowns())
   claim every measure: Measure { identical(one.series(measure), other.series(measure)) }
   claim every group: Group { one.is_required(group) == other.is_required(group) }
   claim one.minute() == other.minute() and one.can_wait() == other.can_wait()
@@ -168,6 +170,8 @@ pub proof fn a_harmed_group_is_never_widened(rollout: Rollout, group: Group) {
     compare.a_wide_gap_in_silence_is_clearly_worse(pair, points)
   }
 }
+
+pub fn Rollout.unknowns(self) -> Unknowns { Unknowns(@ledger, @stage, @waived) }
 
 // What a rate card shows: a comparison for each minute so far.
 pub fn Rollout.series(self, measure: Measure) -> List<Comparison?> {
