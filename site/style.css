@@ -84,5 +84,7 @@ h2 { font-size: 1.05rem }
   .group-table td { height: 2.1rem; padding-block: 0.1rem; font-size: 0.86rem }
 }
 
-/* This keeps a focused control from scrolling under the sticky console. */
-.console ~ * :is(input, button, [tabindex]) { scroll-margin-top: 10rem }
+/* This keeps a focused control from scrolling under the sticky console, even at its tallest. */
+@media (min-width: 60rem) and (min-height: 44rem) {
+  .console ~ * :is(input, button, [tabindex]) { scroll-margin-top: 17rem }
+}

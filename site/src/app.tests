@@ -1,5 +1,7 @@
 import test_tabs { css, open_tab, wait }
-import ./helpers { Step, act_out, open_story, shown_rows, take_step, text_of, tour }
+import ./helpers {
+  Step, act_out, open_story, open_wordiest_advice, shown_rows, take_step, text_of, tour,
+}
 import ./rules/groups { Group }
 import ./rules/stories { Story }
 
@@ -240,8 +242,12 @@ test "Tab and the arrows reach every tip that a mouse can bring up" {
 
 test "going back by Shift+Tab never hides the focus behind the console" {
   set_time_limit(120s)
-  tab = open_tab("/")
-  tab.resize(1280, each(860, 960))
+
+  // At a width of 1250, the choices take a row of their own.
+  (is_wordy, width, height) =
+    each((false, 1280, 860), (false, 1280, 960), (true, 1250, 860), (true, 1280, 960))
+  tab = if is_wordy { open_wordiest_advice() } else { open_tab("/") }
+  tab.resize(width, height)
   tab.focus("Require Phone · Asia · Slow")
   while not tab.is_focused("Revert now") {
     console = tab.bounding_box(css(".console"))

@@ -7,6 +7,14 @@ pub fn open_story(title: Str) -> BrowserTab {
   tab
 }
 
+// Advice to widen, with both figures and more unchecked groups than it names.
+pub fn open_wordiest_advice() -> BrowserTab {
+  tab = open_story("Clean release")
+  for group in Group.all { tab.click("Require {group.label()}") }
+  for label in ["Skip ahead", "Widen to 10%", "Skip ahead"] { tab.click(label) }
+  tab
+}
+
 // The text of the one element that matches.
 pub fn text_of(tab: BrowserTab, selector: Str) -> Text {
   [text] = tab.texts(css(selector)) else panic("the selector should match once")

@@ -22,6 +22,11 @@ h2 { display: grid; flex: 0 0 6.5rem; color: var(--tone); line-height: 1.1 }
 h2 small { color: inherit; font-size: 0.78rem; font-weight: 500 }
 h2 strong { font-size: 1.8rem; letter-spacing: -0.02em }
 
+/* Advice to widen has more to say, and mustn't crowd out the evidence. */
+.compact { font-size: 0.82rem; line-height: 1.3 }
+#unknowns { margin: 0.15rem 0 0; padding-left: 1rem; font-size: 0.86rem }
+#unknowns li { margin: 0 }
+
 .controls {
   display: flex;
   flex-wrap: wrap;
@@ -53,5 +58,6 @@ h2 strong { font-size: 1.8rem; letter-spacing: -0.02em }
 
 @media (max-width: 40rem) {
   .advice { display: grid; align-content: start; min-height: 9rem }
+  h2 { display: flex; align-items: baseline; gap: 0.5rem }
   .choices { display: grid; grid-template-columns: 1fr 1fr; width: 100% }
 }

@@ -6,6 +6,7 @@ import ../rules/rollout { window_minutes }
 import ../rules/stages { Stage }
 import ../session
 import ./advice_words { headline, reason }
+import ./unknown_words { describe_unknowns }
 
 table tone(advised: Advice) -> Literal {
   :widen     => "tone-good"
@@ -21,7 +22,14 @@ pub view RolloutConsole() {
       <h2 aria-live="polite">
         <small>"Advice"</small><strong id="advice">{headline(advised)}</strong>
       </h2>
-      <p id="reason">{reason(advised, session.current)}</p>
+      <div class.compact={advised is :widen}>
+        <p id="reason">{reason(advised, session.current)}</p>
+        if advised is :widen {
+          <ul id="unknowns" aria-label="What could still be hidden">
+            for sentence in describe_unknowns(session.current.unknowns()) { <li>{sentence}</li> }
+          </ul>
+        }
+      </div>
     </div>
     <div class="controls">
       <Progress/>

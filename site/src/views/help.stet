@@ -43,6 +43,11 @@ pub view Help(on.close) {
         </li>
       }
     </ul>
+    <p>
+      "That doesn't rule out harm in each group. So the advice gives the largest rise in errors and the "
+      "largest crash that could still be hidden, and calls a group unchecked if it's unticked and short "
+      "of samples."
+    </p>
     <h3>"Silence isn't success"</h3>
     <p>
       "A request whose report never arrives doesn't count as a success, or as a sample. A few go "
