@@ -51,6 +51,7 @@ pub type Doubt =
   | suspect_in(List<Group>)
   | maybe_silent_in(List<Group>)
   | could_be_worse
+  | margin_kept_wide_by(Group)
 
 pub type Advice = widen | wait(Doubt) | revert(Fault)
 
@@ -122,7 +123,18 @@ pub fn advise(ledger: Ledger, stage: Stage, waived: [Group]) -> Advice {
   maybe_silent = groups_with(:maybe_silent, ledger, stage)
   if not maybe_silent.is_empty() { return :wait(:maybe_silent_in(maybe_silent)) }
   if same_mix is some(found) and found.worst_case() <= stage.tolerance { return :widen }
+  if waived_holdup(ledger, stage, waived) is some(group) {
+    return :wait(:margin_kept_wide_by(group))
+  }
+
   :wait(:could_be_worse)
+}
+
+// The group that adds most to the same-mix margin, if it's waived and short of samples.
+fn waived_holdup(ledger: Ledger, stage: Stage, waived: [Group]) -> Group? {
+  group = try compare.noisiest_in_mix(ledger)
+  is_short = ledger.pair(group).fewest_samples() < stage.samples_needed
+  if waived.has(group) and is_short { group } else { none }
 }
 
 fn groups_with(wanted: Finding, ledger: Ledger, stage: Stage) -> List<Group> {

@@ -134,3 +134,24 @@ test "a rise in missing reports gets the same advice as that rise in errors" (
 
   expect severity(advise(quiet, stage, [])) == severity(advise(loud, stage, []))
 }
+
+test "a waived group is named as the holdup only while it's short of samples" {
+  thin = Tally { successes: 100, errors: 99, missing: 9801 }
+  enough = Tally { successes: 100, errors: 100, missing: 9800 }
+  expect advise(ledger_with(thin, baseline: thin), :first, [odd_one])
+    == :wait(:margin_kept_wide_by(odd_one))
+  expect advise(ledger_with(thin, baseline: thin), :first, []) == :wait(:too_few_in([odd_one]))
+  expect advise(ledger_with(enough, baseline: enough), :first, [odd_one]) == :wait(:could_be_worse)
+}
+
+// With 10 samples it has the widest margin, but a twentieth of the weight. With none it's left out.
+test "a waived group isn't named if another adds more to the margin" {
+  thin = each(Tally { successes: 8, errors: 2 }, Tally { missing: 5000 })
+  var ledger = Ledger()
+  for group in Group.all {
+    tally = if group == odd_one { thin } else { Tally { successes: 160, errors: 40 } }
+    ledger.record(group, Pair { baseline: tally, canary: tally })
+  }
+
+  expect advise(ledger, :first, [odd_one]) == :wait(:could_be_worse)
+}

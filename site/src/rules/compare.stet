@@ -195,3 +195,12 @@ pub fn same_mix(ledger: Ledger, signal: Signal) -> Comparison? {
 
   Comparison { baseline, canary, margin: margin_squared.sqrt() }
 }
+
+// The group with the largest weight times margin in errors, of those that are in the same mix.
+pub fn noisiest_in_mix(ledger: Ledger) -> Group? {
+  compared = Group.all.filter(group => ledger.pair(group).fewest_samples() > 0)
+  compared.max_by(group => {
+    found = errors(ledger.pair(group)) else panic("it has samples of both versions")
+    weight(ledger, group) * found.margin
+  })
+}

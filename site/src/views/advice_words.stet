@@ -32,6 +32,11 @@ fn describe_doubt(doubt: Doubt, current: Rollout) -> Text {
         + others(found)
     :could_be_worse =>
       "No group is clearly worse, but {intolerable_rise(current)} can't be ruled out yet."
+    :margin_kept_wide_by(group) => {
+      samples = current.ledger.pair(group).fewest_samples().with_noun("sample", "samples")
+      "{group.label()} is unticked, but with {samples} it keeps the same-mix margin too wide "
+        + "to rule out a gap of over {points(current.stage.tolerance)} points."
+    }
   }
 }
 
@@ -54,7 +59,7 @@ pub fn last_doubt(doubt: Doubt, run: Rollout) -> Text {
       "for {found[0].label()}, which looked worse but not clearly so{and_for_others(found)}."
     :maybe_silent_in(found) =>
       "for {found[0].label()}, which may have been crashing{and_for_others(found)}."
-    :could_be_worse => "to rule out {intolerable_rise(run)}."
+    :could_be_worse | :margin_kept_wide_by(_) => "to rule out {intolerable_rise(run)}."
   }
 }
 

@@ -75,3 +75,15 @@ test "a group that may be crashing is named in the advice, and marked in the tab
   expect text_of(tab, "#reason")
     == "Phone · Europe · Fast loses more reports on the canary, but that could still be luck."
 }
+
+test "the wait names an unticked group that keeps the same-mix margin wide" {
+  tab = open_story("Blind spot")
+  tab.type("Bug size", "0")
+  tab.type("Outage size", "99")
+  tab.click("Require Desktop · Asia · Fast")
+  tab.click("Skip ahead")
+  expect (text_of(tab, "#advice"), text_of(tab, "#clock")) == ("Wait", "Minute 33 of 180")
+  expect text_of(tab, "#reason")
+    == "Desktop · Asia · Fast is unticked, but with 7 samples it keeps the same-mix margin "
+      + "too wide to rule out a gap of over +1.00 points."
+}
