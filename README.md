@@ -58,6 +58,14 @@ That the cards and the table show those figures is tested, by working the cards 
 
 Those gaps are for the noisiest rates, and smaller ones are usually clear too. The exact margins, including the same-mix ones, are only tested, as are how seldom luck passes one and the wait on a group that's near one. So is it that the advice on the screen fits the counts, stage and ticks beside it.
 
+**Advice to widen never understates what could be hidden.**
+
+- When the advice is to widen, every group is either within both figures or counted as unchecked. A figure of 100 covers anything.
+- Each figure is the rounded figure of the group that it names. A group is unchecked just when it's unticked and short of samples.
+- A group that the wait blames for the same-mix margin is unticked and short of samples.
+
+"Within" goes by the measured gaps and margins, so luck can still hide more. Ties, that rounding adds under a tenth, the unchecked groups' order and share, when the wait names a group, and the words on the screen are only tested.
+
 **Missing measurements never count as successes.**
 
 - Recording one adds nothing to the successes, none counts toward a group's samples, and an error rate is errors out of known outcomes alone.
@@ -77,7 +85,7 @@ The weights' sum and those gaps allow 10⁻¹² for rounding. The proofs that co
 **A sealed mystery shows only its measurements.**
 
 - A mystery's rollout withholds its setup and the users hurt until it's over. They're private fields, so a view that reads them doesn't compile. The setup that it then reveals is the one that was planted.
-- Two sealed mysteries with the same measurements and decisions give the same advice, rates and clock.
+- Two sealed mysteries with the same measurements and decisions give the same advice, rates and clock, and the same figures for what could be hidden.
 
 That the whole screen is the same is only tested, on two pairs of setups, through every stage. A link has the setup in it, encoded but not encrypted.
 
@@ -96,7 +104,7 @@ The rules are about what was measured, and the measurements can miss a bug. In a
 
 **A healthy release isn't always shipped.** This is how following the advice ended on the seeds 0 to 399:
 
-| Setup | Shipped | False alarm | Still waiting at minute 180 |
+| Setup | Shipped | False alarm | Ran out of time |
 |-|-:|-:|-:|
 | Nothing planted | 395 | 5 | 0 |
 | 20% outage everywhere | 384 | 15 | 1 |
@@ -106,7 +114,7 @@ The rules are about what was measured, and the measurements can miss a bug. In a
 | Skew of 7 toward fast connections | 1 | 10 | 389 |
 | The 3,977 healthy mysteries, on their own seeds | 3,867 | 88 | 22 |
 
-**An outage can hide a crash.** A silent crash shows only as extra missing reports, and an outage makes their number far noisier. The advice reverts when the rise is clear, and waits when it's nearly clear, but doesn't wait until a rise is ruled out. This is how often following it shipped the crash on the seeds 0 to 29, with both planted in Desktop · Europe · Slow:
+**An outage can hide a crash.** A silent crash shows only as extra missing reports, and an outage makes their number far noisier. The advice reverts when the rise is clear, and waits when it's nearly clear, but doesn't wait until a rise is ruled out. It only says how large a crash could be hidden. This is how often following it shipped the crash on the seeds 0 to 29, with both planted in Desktop · Europe · Slow:
 
 | Silent crash | No outage | 10% outage | 20% outage | 50% outage |
 |-|-:|-:|-:|-:|

@@ -96,6 +96,11 @@ pub fn advise(ledger: Ledger, stage: Stage, waived: [Group]) -> Advice {
       and c.canary - c.baseline + c.margin <= stage.tolerance
   }
 
+  // A group that's blamed for the margin is waived and short of samples.
+  claim if result is :wait(:margin_kept_wide_by(blamed)) {
+    waived.has(blamed) and ledger.pair(blamed).fewest_samples() < stage.samples_needed
+  }
+
   // It isn't merely timid: when nothing is wrong, it does advise widening.
   spec shows_no_harm = every group: Group { finding(ledger.pair(group), stage) == :no_harm_seen }
   spec is_mix_worse = any signal: Signal { is_clearly_worse(compare.same_mix(ledger, signal)) }

@@ -171,7 +171,16 @@ pub proof fn a_harmed_group_is_never_widened(rollout: Rollout, group: Group) {
   }
 }
 
-pub fn Rollout.unknowns(self) -> Unknowns { Unknowns(@ledger, @stage, @waived) }
+pub fn Rollout.unknowns(self) -> Unknowns {
+  // Advice to widen never understates what could be hidden.
+  claim every group: Group {
+    if @advice() is :widen {
+      unknowns.is_within_both(result, @ledger.pair(group)) or result.unchecked.has(group)
+    }
+  }
+
+  Unknowns(@ledger, @stage, @waived)
+}
 
 // What a rate card shows: a comparison for each minute so far.
 pub fn Rollout.series(self, measure: Measure) -> List<Comparison?> {
