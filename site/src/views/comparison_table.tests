@@ -47,7 +47,8 @@ test "a waived group with a trickle of samples still widens the same-mix margin,
   tab.click("Require Desktop · Asia · Fast")
   tab.click("Skip ahead")
   expect text_of(tab, "#advice") == advised
-  expect text_of(tab, "#reason").ends_with("can't be ruled out yet.") == (advised == "Wait")
+  expect text_of(tab, "#reason").contains("keeps the same-mix margin too wide")
+    == (advised == "Wait")
   expect tab.screen().contains("having so few that the same-mix margin stays wide")
 }
 
