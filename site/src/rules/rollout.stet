@@ -172,6 +172,8 @@ pub proof fn a_harmed_group_is_never_widened(rollout: Rollout, group: Group) {
 }
 
 pub fn Rollout.unknowns(self) -> Unknowns {
+  claim identical(result, Unknowns(@ledger, @stage, @waived))
+
   // Advice to widen never understates what could be hidden.
   claim every group: Group {
     if @advice() is :widen {

@@ -28,7 +28,16 @@ pub spec fn is_within_both(found: Unknowns, pair: Pair) -> Bool {
     and covers(found.crash, (missing.canary - missing.baseline + missing.margin) / reported)
 }
 
+// Without this, always saying 100% would do.
+spec fn is_its_groups_own(figure: WorstCase?, ledger: Ledger, signal: Signal) -> Bool {
+  worst = figure else return true
+  pair = ledger.pair(worst.group)
+  pair.fewest_samples() > 0 and worst.tenths == rounded_up(possible_harm(pair, signal))
+}
+
 pub fn Unknowns.new(ledger: Ledger, stage: Stage, waived: [Group]) -> Unknowns {
+  claim is_its_groups_own(result.rise, ledger, :errors)
+  claim is_its_groups_own(result.crash, ledger, :silence)
   claim every group: Group {
     if ledger.pair(group).fewest_samples() >= stage.samples_needed {
       is_within_both(result, ledger.pair(group))
@@ -70,12 +79,7 @@ fn worst_among(checked: [Group], ledger: Ledger, signal: Signal) -> WorstCase? {
   proved require every group in checked { ledger.pair(group).fewest_samples() > 0 }
   claim (result is none) == checked.is_empty()
   claim every group in checked { covers(result, possible_harm(ledger.pair(group), signal)) }
-
-  // It doesn't overstate either, since the figure is that of the group it names.
-  claim if result is some(found) {
-    checked.has(found.group)
-      and found.tenths == rounded_up(possible_harm(ledger.pair(found.group), signal))
-  }
+  claim is_its_groups_own(result, ledger, signal)
 
   worst = try checked.max_by(group => possible_harm(ledger.pair(group), signal))
   prove every group in checked {
