@@ -19,9 +19,20 @@ A rollout console that compares a new release with the old one among like users,
 - The largest silent crash that isn't ruled out, as a percent of requests, and its group. For a group, that's its gap in missing reports plus that gap's margin, divided by the share of the old version's requests that were reported. So under a 50% outage, 2.8 points could be a crash of 5.6%.
 - The *unchecked* groups, which are unticked and short of samples, and their combined share of the users. Up to three are named, largest first, and the rest are counted.
 
-Both figures are taken over the groups that have this stage's samples, ticked or not, and are left out if there are none. The largest is picked first, and then it's kept between 0 and 100 and rounded up to one decimal. A tie goes to the earlier group in the usual order.
+Both figures are taken over the groups that aren't held back and have this stage's samples, ticked or not, and are left out if there are none. The largest is picked first, and then it's kept between 0 and 100 and rounded up to one decimal. A tie goes to the earlier group in the usual order.
 
 **An unticked group stays in the same mix,** so a trickle of samples can hold up widening for longer than none at all. If the only thing left to wait for is ruling out the same-mix gap, and the group with the largest weight times margin is unticked and short of samples, the advice names it and gives its samples.
+
+**You can steer the canary in two ways,** also in a Mystery. Each changes the traffic from the next minute, and can be undone until the rollout ends. Every rollout starts with neither, and the two replays never steer. Steering stops the clock if it turns the advice to widen or revert.
+
+- **Hold a group back,** and its users all get the old version, even after shipping. Its counts stay in the table, the totals and the overall rate. It leaves the advice at once: it isn't required or unchecked, can't cause a wait or a revert, and is left out of the same mix and of what could be hidden. The charts keep their earlier minutes. Letting it back in makes it required, and it's judged on all its counts. The last group can't be held back.
+- **Balance the canary** overrides the skew. The stage's share of the users who aren't held back is split equally among their groups, on average. No group has more than half its users on the canary, and the excess is shared equally among the rest. With the switch off, holding one group back changes no other's chance.
+
+**A wait for samples says how long.** For each required group and version that's short, the shortfall is divided by its samples a minute since the stage or the steering last changed, or else since the start, and rounded up. The longest is given, and a tie goes to the earlier group. If that ends after minute 180, or the pace is zero, it won't finish in time at this pace. There's no estimate until a minute has passed since the change. The estimate is rough: the pace may rest on a few samples, and the advice may then wait for something else.
+
+**The advice offers a way out.** Advice to revert for clearly worse groups offers to hold them all back. A wait on required groups with no report from either version says that no reports arrive, in place of an estimate, and offers the same. No offer would hold back every group.
+
+**The debrief lists your decisions,** and marks each widening or revert that went against the advice. If you shipped with groups held back, it gives the share of the users who got the release. That's a good call if every group with the bug was held back, a shipped bug if any wasn't, and a doubtful call if there was no bug. Only the groups that got the release count toward the users hurt each hour.
 
 **Waiting ends at minute 180.** You're then asked to decide. A replay that's still waiting says "Ran out of time" and that the canary was withdrawn, and is colored as neither a good call nor a bad one. The advice's replay also says what it was waiting for. A real decision at minute 180 is shown as one.
 
