@@ -1,5 +1,7 @@
 import ./groups { Segment }
+import ./mystery
 import ./scenario { Bug }
+import ./stories { Story }
 
 type Step = wait | widen | revert
 
@@ -60,4 +62,40 @@ test "users whose canary crashed are hurt, and none of them is a success" {
   revealed = rollout.unsealed_truth() else panic("it isn't a mystery")
   expect revealed.hurt_in(:phone_europe_fast) == canary.missing
     and revealed.hurt() == canary.missing
+}
+
+// Folds each minute's advice, counts and users hurt into one number. It unticks a group and widens
+// every ten minutes, whatever the advice.
+fn fingerprint(scenario: Scenario) -> Int {
+  var rollout = Rollout(scenario), folded = 0
+  while not rollout.is_over() {
+    rollout.run_minute()
+    var figures: List<Int> = [
+      match rollout.advice() {
+        :widen => 0
+        :wait(_) => 1
+        :revert(_) => 2
+      },
+    ]
+    for group in Group.all {
+      for tally in [rollout.ledger.pair(group).baseline, rollout.ledger.pair(group).canary] {
+        figures.extend([tally.successes, tally.errors, tally.missing])
+      }
+    }
+
+    for figure in figures + rollout.hurt_by_group { folded = (31 * folded + figure) % 999_999_937 }
+    if rollout.minute() % 10 == 0 {
+      rollout.set_required(Group.all[(scenario.seed + rollout.minute()) % group_count], false)
+      rollout.widen()
+    }
+  }
+
+  folded + rollout.hurt_each_hour_after()
+}
+
+// The figure was taken before there was any steering.
+test "without steering, the counts, users hurt and advice are as they always were" {
+  scenarios =
+    Story.all.map(story => story.scenario()) + List.filled_by(60, seed => mystery.invent(seed))
+  expect scenarios.sum(fingerprint) == 33_408_462_505
 }
