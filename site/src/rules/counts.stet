@@ -81,3 +81,17 @@ pub fn Ledger.record(edit self, group: Group, batch: Pair) {
   @pairs[Int(group)] = @pair(group).plus(batch)
   @total = @total.plus(batch)
 }
+
+// The counts as they'd be if these groups had sent no requests.
+pub fn Ledger.without(self, left_out: [Group]) -> Ledger {
+  claim every group: Group {
+    result.pair(group) == if left_out.has(group) { Pair {} } else { @pair(group) }
+  }
+
+  var rest = Ledger()
+  for group in Group.all {
+    if not left_out.has(group) { rest.record(group, @pair(group)) }
+  }
+
+  rest
+}

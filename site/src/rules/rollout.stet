@@ -6,6 +6,7 @@ import ./counts { Ledger }
 import ./groups { Group, group_count }
 import ./scenario { Scenario }
 import ./stages { Stage }
+import ./steering { Steering }
 import ./traffic
 import ./truth { Truth }
 import ./unknowns { Unknowns }
@@ -19,7 +20,7 @@ pub const window_minutes = 180
 // A rollout that's out of time has its canary withdrawn, though nobody decided against it.
 pub type Ending = shipped | reverted | out_of_time
 
-// How things stood at the end of a minute.
+// How things stood at the end of a minute, after any steering in it.
 pub data Snapshot { stage: Stage, overall: Comparison?, same_mix: Comparison? }
 
 // The two ways to compare the versions over all the groups.
@@ -32,6 +33,7 @@ pub type Rollout {
   pub readonly ledger: Ledger,
   pub readonly history: List<Snapshot> = [],
   pub readonly waived: List<Group> = [],
+  pub readonly steering: Steering = Steering {},
   pub readonly ending: Ending? = none,
   scenario: Scenario,
   hurt_by_group: List<Int>,
@@ -43,10 +45,13 @@ pub type Rollout {
   claim every group: Group {
     @ledger.pair(group).requests() == @history.size * traffic.arrivals_a_minute(group)
   }
-  // The last snapshot is never behind the counts.
+  // Some group always gets the release, and one that's held back is never waived as well.
+  claim any group: Group { not @steering.held.has(group) }
+  claim every group: Group { not (@steering.held.has(group) and @waived.has(group)) }
+  // The last snapshot is never behind the counts or the steering.
   claim if @history.last() is some(latest) {
     identical(latest.overall, compare.overall(@ledger))
-      and identical(latest.same_mix, compare.same_mix(@ledger, :errors))
+      and identical(latest.same_mix, compare.same_mix(@ledger.without(@steering.held), :errors))
   }
   claim @hurt_by_group.size == group_count
   // A user whom the canary hurt is never counted as a success, even if their report was lost.
@@ -58,11 +63,12 @@ pub type Rollout {
 // The proofs about the reweighting bound the counts, and that leaves no rollout out.
 pub proof fn every_rollout_is_within_bounds(rollout: Rollout) {
   claim compare.is_within_bounds(rollout.ledger)
+  claim compare.is_within_bounds(rollout.judged())
 }
 
 pub fn Rollout.new(scenario: Scenario, is_mystery: Bool = false) -> Rollout {
   claim result.minute() == opening_minutes and not result.is_over()
-  claim result.stage == :first and result.waived.is_empty()
+  claim result.stage == :first and result.waived.is_empty() and result.steering == Steering {}
   claim result.is_mystery == is_mystery and result.scenario == scenario
 
   hurt_by_group = List.filled(group_count, 0)
@@ -92,12 +98,15 @@ pub fn Rollout.unsealed_truth(self) -> Truth? {
 pub proof fn a_sealed_mystery_gives_nothing_away(one: Rollout, other: Rollout) {
   require one.is_mystery and other.is_mystery and one.ending is none and other.ending is none
   require identical(one.ledger, other.ledger) and identical(one.history, other.history)
-  require one.stage == other.stage and one.waived == other.waived
+  require one.stage == other.stage and one.waived == other.waived and one.steering == other.steering
   claim identical(one.unsealed_truth(), other.unsealed_truth())
   claim identical(one.advice(), other.advice())
   claim identical(one.unknowns(), other.unknowns())
   claim every measure: Measure { identical(one.series(measure), other.series(measure)) }
   claim every group: Group { one.is_required(group) == other.is_required(group) }
+  claim every group: Group { one.is_held(group) == other.is_held(group) }
+  claim every chosen: List<Group> { one.can_hold_back(chosen) == other.can_hold_back(chosen) }
+  claim identical(one.judged(), other.judged()) and one.released_to() == other.released_to()
   claim one.minute() == other.minute() and one.can_wait() == other.can_wait()
   claim one.is_over() == other.is_over()
 }
@@ -106,26 +115,65 @@ pub fn Rollout.hurt_each_hour_after(self) -> Int {
   // This gives nothing away while a mystery is sealed.
   claim if not @is_over() { result == 0 }
 
-  if @ending == :shipped { traffic.hurt_an_hour(@scenario) } else { 0 }
+  if @ending == :shipped { traffic.hurt_an_hour(@scenario, @released_to()) } else { 0 }
 }
 
-pub fn Rollout.is_required(self, group: Group) -> Bool { not @waived.has(group) }
+pub fn Rollout.is_held(self, group: Group) -> Bool { @steering.held.has(group) }
+
+// The groups that get the release if it ships.
+pub fn Rollout.released_to(self) -> List<Group> { Group.all.filter(group => not @is_held(group)) }
+
+// The counts that the advice and the same mix go by.
+pub fn Rollout.judged(self) -> Ledger { @ledger.without(@steering.held) }
+
+pub fn Rollout.can_hold_back(self, chosen: [Group]) -> Bool {
+  claim result
+    == (not @is_over() and any group: Group { not @is_held(group) and not chosen.has(group) })
+
+  not @is_over() and @released_to().any(group => not chosen.has(group))
+}
+
+pub fn Rollout.hold_back(edit self, chosen: [Group]) {
+  if not @can_hold_back(chosen) { return }
+  @waived.retain(group => not chosen.has(group))
+  @steer(Steering {
+    ..@steering,
+    held: Group.all.filter(group => @is_held(group) or chosen.has(group)),
+  })
+}
+
+pub fn Rollout.let_back_in(edit self, group: Group) {
+  @steer(Steering { ..@steering, held: @steering.held.filter(other => other != group) })
+}
+
+fn Rollout.steer(edit self, take next: Steering) {
+  if @is_over() or next == @steering { return }
+  @steering = next
+  @history[@history.size - 1].same_mix = compare.same_mix(@ledger.without(@steering.held), :errors)
+}
+
+pub fn Rollout.is_required(self, group: Group) -> Bool {
+  not @waived.has(group) and not @is_held(group)
+}
+
+fn Rollout.not_required(self) -> List<Group> { @waived + @steering.held }
 
 pub fn Rollout.set_required(edit self, group: Group, is_required: Bool) {
-  claim @is_required(group) == is_required
+  claim @is_required(group) == (is_required and not @is_held(group))
   claim every other: Group {
     other == group or @is_required(other) == old @is_required(other)
   }
 
   claim identical(self, Rollout { ..old self, waived: @waived })
 
+  if @is_held(group) { return }
   @waived.retain(other => other != group)
   if not is_required { @waived.push(group) }
 }
 
 // The advice that the page shows. It has no parameters, so it can't be given the wrong ones.
 pub fn Rollout.advice(self) -> Advice {
-  claim identical(result, advice.advise(@ledger, @stage, @waived))
+  claim identical(result, advice.advise(@judged(), @stage, @not_required()))
 
   // Widening is never advised while a required group has too few samples.
   claim every group: Group {
@@ -136,14 +184,16 @@ pub fn Rollout.advice(self) -> Advice {
     }
   }
 
-  // Any group that's clearly worse means reverting.
+  // Any group that's clearly worse means reverting, unless it's held back.
   claim every group: Group {
     spec errors = compare.errors(@ledger.pair(group))
     spec missing = compare.missing_reports(@ledger.pair(group))
-    if errors?.reading() == :worse or missing?.reading() == :worse { result is :revert(_) }
+    if errors?.reading() == :worse or missing?.reading() == :worse {
+      @is_held(group) or result is :revert(_)
+    }
   }
 
-  advice.advise(@ledger, @stage, @waived)
+  advice.advise(@judged(), @stage, @not_required())
 }
 
 // The harm that the advice must never do, in numbers that don't come from the code.
@@ -172,16 +222,16 @@ pub proof fn a_harmed_group_is_never_widened(rollout: Rollout, group: Group) {
 }
 
 pub fn Rollout.unknowns(self) -> Unknowns {
-  claim identical(result, Unknowns(@ledger, @stage, @waived))
+  claim identical(result, Unknowns(@judged(), @stage, @waived))
 
   // Advice to widen never understates what could be hidden.
   claim every group: Group {
-    if @advice() is :widen {
+    if @advice() is :widen and not @is_held(group) {
       unknowns.is_within_both(result, @ledger.pair(group)) or result.unchecked.has(group)
     }
   }
 
-  Unknowns(@ledger, @stage, @waived)
+  Unknowns(@judged(), @stage, @waived)
 }
 
 // What a rate card shows: a comparison for each minute so far.
@@ -192,7 +242,7 @@ pub fn Rollout.series(self, measure: Measure) -> List<Comparison?> {
   claim if result.last() is some(latest) {
     match measure {
       :overall => identical(latest, compare.errors(@ledger.total))
-      :same_mix => identical(latest, compare.same_mix(@ledger, :errors))
+      :same_mix => identical(latest, compare.same_mix(@judged(), :errors))
     }
   }
 
@@ -207,6 +257,7 @@ pub fn Rollout.run_minute(edit self) {
 
   // Time passing makes none of the engineer's decisions.
   claim @stage == old @stage and @waived == old @waived and @ending == old @ending
+  claim @steering == old @steering
   claim @is_mystery == old @is_mystery and @scenario == old @scenario
 
   if not @can_wait() { return }
@@ -221,7 +272,7 @@ pub fn Rollout.run_minute(edit self) {
       @ledger.pair(other).requests() == old @ledger.pair(other).requests() + arrived
     }
 
-    served = traffic.serve(edit rng, @scenario, group, @stage.percent)
+    served = traffic.serve(edit rng, @scenario, @steering, group, @stage.percent)
     @ledger.record(group, served.measured)
     @hurt_by_group[Int(group)] += served.hurt
   }
@@ -229,7 +280,7 @@ pub fn Rollout.run_minute(edit self) {
   @history.push(Snapshot {
     stage: @stage,
     overall: compare.overall(@ledger),
-    same_mix: compare.same_mix(@ledger, :errors),
+    same_mix: compare.same_mix(@ledger.without(@steering.held), :errors),
   })
 }
 

@@ -3,6 +3,7 @@ import random { Rng }
 import ./counts { Pair, Tally }
 import ./groups { Group }
 import ./scenario { Scenario, Skew }
+import ./steering { Steering }
 
 pub const users_a_minute = 30_000
 
@@ -32,12 +33,19 @@ pub fn arrivals_a_minute(group: Group) -> Size { usual(group).0 }
 fn part_of_users(group: Group) -> F64 { F64(arrivals_a_minute(group)) / F64(users_a_minute) }
 fn usual_error_rate(group: Group) -> F64 { usual(group).1 }
 
-// The chance that one of a group's users gets the canary. A skew changes who gets it, while the
-// canary's share of all the users stays the same.
-fn canary_chance(skew: Skew, group: Group, share: F64) -> F64 {
+pub fn share_of_users(chosen: [Group]) -> F64 { chosen.sum(part_of_users) }
+
+// The chance that one of a group's users gets the canary.
+fn canary_chance(skew: Skew, steered: Steering, group: Group, percent: Int) -> F64 {
+  if steered.held.has(group) { return 0.0 }
+  skewed_chance(skew, group, F64(percent) / 100.0)
+}
+
+// A skew changes who gets the canary, while its share of all the users stays the same.
+fn skewed_chance(skew: Skew, group: Group, share: F64) -> F64 {
   if Group.all.all(other => skew.users.has(other)) { return share }
 
-  favored = skew.users.groups().sum(part_of_users)
+  favored = share_of_users(skew.users.groups())
   factor = F64(skew.factor)
   favored_chance = min(share * factor / (favored * factor + 1.0 - favored), most_on_canary)
   if skew.users.has(group) {
@@ -93,8 +101,14 @@ fn report(edit rng: Rng, worked: Size, failed: Size, crashed: Size, loss: F64) -
 // A user is hurt if the canary fails them where the old version would have worked.
 pub data Served { measured: Pair, hurt: Size }
 
-// Serves one minute of a group's users, while the canary has `percent` of all the traffic.
-pub fn serve(edit rng: Rng, scenario: Scenario, group: Group, percent: Int) -> Served {
+// Serves one minute of a group's users, at a stage that gives the canary `percent` of the traffic.
+pub fn serve(
+  edit rng: Rng,
+  scenario: Scenario,
+  steered: Steering,
+  group: Group,
+  percent: Int,
+) -> Served {
   // Each user who arrives is counted once: on one version, and with one outcome.
   claim result.measured.requests() == arrivals_a_minute(group)
 
@@ -107,8 +121,10 @@ pub fn serve(edit rng: Rng, scenario: Scenario, group: Group, percent: Int) -> S
     result.measured.baseline.successes == 0 and result.measured.canary.successes == 0
   }
 
+  claim if steered.held.has(group) { result.measured.canary.requests() == 0 and result.hurt == 0 }
+
   users = arrivals_a_minute(group)
-  on_canary = draw(edit rng, users, canary_chance(scenario.skew, group, F64(percent) / 100.0))
+  on_canary = draw(edit rng, users, canary_chance(scenario.skew, steered, group, percent))
   on_baseline = users - on_canary
   loss = 1.0 - (1.0 - usual_loss) * (1.0 - scenario.outage.chance(group))
 
@@ -126,9 +142,9 @@ pub fn serve(edit rng: Rng, scenario: Scenario, group: Group, percent: Int) -> S
   Served { measured: Pair { baseline, canary }, hurt }
 }
 
-// How many users the bug would hurt in a typical hour, once everyone has the new version.
-pub fn hurt_an_hour(scenario: Scenario) -> Int {
-  expected = Group.all.sum(group => {
+// How many users the bug would hurt in a typical hour, once these groups have the new version.
+pub fn hurt_an_hour(scenario: Scenario, released_to: [Group]) -> Int {
+  expected = released_to.sum(group => {
     F64(60 * arrivals_a_minute(group)) * (1.0 - usual_error_rate(group))
       * scenario.bug.chance(group)
   })

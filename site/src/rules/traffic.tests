@@ -7,15 +7,15 @@ expect Group.all.sum(arrivals_a_minute) == 30_000
 
 test "no skew changes the canary's share, or leaves a group on one version" (skew: Skew) {
   share = each(0.02, 0.1, 0.25, 0.5)
-  expect Group.all.all(group => 0.0 < canary_chance(skew, group, share) <= 0.9)
-  sent = Group.all.sum(group => part_of_users(group) * canary_chance(skew, group, share))
+  expect Group.all.all(group => 0.0 < skewed_chance(skew, group, share) <= 0.9)
+  sent = Group.all.sum(group => part_of_users(group) * skewed_chance(skew, group, share))
   expect sent.is_near(share, 1e-9)
 }
 
 test "favored users are so many times as likely to get the canary" {
   skew = Skew { users: slow_phones, factor: 6 }
-  expect canary_chance(skew, :phone_asia_slow, 0.02).is_near(0.06, 1e-9)
-  expect canary_chance(skew, :phone_asia_fast, 0.02).is_near(0.01, 1e-9)
+  expect skewed_chance(skew, :phone_asia_slow, 0.02).is_near(0.06, 1e-9)
+  expect skewed_chance(skew, :phone_asia_fast, 0.02).is_near(0.01, 1e-9)
 }
 
 test "draws have the mean and the spread of a binomial" {
@@ -32,8 +32,14 @@ test "draws have the mean and the spread of a binomial" {
 test "a bug shows as errors or as silence, and only on the canary" {
   var rng = random.new(7)
   bug = Bug { users: slow_phones, percent: 100 }
-  loud = serve(edit rng, Scenario { bug }, :phone_asia_slow, 50)
-  quiet = serve(edit rng, Scenario { bug: Bug { ..bug, symptom: :crash } }, :phone_asia_slow, 50)
+  loud = serve(edit rng, Scenario { bug }, Steering {}, :phone_asia_slow, 50)
+  quiet = serve(
+    edit rng,
+    Scenario { bug: Bug { ..bug, symptom: :crash } },
+    Steering {},
+    :phone_asia_slow,
+    50,
+  )
 
   // Each version gets about 1,350 users, of whom the old one would fail about 108.
   for served in [loud, quiet] {
@@ -48,11 +54,17 @@ test "a bug shows as errors or as silence, and only on the canary" {
 test "a total outage leaves no samples, and hurts nobody" {
   var rng = random.new(7)
   scenario = Scenario { outage: Outage { users: slow_phones, percent: 100 } }
-  dark = serve(edit rng, scenario, :phone_asia_slow, 50)
+  dark = serve(edit rng, scenario, Steering {}, :phone_asia_slow, 50)
   expect (dark.measured.baseline.samples(), dark.measured.canary.samples(), dark.hurt) == (0, 0, 0)
-  expect serve(edit rng, scenario, :phone_asia_fast, 50).measured.fewest_samples() > 1600
+  expect serve(edit rng, scenario, Steering {}, :phone_asia_fast, 50).measured.fewest_samples()
+    > 1600
 }
 
 // That's 162,000 users, of whom 92% would have succeeded.
 const asia_bug = Bug { users: Segment { ..slow_phones, region: :asia }, percent: 10 }
-expect hurt_an_hour(Scenario { bug: asia_bug }) == 14_904
+expect hurt_an_hour(Scenario { bug: asia_bug }, Group.all) == 14_904
+
+test "holding groups back changes no other's chance" (skew: Skew, held: List<Group>, group: Group) {
+  expected = if held.has(group) { 0.0 } else { skewed_chance(skew, group, 0.1) }
+  expect canary_chance(skew, Steering { held }, group, 10) == expected
+}

@@ -8,12 +8,7 @@ import ./stages { Stage }
 pub data WorstCase { group: Group, tenths: Int }
 
 // The unchecked groups are waived and short of samples, and the largest comes first.
-pub data Unknowns {
-  rise: WorstCase?,
-  crash: WorstCase?,
-  unchecked: List<Group>,
-  unchecked_share: F64,
-}
+pub data Unknowns { rise: WorstCase?, crash: WorstCase?, unchecked: List<Group> }
 
 // A figure of 100% covers anything.
 spec fn covers(figure: WorstCase?, harm: F64) -> Bool {
@@ -59,12 +54,10 @@ pub fn Unknowns.new(ledger: Ledger, stage: Stage, waived: [Group]) -> Unknowns {
     unchecked.has(group) == (waived.has(group) and not checked.has(group))
   }
 
-  unchecked_users = unchecked.sum(group => ledger.pair(group).requests())
   found = Unknowns {
     rise: worst_among(checked, ledger, :errors),
     crash: worst_among(checked, ledger, :silence),
     unchecked: unchecked.sorted_by(group => -ledger.pair(group).requests()),
-    unchecked_share: F64(unchecked_users) / F64(ledger.total.requests()),
   }
 
   prove every group in checked { is_within_both(found, ledger.pair(group)) } by {

@@ -54,5 +54,5 @@ test "a waived group is in the figures once it has this stage's samples, and unc
 test "there are no figures if no group has its samples" {
   thin = Tally { successes: 199 }
   expect Unknowns(ledger_with(Group.all, thin, thin), :first, Group.all.reversed())
-    == Unknowns { rise: none, crash: none, unchecked: Group.all, unchecked_share: 1.0 }
+    == Unknowns { rise: none, crash: none, unchecked: Group.all }
 }

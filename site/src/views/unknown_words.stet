@@ -1,5 +1,6 @@
 // Puts what could still be hidden into sentences.
 import ../rules/groups { Group }
+import ../rules/traffic { share_of_users }
 import ../rules/unknowns { Unknowns, WorstCase }
 import ./figures { percent }
 
@@ -18,7 +19,7 @@ pub fn describe_unknowns(found: Unknowns) -> List<Text> {
   }
 
   if not found.unchecked.is_empty() {
-    share = percent(found.unchecked_share, places: 0)
+    share = percent(share_of_users(found.unchecked), places: 0)
     verb = if found.unchecked.size == 1 { "is" } else { "are" }
     sentences.push("{name_some(found.unchecked)}, {share} of the users, {verb} unchecked.")
   }
