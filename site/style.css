@@ -60,6 +60,14 @@ h2 { font-size: 1.05rem }
   white-space: nowrap;
 }
 
+/* What's held back is striped in the old version's color. */
+.held, .group-table tr:has(.held) {
+  --stripe: color-mix(in srgb, var(--baseline) 8%, transparent);
+  background: repeating-linear-gradient(-45deg, var(--stripe) 0 8px, transparent 8px 16px) var(--stripe);
+}
+
+.verdict.held { background: var(--neutral); color: var(--panel) }
+
 /* A key is a version's name, after a square of its color. */
 .baseline { --version: var(--baseline) }
 .canary { --version: var(--canary) }
@@ -74,14 +82,15 @@ h2 { font-size: 1.05rem }
   background: var(--version);
 }
 
-.group-table { margin-block: 0.5rem }
+.group-table { container-type: inline-size; margin-block: 0.5rem }
 .group-table tr { --row-background: var(--panel) }
 .group-table th { background: var(--panel); font-size: 0.82rem }
+.group-table tr:has(.held) { --row-background: transparent }
 .group-table tr:has(.tone-bad) { --row-background: color-mix(in srgb, var(--bad) 7%, var(--panel)) }
 
 @media (min-width: 40rem) {
-  .group-table :is(td, th):not(:first-child, :last-child) { padding-inline: 0.4rem }
-  .group-table td { height: 2.1rem; padding-block: 0.1rem; font-size: 0.86rem }
+  .group-table :is(td, th):not(:first-child, :last-child) { padding-inline: 0.3rem }
+  .group-table td { height: 2.1rem; padding-block: 0.1rem; font-size: 0.82rem }
 }
 
 /* This keeps a focused control from scrolling under the sticky console, even at its tallest. */

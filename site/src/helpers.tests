@@ -15,6 +15,11 @@ pub fn open_wordiest_advice() -> BrowserTab {
   tab
 }
 
+// Presses the table's button that holds this group back, or lets it back in.
+pub fn toggle_held(tab: BrowserTab, group: Group) {
+  tab.click(css("#comparison .hold[aria-label$='{group.label()}']"))
+}
+
 // The text of the one element that matches.
 pub fn text_of(tab: BrowserTab, selector: Str) -> Text {
   [text] = tab.texts(css(selector)) else panic("the selector should match once")

@@ -55,8 +55,15 @@ pub fn start_mystery() {
 }
 
 pub fn set_required(group: Group, is_required: Bool) {
+  pause_on_news(() => @current.set_required(group, is_required))
+}
+
+pub fn hold_back(chosen: [Group]) { pause_on_news(() => @current.hold_back(chosen)) }
+pub fn let_back_in(group: Group) { pause_on_news(() => @current.let_back_in(group)) }
+
+fn pause_on_news(change: fn()) {
   before = @current.advice()
-  @current.set_required(group, is_required)
+  change()
   if is_news(before, @current.advice()) { pause() }
 }
 

@@ -16,10 +16,15 @@ pub fn headline(advised: Advice) -> Str {
 pub fn reason(advised: Advice, current: Rollout) -> Text {
   match advised {
     :widen => "Every required group has its {current.stage.samples_needed.with_commas()} samples, "
-      + "no group is clearly worse, and {intolerable_rise(current)} is ruled out."
+      + "no {judged_group(current)} is clearly worse, and {intolerable_rise(current)} is ruled out."
     :wait(doubt) => describe_doubt(doubt, current)
     :revert(fault) => describe_fault(fault, current)
   }
+}
+
+// A group that's held back may well be clearly worse.
+fn judged_group(current: Rollout) -> Str {
+  if current.steering.held.is_empty() { "group" } else { "group in the rollout" }
 }
 
 fn describe_doubt(doubt: Doubt, current: Rollout) -> Text {
@@ -30,8 +35,8 @@ fn describe_doubt(doubt: Doubt, current: Rollout) -> Text {
     :maybe_silent_in(found) =>
       "{found[0].label()} loses more reports on the canary, but that could still be luck."
         + others(found)
-    :could_be_worse =>
-      "No group is clearly worse, but {intolerable_rise(current)} can't be ruled out yet."
+    :could_be_worse => "No {judged_group(current)} is clearly worse, "
+      + "but {intolerable_rise(current)} can't be ruled out yet."
     :margin_kept_wide_by(group) => {
       samples = current.ledger.pair(group).fewest_samples().with_noun("sample", "samples")
       "{group.label()} is unticked, but with {samples} it keeps the same-mix margin too wide "
@@ -91,7 +96,7 @@ fn describe_fault(fault: Fault, current: Rollout) -> Text {
     :at_same_mix(signal) => {
       what = if signal == :errors { "errors" } else { "missing reports" }
       rates = against(compare.same_mix(current.ledger, signal))
-      "No one group stands out, but at the same mix {what} are clearly up: {rates}."
+      "No one {judged_group(current)} stands out, but at the same mix {what} are clearly up: {rates}."
     }
   }
 }

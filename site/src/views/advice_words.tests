@@ -1,5 +1,5 @@
 import test_tabs { css }
-import ../helpers { numbers_in, open_story, shown_rows, take_step, text_of }
+import ../helpers { numbers_in, open_story, shown_rows, take_step, text_of, toggle_held }
 
 with test_tabs
 
@@ -86,4 +86,14 @@ test "the wait names an unticked group that keeps the same-mix margin wide" {
   expect text_of(tab, "#reason")
     == "Desktop · Asia · Fast is unticked, but with 7 samples it keeps the same-mix margin "
       + "too wide to rule out a gap of over +1.00 points."
+}
+
+test "advice to widen doesn't vouch for a clearly worse group that's held back" {
+  tab = open_story("Silent crash")
+  tab.type("Bug size", "50")
+  toggle_held(tab, :phone_europe_fast)
+  tab.click("Skip ahead")
+  expect text_of(tab, "#reason")
+    == "Every required group has its 200 samples, no group in the rollout is clearly worse, "
+      + "and a gap of over +1.00 points at the same mix is ruled out."
 }

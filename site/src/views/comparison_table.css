@@ -1,11 +1,13 @@
 .gap { --tone: var(--neutral); display: inline-flex; align-items: center; vertical-align: middle }
 .gap.worse { --tone: var(--bad); color: var(--bad) }
 .gap.better { --tone: var(--good) }
-.figure { min-width: 6.6rem }
+.figure { min-width: 6.2rem }
 .figure small { color: var(--muted-foreground); font-size: 0.75rem }
 
-svg { width: clamp(6.5rem, 12vw, 11rem) }
-circle { fill: var(--tone) }
+/* The bars take the width that the other columns leave, and keep their thickness. */
+svg { width: clamp(4rem, 100cqw - 49.5rem, 11rem) }
+line, circle { vector-effect: non-scaling-stroke }
+circle { fill: var(--tone); stroke: var(--tone); stroke-width: 2 }
 .range { stroke: var(--tone); stroke-width: 7; opacity: 0.3 }
 .zero { stroke: var(--baseline) }
 
@@ -13,4 +15,5 @@ circle { fill: var(--tone) }
 progress { --primary: var(--canary); width: 100%; height: 3px; margin: 0 }
 
 /* A fixed width keeps the columns still while the findings change. */
-.verdict { display: inline-block; min-width: 7.8rem; text-align: center }
+.verdict { display: inline-block; min-width: 7.3rem; padding-inline: 0.4rem; text-align: center }
+.hold { min-width: 5.2rem; padding-inline: 0.4rem; border: 1px solid var(--border); font-size: 0.8rem }

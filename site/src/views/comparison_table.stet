@@ -9,6 +9,7 @@ import ../session
 import ./axes { axis_end }
 import ./figures { percent_or_dash, plus_or_minus, points }
 
+// A group that's held back has no finding, since the advice doesn't judge it.
 data Row {
   group: Group,
   name: Text,
@@ -16,7 +17,7 @@ data Row {
   canary: F64?,
   gap: F64?,
   samples: Int,
-  finding: Finding,
+  finding: Finding?,
 }
 
 Row is fields.Fields
@@ -30,17 +31,18 @@ fn row_for(group: Group, current: Rollout) -> Row {
     canary: compare.error_rate(pair.canary)?.rate,
     gap: compare.errors(pair)?.gap(),
     samples: pair.fewest_samples(),
-    finding: advice.finding(pair, current.stage),
+    finding: if current.is_held(group) { none } else { advice.finding(pair, current.stage) },
   }
 }
 
-table describe(finding: Finding) -> (Str, Literal) {
-  :worse        => ("Clearly worse", "tone-bad")
-  :silent       => ("Losing reports", "tone-bad")
-  :suspect      => ("Maybe worse", "tone-doubt")
-  :maybe_silent => ("Maybe crashing", "tone-doubt")
-  :too_few      => ("Too few samples", "tone-neutral")
-  :no_harm_seen => ("No harm seen", "tone-good")
+table describe(finding: Finding?) -> (Str, Literal) {
+  some(:worse)        => ("Clearly worse", "tone-bad")
+  some(:silent)       => ("Losing reports", "tone-bad")
+  some(:suspect)      => ("Maybe worse", "tone-doubt")
+  some(:maybe_silent) => ("Maybe crashing", "tone-doubt")
+  some(:too_few)      => ("Too few samples", "tone-neutral")
+  some(:no_harm_seen) => ("No harm seen", "tone-good")
+  none                => ("Held back", "held")
 }
 
 pub view ComparisonTable() {
@@ -54,6 +56,7 @@ pub view ComparisonTable() {
     column("samples", "Samples"),
     column("finding", "Finding", cell_class: "card-top"),
     column("required", "Required", has_data: false),
+    column("steer", "Steer", has_data: false),
   ]
   live table = data_table.table(@rows, row => row.name, @columns)
 
@@ -63,7 +66,8 @@ pub view ComparisonTable() {
   <p class="note">
     "A bar that's wholly right of the line is clearly worse. Samples are those of the version that has "
     "fewer. A group that isn't required needs no set number of samples. It can still hold up widening "
-    "by looking worse, or by having so few that the same-mix margin stays wide."
+    "by looking worse, or by having so few that the same-mix margin stays wide, and it still "
+    "gets the release. A group that's held back gets only the old version, and isn't judged."
   </p>
 }
 
@@ -85,14 +89,40 @@ view Cell(row: Row, field: Str, reach: F64) {
       <progress aria-hidden="true" value={row.samples} max={needed}></progress>
     </span>
     "finding" => <span class="verdict {tone}">{verdict}</span>
-    else => <input
-      type="checkbox"
-      aria-label="Require {row.name}"
-      checked={session.current.is_required(row.group)}
-      disabled={session.current.is_over()}
-      on.change={session.set_required(row.group, checked)}
-    />
+    "required" => if session.current.is_held(row.group) {
+      "–"
+    } else {
+      <input
+        type="checkbox"
+        aria-label="Require {row.name}"
+        checked={session.current.is_required(row.group)}
+        disabled={session.current.is_over()}
+        on.change={session.set_required(row.group, checked)}
+      />
+    }
+    else => <HoldButton group={row.group}/>
   }
+}
+
+// It's one button for both commands, so that it keeps the focus.
+view HoldButton(group: Group) {
+  is_held = session.current.is_held(group)
+  command = if is_held { "Let back in" } else { "Hold back" }
+
+  <button
+    class="small hold"
+    aria-label="{command} {group.label()}"
+    disabled={
+      if is_held { session.current.is_over() } else { not session.current.can_hold_back([group]) }
+    }
+    on.click={
+      // The second half of a double click would undo the first.
+      if event.click_count > 1 { return }
+      if is_held { session.let_back_in(group) } else { session.hold_back([group]) }
+    }
+  >
+    {command}
+  </button>
 }
 
 // The bar runs from the best case to the worst, on a scale from `-reach` to `reach`.
@@ -105,7 +135,7 @@ view GapBar(found: Comparison, reach: F64) {
         x2={position(found.worst_case(), reach)}
       />
       <line class="zero" y1="-12" y2="12"/>
-      <circle cx={position(found.gap(), reach)} r="3.5"/>
+      <circle cx={position(found.gap(), reach)} r="3"/>
     </svg>
     <span class="figure">
       "{points(found.gap())} " <small>{plus_or_minus(found.margin)}</small>

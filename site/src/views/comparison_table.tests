@@ -1,5 +1,5 @@
 import test_tabs { css }
-import ../helpers { open_story, text_of }
+import ../helpers { open_story, text_of, toggle_held }
 
 with test_tabs
 
@@ -65,4 +65,44 @@ test "sorting by finding puts the gravest first" {
   tab.click("Finding")
   cells = tab.texts(css("#comparison tbody tr:first-child td"))
   expect (cells[0], cells[5]) == ("Phone · Europe · Fast", "Losing reports")
+}
+
+test "a group that's held back keeps its figures, and has neither a finding nor a tick" {
+  tab = open_story("Hidden bug")
+  tab.click("Skip ahead")
+  tab.click("Require Phone · Asia · Slow")
+  tab.click("Hold back Phone · Asia · Slow")
+  expect tab.texts(css("#comparison tbody tr:last-child td"))[1..]
+    == ["7.58%", "20.15%", "+12.57 ± 12.33", "134 / 200", "Held back", "–", "Let back in"]
+  expect tab.is_focused("Let back in Phone · Asia · Slow")
+  tab.click("Let back in Phone · Asia · Slow")
+  expect tab.is_checked("Require Phone · Asia · Slow")
+}
+
+test "a double click holds a group back, and doesn't let it in again" {
+  tab = open_story("Hidden bug")
+  tab.double_click("Hold back Phone · Asia · Slow")
+  expect tab.is_visible("Let back in Phone · Asia · Slow")
+}
+
+test "the last group's button is disabled, and so is every one after the end" {
+  tab = open_story("Clean release")
+  for group in Group.all[1..] { toggle_held(tab, group) }
+  expect tab.is_disabled("Hold back Desktop · Americas · Fast")
+    and tab.count(css(".hold:disabled")) == 1
+  tab.click("Revert now")
+  expect tab.count(css(".hold:disabled")) == 12
+}
+
+test "on a laptop, every column fits, even with the last stage's long numbers" {
+  set_time_limit(120s)
+  tab = open_story("Clean release")
+  for share in [10, 25, 50] {
+    tab.click("Skip ahead")
+    tab.click("Widen to {share}%")
+  }
+
+  tab.click("Skip ahead")
+  tab.resize(each(1024, 1250, 1440), 900)
+  expect not tab.overflows_horizontally(css("#comparison"))
 }

@@ -6,6 +6,7 @@ import ../rules/rollout { window_minutes }
 import ../rules/stages { Stage }
 import ../session
 import ./advice_words { headline, reason }
+import ./steering_bar { SteeringBar }
 import ./unknown_words { describe_unknowns }
 
 table tone(advised: Advice) -> Literal {
@@ -35,6 +36,7 @@ pub view RolloutConsole() {
       <Progress/>
       <Choices/>
     </div>
+    <SteeringBar/>
   </section>
 }
 

@@ -23,7 +23,8 @@ fn shared_reach(history: [Snapshot]) -> F64 {
 }
 
 pub view Rates() {
-  compared = Group.all.count(group => session.current.ledger.pair(group).fewest_samples() > 0)
+  judged = session.current.judged()
+  compared = Group.all.count(group => judged.pair(group).fewest_samples() > 0)
 
   <div class="rates">
     <RateCard id="overall" title="Overall error rate" series={session.current.series(:overall)}>
@@ -32,8 +33,10 @@ pub view Rates() {
     <RateCard id="same-mix" title="At the same mix" series={session.current.series(:same_mix)}>
       if compared == group_count {
         "The fair test: both versions, reweighted to the same users."
-      } else {
+      } else if session.current.steering.held.is_empty() {
         "Covers only the {compared} of {group_count} groups with samples of both versions."
+      } else {
+        "Covers only the {compared} of {group_count} groups not held back and with samples of both versions."
       }
     </RateCard>
   </div>

@@ -81,3 +81,10 @@ test "after each step, both cards agree with the raw counts" {
       == [plain_same_mix(rows, row => row.baseline), plain_same_mix(rows, row => row.canary)]
   }
 }
+
+test "the same mix counts out a group that's held back, as well as one with no samples" {
+  tab = open_story("Blind spot")
+  tab.click("Hold back Phone · Asia · Slow")
+  expect text_of(tab, "#same-mix .note")
+    == "Covers only the 10 of 12 groups not held back and with samples of both versions."
+}

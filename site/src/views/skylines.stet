@@ -34,7 +34,7 @@ fn whole_percent_above(bars: [Bar]) -> F64 {
 pub view Skylines() {
   var mix = Mix.as_served
 
-  ledger = session.current.ledger
+  ledger = if @mix == :as_served { session.current.ledger } else { session.current.judged() }
   baseline = Group.all.filter_map(group => bar_for(group, ledger, :baseline, @mix))
   canary = Group.all.filter_map(group => bar_for(group, ledger, :canary, @mix))
   top = whole_percent_above(baseline + canary)

@@ -1,5 +1,5 @@
 import test_tabs { css, role, wait }
-import ../helpers { open_story }
+import ../helpers { open_story, toggle_held }
 
 with test_tabs
 
@@ -51,4 +51,13 @@ test "Reweighted comes out from behind the console when it takes the focus" {
   console = tab.bounding_box(css(".console"))
   expect tab.is_focused("Reweighted")
   expect tab.bounding_box("Reweighted").y >= console.y + console.height
+}
+
+test "a group that's held back stays as served, and is left out when reweighted" {
+  tab = open_story("Hidden bug")
+  tab.click("Skip ahead")
+  toggle_held(tab, :phone_asia_slow)
+  expect tab.texts(css(".average")) == ["Average 2.30%", "Average 1.21%"]
+  tab.click("Reweighted")
+  expect tab.texts(css(".average")) == ["Average 1.76%", "Average 1.52%"]
 }

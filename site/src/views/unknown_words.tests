@@ -1,5 +1,6 @@
 import test_tabs { BrowserTab, css, open_tab }
-import ../helpers { open_story, open_wordiest_advice, text_of }
+import ../helpers { open_story, open_wordiest_advice, text_of, toggle_held }
+import ../rules/groups { Group }
 import ../rules/link_code
 import ../rules/scenario { Scenario }
 
@@ -113,4 +114,19 @@ test "on a phone, the wordiest advice leaves room for the evidence" {
   tab.focus("Require Phone · Asia · Slow")
   console = tab.bounding_box(css(".console"))
   expect console.y + console.height < 0.0
+}
+
+test "a group that's held back is neither in the figures nor unchecked" {
+  tab = open_story("Blind spot")
+  tab.click("Require Desktop · Asia · Fast")
+  tab.click("Skip ahead")
+  expect tab.has_text(css("#unknowns"), "Desktop · Europe · Slow")
+  toggle_held(tab, :desktop_europe_slow)
+  expect not tab.has_text(css("#unknowns"), "Desktop · Europe · Slow")
+
+  // The share is still of all the users.
+  toggle_held(tab, :phone_asia_slow)
+  expect shown(tab)[3] == "Desktop · Asia · Fast, 8% of the users, is unchecked."
+  toggle_held(tab, :desktop_asia_fast)
+  expect not tab.has_text(css("#unknowns"), "unchecked") and tab.count(css("#unknowns li")) == 2
 }

@@ -1,0 +1,19 @@
+// The part of the console that shows how the canary is being steered.
+import icons { Icon }
+import ../session
+import ./group_words { describe_share, name_all }
+
+pub view SteeringBar() {
+  held = session.current.steering.held
+
+  <div class="steering">
+    <div role="status">
+      if not held.is_empty() {
+        <p id="held" class="held">
+          <Icon name={icons.hand}/><strong>"Held back on the old version:"</strong>
+          " {name_all(held)}, {describe_share(held)}."
+        </p>
+      }
+    </div>
+  </div>
+}

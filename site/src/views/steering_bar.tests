@@ -1,0 +1,43 @@
+import test_tabs { css, wait }
+import ../helpers { open_story, shown_rows, text_of, toggle_held }
+import ../rules/groups { Group }
+
+with test_tabs
+
+test "holding back the broken group moves the advice and the same mix, and no count" {
+  tab = open_story("Hidden bug")
+  tab.click("Skip ahead")
+  (overall, rows) = (tab.texts(css("#overall dd")), shown_rows(tab))
+  toggle_held(tab, :phone_asia_slow)
+  expect text_of(tab, "#advice") == "Wait"
+  expect text_of(tab, "#held")
+    == "Held back on the old version: Phone · Asia · Slow, 9% of the users."
+  expect tab.texts(css("#same-mix dd"))[..2] == ["1.76%", "1.52%"]
+  expect tab.texts(css("#overall dd")) == overall and shown_rows(tab) == rows
+  toggle_held(tab, :phone_asia_slow)
+  expect text_of(tab, "#advice") == "Revert" and tab.count(css("#held")) == 0
+  expect tab.texts(css("#same-mix dd"))[..2] == ["2.28%", "3.20%"]
+}
+
+test "the console names every group that's held back, in the usual order" {
+  tab = open_story(each("Clean release", "Mystery"))
+  for group in Group.all[..4].reversed() { toggle_held(tab, group) }
+  expect text_of(tab, "#held")
+    == "Held back on the old version: Desktop · Americas · Fast, Desktop · Europe · Fast, "
+      + "Desktop · Asia · Fast and Phone · Americas · Fast, 47% of the users."
+}
+
+test "holding back and letting in stop the clock just when they turn the advice to a decision" {
+  (title, group, clocks) = each(
+    ("Blind spot", Group.desktop_asia_fast, ["Run traffic", "Pause"]),
+    ("Hidden bug", Group.phone_asia_slow, ["Pause", "Run traffic"]),
+  )
+
+  tab = open_story(title)
+  tab.click("Skip ahead")
+  for expected in clocks {
+    if tab.is_visible("Run traffic") { tab.click("Run traffic") }
+    toggle_held(tab, group)
+    expect text_of(tab, ".wait") == expected
+  }
+}
