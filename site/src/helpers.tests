@@ -26,6 +26,16 @@ pub fn text_of(tab: BrowserTab, selector: Str) -> Text {
   text
 }
 
+// Widens as soon as it's advised until the release ships, and gives the minute of each widening.
+pub fn ship_on_advice(tab: BrowserTab) -> List<Int> {
+  [10, 25, 50, 100].map(percent => {
+    if text_of(tab, "#advice") != "Widen" { tab.click("Skip ahead") }
+    minute = text_of(tab, "#clock").words().list()[1].to_int() else panic("time isn't up")
+    tab.click("Widen to {percent}%")
+    minute
+  })
+}
+
 // The whole numbers that the matching elements show.
 pub fn numbers_in(tab: BrowserTab, selector: Str) -> List<Int> {
   tab.texts(css(selector))

@@ -60,6 +60,7 @@ pub fn set_required(group: Group, is_required: Bool) {
 
 pub fn hold_back(chosen: [Group]) { pause_on_news(() => @current.hold_back(chosen)) }
 pub fn let_back_in(group: Group) { pause_on_news(() => @current.let_back_in(group)) }
+pub fn set_balanced(is_balanced: Bool) { pause_on_news(() => @current.set_balanced(is_balanced)) }
 
 fn pause_on_news(change: fn()) {
   before = @current.advice()

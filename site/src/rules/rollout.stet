@@ -146,6 +146,10 @@ pub fn Rollout.let_back_in(edit self, group: Group) {
   @steer(Steering { ..@steering, held: @steering.held.filter(other => other != group) })
 }
 
+pub fn Rollout.set_balanced(edit self, is_balanced: Bool) {
+  @steer(Steering { ..@steering, is_balanced })
+}
+
 fn Rollout.steer(edit self, take next: Steering) {
   if @is_over() or next == @steering { return }
   @steering = next

@@ -152,5 +152,6 @@ test "the last group can't be held back, and nothing is steered after the end" {
   rollout.revert()
   rollout.let_back_in(broken)
   rollout.hold_back([:phone_asia_fast])
+  rollout.set_balanced(true)
   expect rollout.steering == Steering { held: [broken] }
 }

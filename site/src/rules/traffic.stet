@@ -38,7 +38,24 @@ pub fn share_of_users(chosen: [Group]) -> F64 { chosen.sum(part_of_users) }
 // The chance that one of a group's users gets the canary.
 fn canary_chance(skew: Skew, steered: Steering, group: Group, percent: Int) -> F64 {
   if steered.held.has(group) { return 0.0 }
+  if steered.is_balanced { return balanced_chance(steered.held, group, percent) }
   skewed_chance(skew, group, F64(percent) / 100.0)
+}
+
+// The groups share the canary's users equally. One whose part would be half its users or more
+// takes just half, and the others share what's left. It's counted in hundredths of a user, so that
+// rounding never decides which groups are full.
+fn balanced_chance(held: [Group], group: Group, percent: Int) -> F64 {
+  sharing = Group.all.filter(other => not held.has(other))
+  var left = percent * sharing.sum(arrivals_a_minute), parts: Int = sharing.size
+  for users in sharing.map(arrivals_a_minute).sorted() {
+    if left < parts * 50 * users { break }
+    if users == arrivals_a_minute(group) { return 0.5 }
+    left -= 50 * users
+    parts -= 1
+  }
+
+  F64(left) / F64(parts * 100 * arrivals_a_minute(group))
 }
 
 // A skew changes who gets the canary, while its share of all the users stays the same.

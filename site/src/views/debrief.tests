@@ -1,5 +1,5 @@
 import test_tabs { BrowserTab, css, open_tab, wait }
-import ../helpers { open_story, text_of }
+import ../helpers { open_story, ship_on_advice, text_of }
 import ../rules/groups { Segment }
 import ../rules/link_code
 import ../rules/scenario { Bug, Outage, Percent, Scenario, Seed }
@@ -8,13 +8,6 @@ with test_tabs
 
 fn outcome(tab: BrowserTab, position: Int) -> List<Text> {
   tab.texts(css(".outcome:nth-child({position}) :is(h3, p)"))
-}
-
-fn ship_on_advice(tab: BrowserTab) {
-  for percent in [10, 25, 50, 100] {
-    if text_of(tab, "#advice") != "Widen" { tab.click("Skip ahead") }
-    tab.click("Widen to {percent}%")
-  }
 }
 
 test "reverting reveals the truth, the users hurt, and what the overall rate would have cost" {
@@ -48,7 +41,7 @@ test "reverting reveals the truth, the users hurt, and what the overall rate wou
 
 test "following the advice ships a healthy release that the overall rate would revert" {
   tab = open_story("False alarm")
-  ship_on_advice(tab)
+  _ = ship_on_advice(tab)
   expect text_of(tab, "#judgment") == "You shipped a healthy release."
   expect tab.texts(css(".ending"))
     == ["Shipped at minute 36", "Shipped at minute 36", "Reverted at minute 3"]
@@ -58,7 +51,7 @@ test "following the advice ships a healthy release that the overall rate would r
 test "waiving the group that never reports ships its bug" {
   tab = open_story("Blind spot")
   tab.click("Require Desktop · Asia · Fast")
-  ship_on_advice(tab)
+  _ = ship_on_advice(tab)
   expect text_of(tab, "#judgment") == "You shipped a bug to everyone."
   expect tab.texts(css(".truth dd"))[2]
     == "Both versions lost 100% of the reports from desktop users in Asia on fast connections."

@@ -1,4 +1,11 @@
-.steering { padding: 0 1.15rem 0.6rem; font-size: 0.82rem; line-height: 1.3 }
+.steering { display: flex; align-items: center; gap: 1rem; padding: 0 1.15rem 0.6rem }
 
-#held { padding: 0.2rem 0.6rem; border-radius: 6px }
+label { flex: none; margin: 0; padding-block: 0.15rem; font-size: 0.86rem }
+
+#held { max-width: none; padding: 0.2rem 0.6rem; border-radius: 6px; font-size: 0.82rem; line-height: 1.3 }
 #held :global(svg) { margin-right: 0.3rem }
+
+@media (max-width: 40rem) {
+  .steering { display: block }
+  #held { margin-top: 0.4rem }
+}

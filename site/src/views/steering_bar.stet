@@ -7,6 +7,15 @@ pub view SteeringBar() {
   held = session.current.steering.held
 
   <div class="steering">
+    <label>
+      <input
+        type="checkbox"
+        role="switch"
+        checked={session.current.steering.is_balanced}
+        on.change={session.set_balanced(checked)}
+      />
+      "Balance the canary"
+    </label>
     <div role="status">
       if not held.is_empty() {
         <p id="held" class="held">

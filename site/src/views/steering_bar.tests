@@ -1,5 +1,5 @@
-import test_tabs { css, wait }
-import ../helpers { open_story, shown_rows, text_of, toggle_held }
+import test_tabs { css }
+import ../helpers { open_story, ship_on_advice, shown_rows, text_of, toggle_held }
 import ../rules/groups { Group }
 
 with test_tabs
@@ -40,4 +40,38 @@ test "holding back and letting in stop the clock just when they turn the advice 
     toggle_held(tab, group)
     expect text_of(tab, ".wait") == expected
   }
+}
+
+test "a balanced canary ships a healthy release in 22 minutes" {
+  tab = open_story("Clean release")
+  rows = shown_rows(tab)
+  tab.click("Balance the canary")
+  expect shown_rows(tab) == rows
+  expect ship_on_advice(tab) == [7, 11, 16, 22]
+}
+
+test "balancing overrides the strongest skew" {
+  tab = open_story("Clean release")
+  tab.type("Skew size", "20")
+  tab.click("Balance the canary")
+  expect ship_on_advice(tab)[3] == 24
+}
+
+test "balancing leaves the clock running, and switching it off brings the skew back" {
+  tab = open_story("Hidden bug")
+  tab.click("Run traffic")
+  for _ in 0..2 { tab.click("Balance the canary") }
+  expect tab.is_visible("Pause")
+  tab.click("Skip ahead")
+  expect shown_rows(tab)[11].canary.requests == 135
+}
+
+test "every rollout starts with no steering" {
+  tab = open_story("Hidden bug")
+  tab.click("Balance the canary")
+  toggle_held(tab, :phone_asia_slow)
+  restart = each("Hidden bug", "Mystery", "Reroll", "Run it again")
+  if restart == "Run it again" { tab.click("Revert now") }
+  tab.click(restart)
+  expect not tab.is_checked("Balance the canary") and tab.count(css(".held")) == 0
 }
