@@ -4,6 +4,7 @@ import ./advice { Advice }
 import ./compare { Comparison }
 import ./counts { Ledger }
 import ./groups { Group, group_count }
+import ./pace { Checkpoint, Outlook }
 import ./scenario { Scenario }
 import ./stages { Stage }
 import ./steering { Steering }
@@ -34,6 +35,8 @@ pub type Rollout {
   pub readonly history: List<Snapshot> = [],
   pub readonly waived: List<Group> = [],
   pub readonly steering: Steering = Steering {},
+  // This is when the stage or the steering last changed, or else the start.
+  pub readonly last_change: Checkpoint = Checkpoint { minute: 0, ledger: Ledger() },
   pub readonly ending: Ending? = none,
   scenario: Scenario,
   hurt_by_group: List<Int>,
@@ -78,6 +81,7 @@ pub fn Rollout.new(scenario: Scenario, is_mystery: Bool = false) -> Rollout {
 }
 
 pub fn Rollout.minute(self) -> Int { @history.size }
+fn Rollout.now(self) -> Checkpoint { Checkpoint { minute: @history.size, ledger: @ledger } }
 pub fn Rollout.is_over(self) -> Bool { @ending is not none }
 pub fn Rollout.can_wait(self) -> Bool { not @is_over() and @minute() < window_minutes }
 
@@ -99,8 +103,10 @@ pub proof fn a_sealed_mystery_gives_nothing_away(one: Rollout, other: Rollout) {
   require one.is_mystery and other.is_mystery and one.ending is none and other.ending is none
   require identical(one.ledger, other.ledger) and identical(one.history, other.history)
   require one.stage == other.stage and one.waived == other.waived and one.steering == other.steering
+  require identical(one.last_change, other.last_change)
   claim identical(one.unsealed_truth(), other.unsealed_truth())
   claim identical(one.advice(), other.advice())
+  claim identical(one.outlook(), other.outlook())
   claim identical(one.unknowns(), other.unknowns())
   claim every measure: Measure { identical(one.series(measure), other.series(measure)) }
   claim every group: Group { one.is_required(group) == other.is_required(group) }
@@ -152,6 +158,7 @@ pub fn Rollout.set_balanced(edit self, is_balanced: Bool) {
 
 fn Rollout.steer(edit self, take next: Steering) {
   if @is_over() or next == @steering { return }
+  @last_change = @now()
   @steering = next
   @history[@history.size - 1].same_mix = compare.same_mix(@ledger.without(@steering.held), :errors)
 }
@@ -238,6 +245,12 @@ pub fn Rollout.unknowns(self) -> Unknowns {
   Unknowns(@judged(), @stage, @waived)
 }
 
+// How long the advice will go on waiting for samples, if that's what it's waiting for.
+pub fn Rollout.outlook(self) -> Outlook? {
+  :wait(:too_few_in(short)) = @advice() else return none
+  pace.outlook(short, @stage.samples_needed, @last_change, @now(), window_minutes)
+}
+
 // What a rate card shows: a comparison for each minute so far.
 pub fn Rollout.series(self, measure: Measure) -> List<Comparison?> {
   claim result.size == @minute()
@@ -293,7 +306,7 @@ pub fn Rollout.widen(edit self) {
   claim if old @is_over() { identical(self, old self) }
 
   // Widening never wipes out the evidence against a canary, or waives a group.
-  claim identical(self, Rollout { ..old self, stage: @stage, ending: @ending })
+  claim identical(self, Rollout { ..old self, stage: @stage, last_change: @last_change, ending: @ending })
 
   // It goes one stage at a time, and ships only from the last.
   claim if not old @is_over() {
@@ -305,6 +318,7 @@ pub fn Rollout.widen(edit self) {
   }
 
   if @is_over() { return }
+  @last_change = @now()
   if @stage.next() is some(next) { @stage = next } else { @ending = :shipped }
 }
 

@@ -2,6 +2,7 @@
 import ../rules/advice { Advice, Doubt, Fault }
 import ../rules/compare
 import ../rules/groups { Group }
+import ../rules/pace { Outlook }
 import ../rules/rollout { Rollout }
 import ./figures { percent, points }
 
@@ -51,6 +52,14 @@ fn describe_shortage(found: [Group], current: Rollout) -> Text {
   needed = current.stage.samples_needed.with_commas()
   "{found.size.with_noun("required group is", "required groups are")} short of samples. "
     + "{thinnest.label()} has {samples} of the {needed} it needs from each version."
+}
+
+pub fn describe_outlook(outlook: Outlook) -> Text {
+  match outlook {
+    :ready_in(group, minutes) =>
+      "The wait is about {minutes.with_noun("more minute", "more minutes")}, for {group.label()}."
+    :too_slow(group) => "At this pace, {group.label()} won't finish in time."
+  }
 }
 
 // What the advice was still waiting for when time ran out.

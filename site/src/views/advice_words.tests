@@ -97,3 +97,42 @@ test "advice to widen doesn't vouch for a clearly worse group that's held back" 
     == "Every required group has its 200 samples, no group in the rollout is clearly worse, "
       + "and a gap of over +1.00 points at the same mix is ruled out."
 }
+
+test "a wait for samples says how long, or that it won't finish in time" {
+  tab = open_story("Clean release")
+  expect text_of(tab, "#reason").contains("Desktop · Americas · Slow has 51 of the 200")
+  expect text_of(tab, "#outlook")
+    == "The wait is about 9 more minutes, for Desktop · Americas · Slow."
+  tab.type("Skew size", "20")
+  expect text_of(tab, "#outlook") == "At this pace, Phone · Europe · Slow won't finish in time."
+}
+
+test "after steering or widening, the estimate takes a minute and goes by the new pace alone" {
+  tab = open_story("Clean release")
+  before = shown_rows(tab)
+  change = each("Balance the canary", "Hold back Phone · Asia · Slow", "Widen")
+  if change == "Widen" { take_step(tab, :widen) } else { tab.click(change) }
+  expect text_of(tab, "#advice") == "Wait" and tab.count(css("#outlook")) == 0
+  take_step(tab, :run_a_minute)
+  expect text_of(tab, "#clock") == "Minute 4 of 180"
+
+  needed = if change == "Widen" { 1000 } else { 200 }
+  var longest = 0, slowest = ""
+  for at, row in shown_rows(tab) {
+    if change.ends_with(Group.all[at].label()) { continue }
+    gained = row.canary.known() - before[at].canary.known()
+    while row.canary.known() + longest * gained < needed {
+      longest += 1
+      slowest = Group.all[at].label()
+    }
+  }
+
+  expect text_of(tab, "#outlook") == "The wait is about {longest} more minutes, for {slowest}."
+}
+
+// The next slowest has 59 samples from 3 minutes, so its other 141 take 7.2 minutes.
+test "unticking the slowest group takes it out of the estimate, and doesn't restart the pace" {
+  tab = open_story("Clean release")
+  tab.click("Require Desktop · Americas · Slow")
+  expect text_of(tab, "#outlook") == "The wait is about 8 more minutes, for Desktop · Asia · Slow."
+}

@@ -22,8 +22,9 @@ h2 { display: grid; flex: 0 0 6.5rem; color: var(--tone); line-height: 1.1 }
 h2 small { color: inherit; font-size: 0.78rem; font-weight: 500 }
 h2 strong { font-size: 1.8rem; letter-spacing: -0.02em }
 
-/* Advice to widen has more to say, and mustn't crowd out the evidence. */
+/* Advice to widen or to wait for samples has more to say, and mustn't crowd out the evidence. */
 .compact { font-size: 0.82rem; line-height: 1.3 }
+#outlook { margin-top: 0.15rem; font-size: 0.86rem; font-weight: 600 }
 #unknowns { margin: 0.15rem 0 0; padding-left: 1rem; font-size: 0.86rem }
 #unknowns li { margin: 0 }
 

@@ -5,7 +5,7 @@ import ../rules/advice { Advice }
 import ../rules/rollout { window_minutes }
 import ../rules/stages { Stage }
 import ../session
-import ./advice_words { headline, reason }
+import ./advice_words { describe_outlook, headline, reason }
 import ./steering_bar { SteeringBar }
 import ./unknown_words { describe_unknowns }
 
@@ -17,14 +17,16 @@ table tone(advised: Advice) -> Literal {
 
 pub view RolloutConsole() {
   advised = session.latest_advice
+  outlook = session.current.outlook()
 
   <section class="panel console {tone(advised)}" aria-label="Rollout">
     <div class="advice">
       <h2 aria-live="polite">
         <small>"Advice"</small><strong id="advice">{headline(advised)}</strong>
       </h2>
-      <div class.compact={advised is :widen}>
+      <div class.compact={advised is :widen | :wait(:too_few_in(_))}>
         <p id="reason">{reason(advised, session.current)}</p>
+        if outlook is some(found) { <p id="outlook">{describe_outlook(found)}</p> }
         if advised is :widen {
           <ul id="unknowns" aria-label="What could still be hidden">
             for sentence in describe_unknowns(session.current.unknowns()) { <li>{sentence}</li> }
