@@ -5,11 +5,12 @@ import ./groups { Group }
 // The counts at some minute. A pace is measured from one checkpoint to a later one.
 pub data Checkpoint { minute: Size, ledger: Ledger }
 
-pub type Outlook = ready_in(Group, Int) | too_slow(Group)
+pub type Outlook = ready_in(Group, Int) | too_slow(Group) | no_reports(List<Group>)
 
 const forever = Int.max_value()
 
-// Gives the longest of these groups' waits, and a tie goes to the earlier group.
+// Gives the longest of these groups' waits, and a tie goes to the earlier group. Groups that have
+// never reported take the place of any estimate.
 pub fn outlook(
   short: [Group],
   needed: Int,
@@ -17,6 +18,12 @@ pub fn outlook(
   now: Checkpoint,
   last_minute: Int,
 ) -> Outlook? {
+  unheard = short.filter(group => {
+    pair = now.ledger.pair(group)
+    pair.baseline.samples() == 0 and pair.canary.samples() == 0
+  })
+
+  if not unheard.is_empty() { return :no_reports(unheard) }
   if now.minute <= since.minute { return none }
   slowest = try short.max_by(group => wait_for(group, needed, since, now))
   minutes = wait_for(slowest, needed, since, now)

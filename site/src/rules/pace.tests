@@ -53,3 +53,9 @@ test "there's no estimate until a minute has passed" {
   now = at(3, [(900, 50), (900, 50)])
   expect for_both(now, now) is none
 }
+
+test "no reports arrive only if neither version has any, and that's said even just after a change" {
+  now = at(3, [(1, 0), (0, 0)])
+  expect for_both(each(at(0, []), now), now) == :no_reports([second])
+  expect for_both(at(0, []), at(3, [(1, 0), (0, 1)])) == :too_slow(first)
+}

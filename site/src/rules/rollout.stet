@@ -106,7 +106,7 @@ pub proof fn a_sealed_mystery_gives_nothing_away(one: Rollout, other: Rollout) {
   require identical(one.last_change, other.last_change)
   claim identical(one.unsealed_truth(), other.unsealed_truth())
   claim identical(one.advice(), other.advice())
-  claim identical(one.outlook(), other.outlook())
+  claim identical(one.outlook(), other.outlook()) and one.way_out() == other.way_out()
   claim identical(one.unknowns(), other.unknowns())
   claim every measure: Measure { identical(one.series(measure), other.series(measure)) }
   claim every group: Group { one.is_required(group) == other.is_required(group) }
@@ -249,6 +249,17 @@ pub fn Rollout.unknowns(self) -> Unknowns {
 pub fn Rollout.outlook(self) -> Outlook? {
   :wait(:too_few_in(short)) = @advice() else return none
   pace.outlook(short, @stage.samples_needed, @last_change, @now(), window_minutes)
+}
+
+// The groups that the advice offers to hold back, which may be none.
+pub fn Rollout.way_out(self) -> List<Group> {
+  culprits = if @outlook() is some(:no_reports(unheard)) {
+    unheard
+  } else {
+    @released_to().filter(group => advice.finding(@ledger.pair(group), @stage) is :worse | :silent)
+  }
+
+  if @can_hold_back(culprits) { culprits } else { [] }
 }
 
 // What a rate card shows: a comparison for each minute so far.

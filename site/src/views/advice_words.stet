@@ -5,6 +5,7 @@ import ../rules/groups { Group }
 import ../rules/pace { Outlook }
 import ../rules/rollout { Rollout }
 import ./figures { percent, points }
+import ./group_words { name_some }
 
 pub fn headline(advised: Advice) -> Str {
   match advised {
@@ -59,6 +60,7 @@ pub fn describe_outlook(outlook: Outlook) -> Text {
     :ready_in(group, minutes) =>
       "The wait is about {minutes.with_noun("more minute", "more minutes")}, for {group.label()}."
     :too_slow(group) => "At this pace, {group.label()} won't finish in time."
+    :no_reports(unheard) => "No reports arrive from {name_some(unheard)}."
   }
 }
 

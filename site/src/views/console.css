@@ -15,6 +15,7 @@
   gap: 0.25rem 1rem;
   padding: 0.7rem 1.15rem;
   background: color-mix(in srgb, var(--tone) 11%, var(--panel));
+  outline: none;
   transition: background 0.3s;
 }
 
@@ -27,6 +28,16 @@ h2 strong { font-size: 1.8rem; letter-spacing: -0.02em }
 #outlook { margin-top: 0.15rem; font-size: 0.86rem; font-weight: 600 }
 #unknowns { margin: 0.15rem 0 0; padding-left: 1rem; font-size: 0.86rem }
 #unknowns li { margin: 0 }
+
+#offer {
+  height: auto;
+  margin-top: 0.35rem;
+  padding-block: 0.2rem;
+  border: 1px solid var(--tone);
+  background: var(--panel);
+  text-align: start;
+  white-space: normal;
+}
 
 .controls {
   display: flex;

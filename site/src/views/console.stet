@@ -6,6 +6,7 @@ import ../rules/rollout { window_minutes }
 import ../rules/stages { Stage }
 import ../session
 import ./advice_words { describe_outlook, headline, reason }
+import ./group_words { name_some }
 import ./steering_bar { SteeringBar }
 import ./unknown_words { describe_unknowns }
 
@@ -20,7 +21,8 @@ pub view RolloutConsole() {
   outlook = session.current.outlook()
 
   <section class="panel console {tone(advised)}" aria-label="Rollout">
-    <div class="advice">
+    // This takes the focus when an offer is taken, and its button goes.
+    <div class="advice" tabindex="-1">
       <h2 aria-live="polite">
         <small>"Advice"</small><strong id="advice">{headline(advised)}</strong>
       </h2>
@@ -32,6 +34,7 @@ pub view RolloutConsole() {
             for sentence in describe_unknowns(session.current.unknowns()) { <li>{sentence}</li> }
           </ul>
         }
+        <Offer/>
       </div>
     </div>
     <div class="controls">
@@ -40,6 +43,21 @@ pub view RolloutConsole() {
     </div>
     <SteeringBar/>
   </section>
+}
+
+view Offer() {
+  offered = session.current.way_out()
+
+  if not offered.is_empty() {
+    // The second half of a double click could land on a second offer.
+    <button
+      id="offer"
+      class="small"
+      on.click={if event.click_count <= 1 { session.hold_back(offered) }}
+    >
+      <Icon name={icons.hand}/>"Or hold back {name_some(offered)}"
+    </button>
+  }
 }
 
 view Progress() {
