@@ -3,17 +3,26 @@ import icons { Icon }
 import ../rules/advice { Advice }
 import ../rules/groups { Group }
 import ../rules/replay { replay }
-import ../rules/rollout { Ending, Rollout }
+import ../rules/rollout { Rollout }
 import ../rules/truth { Truth }
 import ../session
 import ./advice_words { last_doubt }
+import ./group_words { describe_share }
 import ./truth_words { describe_bug, describe_outage, describe_skew }
 
-table judge(ending: Ending?, has_bug: Bool) -> (Str, Literal) {
-  some(:shipped) | true  => ("You shipped a bug to everyone.", "tone-bad")
-  some(:shipped) | false => ("You shipped a healthy release.", "tone-good")
-  _              | true  => ("You stopped a real bug.", "tone-good")
-  _              | false => ("You reverted a healthy release.", "tone-doubt")
+fn judge(run: Rollout) -> (Text, Literal) {
+  reached: List<Group> = if run.ending == :shipped { run.released_to() } else { [] }
+  share = describe_share(reached)
+  match truth_of(run).judge(reached) {
+    :shipped_bug => ("You shipped a bug to everyone.", "tone-bad")
+    :shipped_bug_to_some => ("You shipped a bug to {share}.", "tone-bad")
+    :contained_bug => ("You contained the bug, and shipped to {share}.", "tone-good")
+    :shipped_healthy => ("You shipped a healthy release.", "tone-good")
+    :shipped_healthy_to_some =>
+      ("You kept a healthy release from some: only {share} got it.", "tone-doubt")
+    :stopped_bug => ("You stopped a real bug.", "tone-good")
+    :stopped_healthy => ("You reverted a healthy release.", "tone-doubt")
+  }
 }
 
 fn truth_of(run: Rollout) -> Truth {
@@ -26,7 +35,7 @@ pub view Debrief() {
   live trusting = replay(@planted, :trust_overall_rate)
 
   own = session.current
-  (headline, tone) = judge(own.ending, @planted.bug.percent > 0)
+  (headline, tone) = judge(own)
   most_hurt = max(toll(own), max(toll(@advised), toll(@trusting)))
 
   <section id="debrief" class="panel debrief {tone}" aria-label="The truth">
@@ -49,7 +58,7 @@ pub view Debrief() {
     </div>
     <p class="note">
       "A user is hurt if the canary failed them where the old version would have worked. The other two "
-      "rollouts replay the same scenario and seed, and the advice there requires every group."
+      "rollouts replay the same scenario and seed. They never steer, and the advice there requires every group."
     </p>
   </section>
 }
@@ -80,7 +89,7 @@ fn toll(run: Rollout) -> Int { truth_of(run).hurt() + run.hurt_each_hour_after()
 // Running out of time is neither a good call nor a bad one.
 fn describe_ending(run: Rollout) -> (Str, Literal) {
   if run.ending == :out_of_time { return ("Ran out of time", "tone-neutral") }
-  (_, tone) = judge(run.ending, truth_of(run).scenario.bug.percent > 0)
+  (_, tone) = judge(run)
   (if run.ending == :shipped { "Shipped" } else { "Reverted" }, tone)
 }
 

@@ -1,6 +1,6 @@
 import test_tabs { BrowserTab, css, open_tab, wait }
-import ../helpers { open_story, ship_on_advice, text_of }
-import ../rules/groups { Segment }
+import ../helpers { open_story, ship_on_advice, shown_rows, text_of, toggle_held }
+import ../rules/groups { Group, Segment }
 import ../rules/link_code
 import ../rules/scenario { Bug, Outage, Percent, Scenario, Seed }
 
@@ -149,4 +149,69 @@ test "advice that ran out of time on a suspicion names the group" {
 
   expect text_of(late_debrief(1, seed), ".withdrawn")
     == "The canary was withdrawn. The advice was waiting for {suspicion}."
+}
+
+fn contain_hidden_bug() -> BrowserTab {
+  tab = open_story("Hidden bug")
+  tab.click("Skip ahead")
+  tab.click("Or hold back Phone · Asia · Slow")
+  for _ in 0..2 { toggle_held(tab, :phone_asia_slow) }
+  tab.click("Balance the canary")
+  expect ship_on_advice(tab) == [16, 20, 25, 31]
+  tab
+}
+
+test "shipping with the broken group held back contains the bug, and the replays don't steer" {
+  tab = contain_hidden_bug()
+  expect text_of(tab, ".tone-good #judgment")
+    == "You contained the bug, and shipped to 91% of the users."
+  expect outcome(tab, 1)[1..] == ["Shipped at minute 31", "17 users hurt", "and none after that"]
+  expect outcome(tab, 2)[1] == "Reverted at minute 12"
+  expect outcome(tab, 3)[3] == "and about 17,885 more each hour"
+  expect tab.texts(css(".outcome.tone-good h3")) == ["Your rollout", "Following the advice"]
+  expect shown_rows(tab)[11].canary.requests == 135
+}
+
+test "holding back the group that never reports contains its bug" {
+  tab = open_story("Blind spot")
+  tab.click("Or hold back Desktop · Asia · Fast")
+  always(() => not tab.has_text(css("main"), "unchecked"), () => { _ = ship_on_advice(tab) })
+  expect text_of(tab, "#judgment") == "You contained the bug, and shipped to 92% of the users."
+  expect outcome(tab, 1)[1..] == ["Shipped at minute 39", "8 users hurt", "and none after that"]
+}
+
+fn ship_part_of_a_bug() -> BrowserTab {
+  tab = open_story("Hidden bug")
+  tab.type("Bug region", "Any")
+  toggle_held(tab, :phone_asia_slow)
+  for percent in [10, 25, 50, 100] {
+    tab.click("Widen to {percent}%")
+    tab.click("Widen anyway")
+  }
+
+  tab
+}
+
+test "a bug ships if any of its groups wasn't held back, and hurts only those that got it" {
+  tab = ship_part_of_a_bug()
+  expect text_of(tab, ".tone-bad #judgment") == "You shipped a bug to 91% of the users."
+
+  // That's (108,000 × 94.5% + 90,000 × 94%) × 12%.
+  expect outcome(tab, 1)[3] == "and about 22,399 more each hour"
+}
+
+test "keeping a healthy release from some users is a doubtful call" {
+  tab = open_story("Clean release")
+  for group in Group.all[1..] { toggle_held(tab, group) }
+  _ = ship_on_advice(tab)
+  expect text_of(tab, ".tone-doubt #judgment")
+    == "You kept a healthy release from some: only 14% of the users got it."
+  expect tab.texts(css(".outcome.tone-doubt h3")) == ["Your rollout"]
+}
+
+test "a revert is judged the same, whoever was held back" {
+  tab = open_story("Hidden bug")
+  toggle_held(tab, :phone_asia_slow)
+  tab.click("Revert now")
+  expect text_of(tab, "#judgment") == "You stopped a real bug."
 }
