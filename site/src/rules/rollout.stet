@@ -3,6 +3,7 @@ import random
 import ./advice { Advice }
 import ./compare { Comparison }
 import ./counts { Ledger }
+import ./decisions { Choice, Decision }
 import ./groups { Group, group_count }
 import ./pace { Checkpoint, Outlook }
 import ./scenario { Scenario }
@@ -37,6 +38,7 @@ pub type Rollout {
   pub readonly steering: Steering = Steering {},
   // This is when the stage or the steering last changed, or else the start.
   pub readonly last_change: Checkpoint = Checkpoint { minute: 0, ledger: Ledger() },
+  pub readonly decisions: List<Decision> = [],
   pub readonly ending: Ending? = none,
   scenario: Scenario,
   hurt_by_group: List<Int>,
@@ -142,25 +144,29 @@ pub fn Rollout.can_hold_back(self, chosen: [Group]) -> Bool {
 pub fn Rollout.hold_back(edit self, chosen: [Group]) {
   if not @can_hold_back(chosen) { return }
   @waived.retain(group => not chosen.has(group))
-  @steer(Steering {
-    ..@steering,
-    held: Group.all.filter(group => @is_held(group) or chosen.has(group)),
-  })
+  held = Group.all.filter(group => @is_held(group) or chosen.has(group))
+  @steer(Steering { ..@steering, held }, :hold_back(chosen))
 }
 
 pub fn Rollout.let_back_in(edit self, group: Group) {
-  @steer(Steering { ..@steering, held: @steering.held.filter(other => other != group) })
+  held = @steering.held.filter(other => other != group)
+  @steer(Steering { ..@steering, held }, :let_back_in(group))
 }
 
 pub fn Rollout.set_balanced(edit self, is_balanced: Bool) {
-  @steer(Steering { ..@steering, is_balanced })
+  @steer(Steering { ..@steering, is_balanced }, :set_balanced(is_balanced))
 }
 
-fn Rollout.steer(edit self, take next: Steering) {
+fn Rollout.steer(edit self, take next: Steering, take choice: Choice) {
   if @is_over() or next == @steering { return }
+  @note(choice)
   @last_change = @now()
   @steering = next
   @history[@history.size - 1].same_mix = compare.same_mix(@ledger.without(@steering.held), :errors)
+}
+
+fn Rollout.note(edit self, take choice: Choice, is_against_advice: Bool = false) {
+  @decisions.push(Decision { minute: @minute(), choice, is_against_advice })
 }
 
 pub fn Rollout.is_required(self, group: Group) -> Bool {
@@ -175,9 +181,10 @@ pub fn Rollout.set_required(edit self, group: Group, is_required: Bool) {
     other == group or @is_required(other) == old @is_required(other)
   }
 
-  claim identical(self, Rollout { ..old self, waived: @waived })
+  claim identical(self, Rollout { ..old self, waived: @waived, decisions: @decisions })
 
   if @is_held(group) { return }
+  @note(:set_required(group, is_required))
   @waived.retain(other => other != group)
   if not is_required { @waived.push(group) }
 }
@@ -312,12 +319,18 @@ pub fn Rollout.run_minute(edit self) {
   })
 }
 
-// The engineer has the last word, so this doesn't ask for the advice.
+// The engineer has the last word, so the advice is only noted.
 pub fn Rollout.widen(edit self) {
   claim if old @is_over() { identical(self, old self) }
 
   // Widening never wipes out the evidence against a canary, or waives a group.
-  claim identical(self, Rollout { ..old self, stage: @stage, last_change: @last_change, ending: @ending })
+  claim identical(self, Rollout {
+    ..old self,
+    stage: @stage,
+    last_change: @last_change,
+    decisions: @decisions,
+    ending: @ending,
+  })
 
   // It goes one stage at a time, and ships only from the last.
   claim if not old @is_over() {
@@ -329,15 +342,18 @@ pub fn Rollout.widen(edit self) {
   }
 
   if @is_over() { return }
+  @note(:widen_to(@stage.next_percent()), is_against_advice: @advice() is not :widen)
   @last_change = @now()
   if @stage.next() is some(next) { @stage = next } else { @ending = :shipped }
 }
 
 pub fn Rollout.revert(edit self) {
   claim if old @is_over() { identical(self, old self) } else { @ending == :reverted }
-  claim identical(self, Rollout { ..old self, ending: @ending })
+  claim identical(self, Rollout { ..old self, decisions: @decisions, ending: @ending })
 
-  if not @is_over() { @ending = :reverted }
+  if @is_over() { return }
+  @note(:revert, is_against_advice: @advice() is not :revert(_))
+  @ending = :reverted
 }
 
 // Only a replay ends this way. The engineer is asked to decide.

@@ -7,6 +7,7 @@ import ../rules/rollout { Rollout }
 import ../rules/truth { Truth }
 import ../session
 import ./advice_words { last_doubt }
+import ./decision_list { DecisionList }
 import ./group_words { describe_share }
 import ./truth_words { describe_bug, describe_outage, describe_skew }
 
@@ -45,7 +46,10 @@ pub view Debrief() {
         <Icon name={icons.rotate_ccw}/>"Run it again"
       </button>
     </header>
-    <WhatHappened revealed={truth_of(own)}/>
+    <WhatHappened
+      revealed={truth_of(own)}
+      was_steered={own.decisions.any(made => made.is_steering())}
+    />
     <div class="outcomes">
       <Outcome title="Your rollout" run={own} most_hurt={most_hurt}/>
       <Outcome
@@ -60,16 +64,17 @@ pub view Debrief() {
       "A user is hurt if the canary failed them where the old version would have worked. The other two "
       "rollouts replay the same scenario and seed. They never steer, and the advice there requires every group."
     </p>
+    <DecisionList made={own.decisions}/>
   </section>
 }
 
-view WhatHappened(revealed: Truth) {
+view WhatHappened(revealed: Truth, was_steered: Bool) {
   planted = revealed.scenario
   victims = Group.all.filter(group => revealed.hurt_in(group) > 0)
 
   <dl class="truth">
     <dt>"Bug"</dt><dd>{describe_bug(planted.bug)}</dd>
-    <dt>"Skew"</dt><dd>{describe_skew(planted.skew)}</dd>
+    <dt>"Skew"</dt><dd>{describe_skew(planted.skew, was_steered)}</dd>
     <dt>"Outage"</dt><dd>{describe_outage(planted.outage)}</dd>
     <dt>"Hurt"</dt>
     <dd class="victims">

@@ -151,18 +151,13 @@ test "advice that ran out of time on a suspicion names the group" {
     == "The canary was withdrawn. The advice was waiting for {suspicion}."
 }
 
-fn contain_hidden_bug() -> BrowserTab {
+test "shipping with the broken group held back contains the bug, and the replays don't steer" {
   tab = open_story("Hidden bug")
   tab.click("Skip ahead")
   tab.click("Or hold back Phone · Asia · Slow")
   for _ in 0..2 { toggle_held(tab, :phone_asia_slow) }
   tab.click("Balance the canary")
   expect ship_on_advice(tab) == [16, 20, 25, 31]
-  tab
-}
-
-test "shipping with the broken group held back contains the bug, and the replays don't steer" {
-  tab = contain_hidden_bug()
   expect text_of(tab, ".tone-good #judgment")
     == "You contained the bug, and shipped to 91% of the users."
   expect outcome(tab, 1)[1..] == ["Shipped at minute 31", "17 users hurt", "and none after that"]
@@ -170,6 +165,16 @@ test "shipping with the broken group held back contains the bug, and the replays
   expect outcome(tab, 3)[3] == "and about 17,885 more each hour"
   expect tab.texts(css(".outcome.tone-good h3")) == ["Your rollout", "Following the advice"]
   expect shown_rows(tab)[11].canary.requests == 135
+  expect tab.texts(css("#decisions li")) == [
+    "Minute 12 Held back Phone · Asia · Slow",
+    "Minute 12 Let Phone · Asia · Slow back in",
+    "Minute 12 Held back Phone · Asia · Slow",
+    "Minute 12 Balanced the canary",
+    "Minute 16 Widened to 10%",
+    "Minute 20 Widened to 25%",
+    "Minute 25 Widened to 50%",
+    "Minute 31 Widened to 100%",
+  ]
 }
 
 test "holding back the group that never reports contains its bug" {
@@ -180,7 +185,7 @@ test "holding back the group that never reports contains its bug" {
   expect outcome(tab, 1)[1..] == ["Shipped at minute 39", "8 users hurt", "and none after that"]
 }
 
-fn ship_part_of_a_bug() -> BrowserTab {
+test "a bug ships if any of its groups wasn't held back, and hurts only those that got it" {
   tab = open_story("Hidden bug")
   tab.type("Bug region", "Any")
   toggle_held(tab, :phone_asia_slow)
@@ -189,15 +194,12 @@ fn ship_part_of_a_bug() -> BrowserTab {
     tab.click("Widen anyway")
   }
 
-  tab
-}
-
-test "a bug ships if any of its groups wasn't held back, and hurts only those that got it" {
-  tab = ship_part_of_a_bug()
   expect text_of(tab, ".tone-bad #judgment") == "You shipped a bug to 91% of the users."
 
   // That's (108,000 × 94.5% + 90,000 × 94%) × 12%.
   expect outcome(tab, 1)[3] == "and about 22,399 more each hour"
+  expect tab.texts(css("#decisions li"))[1..]
+    == [10, 25, 50, 100].map(percent => "Minute 3 Widened to {percent}% against the advice")
 }
 
 test "keeping a healthy release from some users is a doubtful call" {
@@ -214,4 +216,44 @@ test "a revert is judged the same, whoever was held back" {
   toggle_held(tab, :phone_asia_slow)
   tab.click("Revert now")
   expect text_of(tab, "#judgment") == "You stopped a real bug."
+}
+
+test "ticks and switches are listed, and a revert is marked unless it was advised" {
+  tab = open_story("Hidden bug")
+  tab.click("Require Phone · Asia · Slow")
+  tab.click("Skip ahead")
+  tab.click("Require Phone · Asia · Slow")
+  for _ in 0..2 { tab.click("Balance the canary") }
+  tab.click("Revert now")
+  expect tab.texts(css("#decisions li")) == [
+    "Minute 3 Unticked Phone · Asia · Slow",
+    "Minute 12 Ticked Phone · Asia · Slow",
+    "Minute 12 Balanced the canary",
+    "Minute 12 Stopped balancing the canary",
+    "Minute 12 Reverted",
+  ]
+  tab.click("Run it again")
+  tab.click("Revert now")
+  expect tab.texts(css("#decisions li")) == ["Minute 3 Reverted against the advice"]
+}
+
+test "an offer is one decision, and a widening that she cancels is none" {
+  tab = open_story("Blind spot")
+  tab.type("Outage device", "Any")
+  tab.click(css("#offer"))
+  for label in ["Widen to 10%", "Cancel", "Revert now"] { tab.click(label) }
+  expect tab.texts(css("#decisions li")) == [
+    "Minute 3 Held back Desktop · Asia · Fast and Phone · Asia · Fast",
+    "Minute 3 Reverted against the advice",
+  ]
+}
+
+test "the truth doesn't say that everyone had the same chance, if she steered" {
+  (label, apart) =
+    each(("Balance the canary", ", apart from your steering"), ("Require Phone · Asia · Slow", ""))
+  tab = open_story("Clean release")
+  tab.click(label)
+  tab.click("Revert now")
+  expect tab.texts(css(".truth dd"))[1]
+    == "None. Everyone had the same chance of getting the canary{apart}."
 }

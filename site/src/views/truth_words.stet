@@ -29,12 +29,13 @@ pub fn describe_bug(bug: Bug) -> Text {
   "The canary {broke} {bug.percent}% of the working requests from {describe_users(bug.users)}."
 }
 
-pub fn describe_skew(skew: Skew) -> Text {
+pub fn describe_skew(skew: Skew, was_steered: Bool) -> Text {
+  apart = if was_steered { ", apart from your steering" } else { "" }
   if skew.factor == 1 or skew.users == Segment {} {
-    return "None. Everyone had the same chance of getting the canary."
+    return "None. Everyone had the same chance of getting the canary{apart}."
   }
 
-  "The canary was up to {skew.factor} times as likely to go to {describe_users(skew.users)}."
+  "The canary was up to {skew.factor} times as likely to go to {describe_users(skew.users)}{apart}."
 }
 
 pub fn describe_outage(outage: Outage) -> Text {
@@ -43,4 +44,4 @@ pub fn describe_outage(outage: Outage) -> Text {
 }
 
 expect describe_users(Segment { region: :americas }) == "users in the Americas"
-expect describe_skew(Skew { users: Segment {}, factor: 5 }).starts_with("None.")
+expect describe_skew(Skew { users: Segment {}, factor: 5 }, false).starts_with("None.")
