@@ -17,3 +17,10 @@ progress { --primary: var(--canary); width: 100%; height: 3px; margin: 0 }
 /* A fixed width keeps the columns still while the findings change. */
 .verdict { display: inline-block; min-width: 7.3rem; padding-inline: 0.4rem; text-align: center }
 .hold { min-width: 5.2rem; padding-inline: 0.4rem; border: 1px solid var(--border); font-size: 0.8rem }
+
+@media (max-width: 48rem) {
+  svg { width: clamp(2rem, 100cqw - 14rem, 7rem) }
+  .figure { min-width: 5.7rem; text-align: end }
+  .verdict { min-width: 0; font-size: 0.72rem }
+  .hold { min-height: 2rem }
+}

@@ -106,3 +106,11 @@ test "on a laptop, every column fits, even with the last stage's long numbers" {
   tab.resize(each(1024, 1250, 1440), 900)
   expect not tab.overflows_horizontally(css("#comparison"))
 }
+
+// Before there was any steering, it was 4,107 pixels long at a width of 390.
+test "on a phone, the cards fit and keep the page short" {
+  tab = open_story("Hidden bug")
+  tab.resize(each(320, 360, 390), 800)
+  expect tab.bounding_box(css("body")).height < 3600.0
+  expect not tab.overflows_horizontally(css("#comparison"))
+}
