@@ -86,6 +86,13 @@ test "the help stops the clock, and gives each stage's bar" {
   expect text_of(tab, "#clock") == "Minute 3 of 180" and tab.count(css("dialog")) == 0
 }
 
+test "the help explains both ways to steer" {
+  tab = open_tab("/")
+  tab.click("How it works")
+  headings = tab.texts(css("dialog h3"))
+  expect headings.has("Holding a group back") and headings.has("Balancing the canary")
+}
+
 test "on a phone the setup unfolds, and nothing runs off the screen" {
   tab = open_tab("/")
   tab.resize(360, 740)

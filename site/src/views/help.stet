@@ -48,6 +48,24 @@ pub view Help(on.close) {
       "largest crash that could still be hidden, and calls a group unchecked if it's unticked and short "
       "of samples."
     </p>
+    <h3>"Holding a group back"</h3>
+    <p>
+      "From the next minute its users all get the old version, even after you ship. Its counts stay in "
+      "the table and the overall rate, but it leaves the advice and the same mix at once. Let it back in, "
+      "and it's required, and judged on all its counts. The last group can't be held back. Unticking is "
+      "different: that only excuses a group's samples, and its users still get the canary."
+    </p>
+    <h3>"Balancing the canary"</h3>
+    <p>
+      "This overrides any skew, from the next minute. The stage's share of the users who aren't held back "
+      "is split equally among their groups, so small ones get their samples sooner. No group has more "
+      "than half its users on the canary, and the others share the excess."
+    </p>
+    <h3>"How long a wait is"</h3>
+    <p>
+      "That's a rough estimate, from the slowest required group's pace since the stage or the steering "
+      "last changed."
+    </p>
     <h3>"Silence isn't success"</h3>
     <p>
       "A request whose report never arrives doesn't count as a success, or as a sample. A few go "
