@@ -95,7 +95,7 @@ h2 { font-size: 1.05rem }
 
 /* This keeps a focused control from scrolling under the sticky console, even at its tallest. */
 @media (min-width: 60rem) and (min-height: 44rem) {
-  .console ~ * :is(input, button, [tabindex]) { scroll-margin-top: 17rem }
+  .console ~ * :is(input, button, [tabindex]) { scroll-margin-top: 20.5rem }
 }
 
 @media (max-width: 58rem) {
@@ -133,7 +133,7 @@ h2 { font-size: 1.05rem }
   #comparison td:nth-child(4) { grid-area: gap; justify-items: end }
   #comparison td:nth-child(5) { grid-area: samples }
   #comparison td:nth-child(6) { grid-area: finding; justify-items: end }
-  #comparison td:nth-child(7) { grid-area: required; justify-items: center }
+  #comparison td:nth-child(7) { grid-area: required; justify-items: center; gap: 0.2rem }
   #comparison td:nth-child(8) { grid-area: steer; justify-items: end }
   #comparison td:nth-child(8)::before { content: none }
 }

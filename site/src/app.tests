@@ -1,6 +1,7 @@
 import test_tabs { css, open_tab, wait }
 import ./helpers {
-  Step, act_out, open_story, open_wordiest_advice, shown_rows, take_step, text_of, tour,
+  Step, act_out, is_held, steered_tour, open_story, open_wordiest_advice, shown_rows, take_step,
+  text_of, toggle_held, tour,
 }
 import ./rules/groups { Group }
 import ./rules/stories { Story }
@@ -135,13 +136,15 @@ test "after each step, the advice fits the counts, the stage and the ticks on th
   story = each(Story.all)
   tab = open_story(story.title)
   var said_widen = false
-  for step in tour {
+  is_steered = each(false, true)
+  for step in if is_steered { steered_tour } else { tour } {
     take_step(tab, step)
     needed = samples_needed_at(text_of(tab, "[aria-current=step]"))
     rows = shown_rows(tab)
     is_short = Group.all.any(group => {
       row = rows[Int(group)]
       min(row.baseline.known(), row.canary.known()) < needed
+        and not is_held(tab, group)
         and tab.is_checked("Require {group.label()}")
     })
 
@@ -160,7 +163,7 @@ test "after each step, the advice fits the counts, the stage and the ticks on th
   }
 
   // The tour unticks the blind spot's group for a while.
-  expect said_widen == (story is :false_alarm | :clean_release | :blind_spot)
+  expect said_widen == (is_steered or story is :false_alarm | :clean_release | :blind_spot)
 }
 
 test "the clock stops if unticking a group turns the advice to widen" {
@@ -251,12 +254,18 @@ test "going back by Shift+Tab never hides the focus behind the console" {
   set_time_limit(120s)
 
   // At a width of 1250, the choices take a row of their own.
-  (is_wordy, width, height) =
-    each((false, 1280, 860), (false, 1280, 960), (true, 1250, 860), (true, 1280, 960))
+  (is_wordy, held, width, height) = each(
+    (false, 0, 1280, 860),
+    (false, 0, 1280, 960),
+    (true, 0, 1250, 860),
+    (true, 0, 1280, 960),
+    (true, 3, 1250, 860),
+  )
   tab = if is_wordy { open_wordiest_advice() } else { open_tab("/") }
+  for group in Group.all[12 - held..] { toggle_held(tab, group) }
   tab.resize(width, height)
-  tab.focus("Require Phone · Asia · Slow")
-  while not tab.is_focused("Revert now") {
+  tab.focus(css("#comparison tr:last-child .hold"))
+  while not tab.is_focused("Balance the canary") {
     console = tab.bounding_box(css(".console"))
     focused = tab.bounding_box(css(":focus"))
     expect focused.y + focused.height > console.y + console.height

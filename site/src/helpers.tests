@@ -20,6 +20,10 @@ pub fn toggle_held(tab: BrowserTab, group: Group) {
   tab.click(css("#comparison .hold[aria-label$='{group.label()}']"))
 }
 
+pub fn is_held(tab: BrowserTab, group: Group) -> Bool {
+  tab.is_visible("Let back in {group.label()}")
+}
+
 // The text of the one element that matches.
 pub fn text_of(tab: BrowserTab, selector: Str) -> Text {
   [text] = tab.texts(css(selector)) else panic("the selector should match once")
@@ -43,7 +47,14 @@ pub fn numbers_in(tab: BrowserTab, selector: Str) -> List<Int> {
 }
 
 // What an engineer can do while a rollout is under way.
-pub type Step = run_a_minute | skip_ahead | widen | toggle_required(Group)
+pub type Step =
+  | run_a_minute
+  | skip_ahead
+  | widen
+  | toggle_required(Group)
+  | toggle_held(Group)
+  | toggle_balance
+  | take_offer
 
 // A way through all four stages, which asks for no advice on the way.
 pub const tour: List<Step> = [
@@ -65,6 +76,20 @@ pub const tour: List<Step> = [
   :toggle_required(:desktop_europe_slow),
 ]
 
+// This one steers, and holds back whichever group the advice blames.
+pub const steered_tour: List<Step> = [
+  :toggle_held(:desktop_europe_slow),
+  :toggle_balance,
+  :skip_ahead,
+  :take_offer,
+  :skip_ahead,
+  :take_offer,
+  :toggle_held(:desktop_europe_slow),
+  :toggle_balance,
+  :widen,
+  :run_a_minute,
+]
+
 // This stops short of shipping, so the rollout is never over.
 pub fn act_out(tab: BrowserTab, step: Step) {
   match step {
@@ -78,6 +103,9 @@ pub fn act_out(tab: BrowserTab, step: Step) {
       if tab.is_visible("Widen anyway") { tab.click("Widen anyway") }
     }
     :toggle_required(group) => tab.click("Require {group.label()}")
+    :toggle_held(group) => toggle_held(tab, group)
+    :toggle_balance => tab.click("Balance the canary")
+    :take_offer => if tab.count(css("#offer")) > 0 { tab.click(css("#offer")) }
   }
 }
 

@@ -3,7 +3,7 @@ import ./mystery
 import ./scenario { Bug }
 import ./stories { Story }
 
-type Step = wait | widen | revert
+type Step = wait | widen | revert | hold_back(Segment) | let_back_in(Group) | balance(Bool)
 
 test "every user who arrives is counted once, whatever is planted or decided" (
   scenario: Scenario,
@@ -15,6 +15,9 @@ test "every user who arrives is counted once, whatever is planted or decided" (
       :wait => rollout.run_minute()
       :widen => rollout.widen()
       :revert => rollout.revert()
+      :hold_back(users) => rollout.hold_back(users.groups())
+      :let_back_in(group) => rollout.let_back_in(group)
+      :balance(is_balanced) => rollout.set_balanced(is_balanced)
     }
   }
 

@@ -19,7 +19,10 @@ pub type Call =
 // Judges a rollout by the groups that its release reached, which are none unless it shipped.
 pub fn Truth.judge(self, reached: [Group]) -> Call {
   has_bug = @scenario.bug.percent > 0
-  if reached.is_empty() { return if has_bug { :stopped_bug } else { :stopped_healthy } }
+  if reached.is_empty() {
+    return if has_bug { :stopped_bug } else { :stopped_healthy }
+  }
+
   if Group.all.all(group => reached.has(group)) {
     return if has_bug { :shipped_bug } else { :shipped_healthy }
   }

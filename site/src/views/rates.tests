@@ -1,6 +1,9 @@
 // The expected figures were worked out separately, from each group's counts.
 import test_tabs { BrowserTab, css }
-import ../helpers { ShownCounts, ShownRow, open_story, shown_rows, take_step, text_of, tour }
+import ../helpers {
+  ShownCounts, ShownRow, is_held, open_story, shown_rows, steered_tour, take_step, text_of, tour,
+}
+import ../rules/groups { Group }
 import ../rules/stories { Story }
 
 with test_tabs
@@ -72,13 +75,14 @@ fn plain_same_mix(rows: [ShownRow], side: fn(ShownRow) -> ShownCounts) -> Text {
 test "after each step, both cards agree with the raw counts" {
   set_time_limit(120s)
   tab = open_story(each(Story.all).title)
-  for step in tour {
+  for step in each(tour, steered_tour) {
     take_step(tab, step)
     rows = shown_rows(tab)
+    judged = Group.all.filter(group => not is_held(tab, group)).map(group => rows[Int(group)])
     expect tab.texts(css("#overall dd"))[..2]
       == [plain_overall(rows, row => row.baseline), plain_overall(rows, row => row.canary)]
     expect tab.texts(css("#same-mix dd"))[..2]
-      == [plain_same_mix(rows, row => row.baseline), plain_same_mix(rows, row => row.canary)]
+      == [plain_same_mix(judged, row => row.baseline), plain_same_mix(judged, row => row.canary)]
   }
 }
 
