@@ -17,6 +17,14 @@ fn Tally.plus(self, other: Tally) -> Tally {
   }
 }
 
+fn Tally.minus(self, other: Tally) -> Tally {
+  Tally {
+    successes: @successes - other.successes,
+    errors: @errors - other.errors,
+    missing: @missing - other.missing,
+  }
+}
+
 // The baseline is the old version.
 pub type Version = baseline | canary
 
@@ -38,13 +46,19 @@ fn Pair.plus(self, other: Pair) -> Pair {
   Pair { baseline: @baseline.plus(other.baseline), canary: @canary.plus(other.canary) }
 }
 
+fn Pair.minus(self, other: Pair) -> Pair {
+  Pair { baseline: @baseline.minus(other.baseline), canary: @canary.minus(other.canary) }
+}
+
 pub type Ledger { pairs: List<Pair>, pub readonly total: Pair }
   claim @pairs.size == group_count
   // The groups' counts add up exactly to the totals.
   claim @total.baseline.requests() == @pairs.sum(pair => pair.baseline.requests())
+  claim @total.baseline.successes == @pairs.sum(pair => pair.baseline.successes)
   claim @total.baseline.errors == @pairs.sum(pair => pair.baseline.errors)
   claim @total.baseline.missing == @pairs.sum(pair => pair.baseline.missing)
   claim @total.canary.requests() == @pairs.sum(pair => pair.canary.requests())
+  claim @total.canary.successes == @pairs.sum(pair => pair.canary.successes)
   claim @total.canary.errors == @pairs.sum(pair => pair.canary.errors)
   claim @total.canary.missing == @pairs.sum(pair => pair.canary.missing)
 
@@ -88,9 +102,18 @@ pub fn Ledger.without(self, left_out: [Group]) -> Ledger {
     result.pair(group) == if left_out.has(group) { Pair {} } else { @pair(group) }
   }
 
-  var rest = Ledger()
-  for group in Group.all {
-    if not left_out.has(group) { rest.record(group, @pair(group)) }
+  claim if left_out.is_empty() { identical(result, self) }
+  claim never panics
+
+  var rest = self
+  for at, group in left_out {
+    invariant at > 0 or identical(rest, self)
+    invariant every other: Group {
+      rest.pair(other) == if left_out[..at].has(other) { Pair {} } else { @pair(other) }
+    }
+
+    rest.total = rest.total.minus(rest.pair(group))
+    rest.pairs[Int(group)] = Pair {}
   }
 
   rest

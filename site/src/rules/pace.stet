@@ -41,6 +41,11 @@ fn wait_for(group: Group, needed: Int, since: Checkpoint, now: Checkpoint) -> In
 
 // The samples went from `before` to `after` in `elapsed` minutes.
 fn minutes_to_reach(needed: Int, before: Int, after: Int, elapsed: Int) -> Int {
+  // At that pace, this many minutes are enough, and one fewer isn't.
+  claim if 0 <= before < after < needed and elapsed > 0 {
+    (result - 1) * (after - before) < (needed - after) * elapsed <= result * (after - before)
+  }
+
   if after >= needed { return 0 }
   if after == before { return forever }
   ((needed - after) * elapsed).ceil_div(after - before)

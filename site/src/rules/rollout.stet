@@ -141,7 +141,28 @@ pub fn Rollout.can_hold_back(self, chosen: [Group]) -> Bool {
   not @is_over() and @released_to().any(group => not chosen.has(group))
 }
 
+// Steering never erases a count or a hurt user, or redraws an earlier minute. Once the rollout is
+// over, it changes nothing at all.
+spec fn is_only_steered(before: Rollout, after: Rollout) -> Bool {
+  identical(after.ledger, before.ledger)
+    and after.hurt_by_group == before.hurt_by_group
+    and after.stage == before.stage
+    and after.ending == before.ending
+    and after.scenario == before.scenario
+    and after.is_mystery == before.is_mystery
+    and after.minute() == before.minute()
+    and (every at in 0..before.minute() - 1 { identical(after.history[at], before.history[at]) })
+    and (not before.is_over() or identical(after, before))
+}
+
 pub fn Rollout.hold_back(edit self, chosen: [Group]) {
+  claim is_only_steered(old self, self) and @steering.is_balanced == old @steering.is_balanced
+  claim every group: Group {
+    spec is_taken = chosen.has(group) and old @can_hold_back(chosen)
+    @is_held(group) == (old @is_held(group) or is_taken)
+      and @is_required(group) == (old @is_required(group) and not is_taken)
+  }
+
   if not @can_hold_back(chosen) { return }
   @waived.retain(group => not chosen.has(group))
   held = Group.all.filter(group => @is_held(group) or chosen.has(group))
@@ -149,15 +170,28 @@ pub fn Rollout.hold_back(edit self, chosen: [Group]) {
 }
 
 pub fn Rollout.let_back_in(edit self, group: Group) {
+  claim is_only_steered(old self, self) and @steering.is_balanced == old @steering.is_balanced
+  claim if old @is_held(group) and not @is_over() { @is_required(group) }
+  claim every other: Group { other == group or @is_held(other) == old @is_held(other) }
+  claim @waived == old @waived
+
   held = @steering.held.filter(other => other != group)
   @steer(Steering { ..@steering, held }, :let_back_in(group))
 }
 
 pub fn Rollout.set_balanced(edit self, is_balanced: Bool) {
+  claim is_only_steered(old self, self) and (@is_over() or @steering.is_balanced == is_balanced)
+  claim @steering.held == old @steering.held and @waived == old @waived
+
   @steer(Steering { ..@steering, is_balanced }, :set_balanced(is_balanced))
 }
 
 fn Rollout.steer(edit self, take next: Steering, take choice: Choice) {
+  proved require any group: Group { not next.held.has(group) }
+  proved require every group: Group { not (next.held.has(group) and @waived.has(group)) }
+  claim is_only_steered(old self, self) and @waived == old @waived
+  claim @is_over() or @steering == next
+
   if @is_over() or next == @steering { return }
   @note(choice)
   @last_change = @now()
@@ -192,6 +226,9 @@ pub fn Rollout.set_required(edit self, group: Group, is_required: Bool) {
 // The advice that the page shows. It has no parameters, so it can't be given the wrong ones.
 pub fn Rollout.advice(self) -> Advice {
   claim identical(result, advice.advise(@judged(), @stage, @not_required()))
+
+  // With nobody held back, it goes by all the counts.
+  claim if @steering.held.is_empty() { identical(result, advice.advise(@ledger, @stage, @waived)) }
 
   // Widening is never advised while a required group has too few samples.
   claim every group: Group {
@@ -244,8 +281,19 @@ pub fn Rollout.unknowns(self) -> Unknowns {
 
   // Advice to widen never understates what could be hidden.
   claim every group: Group {
-    if @advice() is :widen and not @is_held(group) {
-      unknowns.is_within_both(result, @ledger.pair(group)) or result.unchecked.has(group)
+    if @advice() returns advised {
+      if advised is :widen and not @is_held(group) {
+        unknowns.is_within_both(result, @ledger.pair(group)) or result.unchecked.has(group)
+      }
+    }
+  }
+
+  // A group that's held back is in neither figure, and isn't called unchecked.
+  claim every group: Group {
+    if @is_held(group) {
+      result.rise?.group != group
+        and result.crash?.group != group
+        and not result.unchecked.has(group)
     }
   }
 
@@ -260,6 +308,9 @@ pub fn Rollout.outlook(self) -> Outlook? {
 
 // The groups that the advice offers to hold back, which may be none.
 pub fn Rollout.way_out(self) -> List<Group> {
+  // No offer would hold back every group.
+  claim any group: Group { not @is_held(group) and not result.has(group) }
+
   culprits = if @outlook() is some(:no_reports(unheard)) {
     unheard
   } else {
@@ -292,8 +343,16 @@ pub fn Rollout.run_minute(edit self) {
 
   // Time passing makes none of the engineer's decisions.
   claim @stage == old @stage and @waived == old @waived and @ending == old @ending
-  claim @steering == old @steering
+  claim @steering == old @steering and @decisions == old @decisions
   claim @is_mystery == old @is_mystery and @scenario == old @scenario
+
+  // A group that's held back gets no canary request, and nobody in it is hurt.
+  claim every group: Group {
+    if @is_held(group) {
+      @ledger.pair(group).canary == old @ledger.pair(group).canary
+        and @hurt_by_group[Int(group)] == old @hurt_by_group[Int(group)]
+    }
+  }
 
   if not @can_wait() { return }
 
@@ -305,6 +364,13 @@ pub fn Rollout.run_minute(edit self) {
     invariant every other: Group {
       spec arrived = if Int(other) < at { traffic.arrivals_a_minute(other) } else { 0 }
       @ledger.pair(other).requests() == old @ledger.pair(other).requests() + arrived
+    }
+
+    invariant every other: Group {
+      if @steering.held.has(other) {
+        @ledger.pair(other).canary == old @ledger.pair(other).canary
+          and @hurt_by_group[Int(other)] == old @hurt_by_group[Int(other)]
+      }
     }
 
     served = traffic.serve(edit rng, @scenario, @steering, group, @stage.percent)
@@ -341,6 +407,10 @@ pub fn Rollout.widen(edit self) {
     }
   }
 
+  claim if not old @is_over() {
+    @decisions.last()?.is_against_advice == (old @advice() is not :widen)
+  }
+
   if @is_over() { return }
   @note(:widen_to(@stage.next_percent()), is_against_advice: @advice() is not :widen)
   @last_change = @now()
@@ -350,6 +420,9 @@ pub fn Rollout.widen(edit self) {
 pub fn Rollout.revert(edit self) {
   claim if old @is_over() { identical(self, old self) } else { @ending == :reverted }
   claim identical(self, Rollout { ..old self, decisions: @decisions, ending: @ending })
+  claim if not old @is_over() {
+    @decisions.last()?.is_against_advice == (old @advice() is not :revert(_))
+  }
 
   if @is_over() { return }
   @note(:revert, is_against_advice: @advice() is not :revert(_))

@@ -37,6 +37,11 @@ pub fn share_of_users(chosen: [Group]) -> F64 { chosen.sum(part_of_users) }
 
 // The chance that one of a group's users gets the canary.
 fn canary_chance(skew: Skew, steered: Steering, group: Group, percent: Int) -> F64 {
+  // Unless the canary is balanced, holding one group back changes no other's chance.
+  claim if not steered.is_balanced and not steered.held.has(group) {
+    identical(result, skewed_chance(skew, group, F64(percent) / 100.0))
+  }
+
   if steered.held.has(group) { return 0.0 }
   if steered.is_balanced { return balanced_chance(steered.held, group, percent) }
   skewed_chance(skew, group, F64(percent) / 100.0)

@@ -18,6 +18,10 @@ pub type Call =
 
 // Judges a rollout by the groups that its release reached, which are none unless it shipped.
 pub fn Truth.judge(self, reached: [Group]) -> Call {
+  // It's called a shipped bug just when the bug reached someone, so never contained or stopped.
+  claim (result is :shipped_bug | :shipped_bug_to_some)
+    == (@scenario.bug.percent > 0 and any group in reached { @scenario.bug.users.has(group) })
+
   has_bug = @scenario.bug.percent > 0
   if reached.is_empty() {
     return if has_bug { :stopped_bug } else { :stopped_healthy }
