@@ -8,8 +8,8 @@ A rollout console that compares a new release with the old one among like users,
 
 1. **Pick a story,** or plant your own bug, skew who gets the canary, and lose some measurements. A **Mystery** keeps its setup secret, and you can send yours to a friend as one.
 2. **Run traffic.** The page compares the versions in 12 groups of device, region and connection, and reweights them to the same mix. The clock stops when the advice turns to widen or revert.
-3. **Widen or revert.** The canary goes from 2% to 10%, 25%, 50% and everyone. You may overrule the advice.
-4. **See the truth:** what was planted, how many users were hurt, and what following the advice or trusting the overall rate would have cost.
+3. **Steer, widen or revert.** The canary goes from 2% to 10%, 25%, 50% and everyone who isn't held back. You may overrule the advice.
+4. **See the truth:** what was planted, what you did, how many users were hurt, and what following the advice or trusting the overall rate would have cost.
 
 ## What the owner has decided
 
@@ -52,7 +52,16 @@ The bullets here are proved, and the text below each list says where the proof s
 
 That the cards and the table show those figures is tested, by working the cards out from the counts on the screen. The charts' earlier minutes are only tested.
 
-**Widening is never advised while a required group has too few samples or is clearly worse.** This is about the rollout's own advice, from its own counts, stage and unticked groups.
+**A group that's held back is safe, and steering erases nothing.**
+
+- While a group is held back, a minute of traffic brings it no canary request, and hurts nobody in it.
+- Steering changes no count, no number of users hurt and no earlier minute of the charts. Once the rollout is over, it changes nothing.
+- Holding back takes just the chosen groups, and is refused only if that would leave none or the rollout is over. A group that's let back in is required. No offer would hold back every group.
+- Unless the canary is balanced, a group that isn't held back has the chance that the skew alone gives it. With nobody held back, the advice goes by all the counts.
+
+Balancing is only tested, at every stage and for every choice of groups to hold back. So are which groups are offered, and the users hurt each hour after shipping. That a rollout without steering goes as it did before is tested on 65 setups.
+
+**Widening is never advised while a required group has too few samples or is clearly worse.** This is about the rollout's own advice, from its own counts, stage and unticked groups. Here a group means one that would get the release, so not one that's held back.
 
 - If any group is clearly worse, in errors or in missing reports, the advice is to revert, even if that group isn't required. So it is if the canary is clearly worse at the same mix, in either way. Reverting is never advised otherwise.
 - When the advice is to widen, every required group has the samples below from both versions. Its canary is also worse by less than the gap below, in errors and in missing reports.
@@ -71,8 +80,8 @@ Those gaps are for the noisiest rates, and smaller ones are usually clear too. T
 
 **Advice to widen never understates what could be hidden.**
 
-- When the advice is to widen, every group is either within both figures or counted as unchecked. A figure of 100 covers anything.
-- Each figure is the rounded figure of the group that it names. A group is unchecked just when it's unticked and short of samples.
+- When the advice is to widen, every group that isn't held back is either within both figures or counted as unchecked. A figure of 100 covers anything.
+- Each figure is the rounded figure of the group that it names. A group is unchecked just when it's unticked and short of samples. One that's held back is in neither figure, and isn't unchecked.
 - A group that the wait blames for the same-mix margin is unticked and short of samples.
 
 "Within" goes by the measured gaps and margins, so luck can still hide more. Ties, that rounding adds under a tenth, the unchecked groups' order and share, when the wait names a group, and the words on the screen are only tested.
@@ -88,7 +97,7 @@ How many reports a partial outage loses isn't proved.
 **Both versions are reweighted to the same mix.**
 
 - Each version's same-mix rate is the sum of its groups' rates times their weights, and both get the same weights.
-- A group's weight is its share of the users, among the groups with samples of both versions. If there are any such groups, the weights add up to 1.
+- A group's weight is its share of the users, among the groups that aren't held back and have samples of both versions. If there are any such groups, the weights add up to 1.
 - Equal rates in every group give no gap, under any skew. A version that's worse in no group is no worse at the same mix, in errors or in missing reports.
 
 The weights' sum and those gaps allow 10⁻¹² for rounding. The proofs that compare rates in whole numbers cover up to ten million requests in a group, and it's proved that no rollout has more.
@@ -96,7 +105,7 @@ The weights' sum and those gaps allow 10⁻¹² for rounding. The proofs that co
 **A sealed mystery shows only its measurements.**
 
 - A mystery's rollout withholds its setup and the users hurt until it's over. They're private fields, so a view that reads them doesn't compile. The setup that it then reveals is the one that was planted.
-- Two sealed mysteries with the same measurements and decisions give the same advice, rates and clock, and the same figures for what could be hidden.
+- Two sealed mysteries with the same measurements and decisions give the same advice, estimate, offer, rates and clock, and the same figures for what could be hidden.
 
 That the whole screen is the same is only tested, on two pairs of setups, through every stage. A link has the setup in it, encoded but not encrypted.
 
@@ -105,7 +114,14 @@ That the whole screen is the same is only tested, on two pairs of setups, throug
 - The advice's replay ends as shipped just when its last advice was to widen, and as reverted just when that was to revert. The other replay ends as reverted just when the overall rate is clearly worse.
 - No rollout runs out of time before minute 180.
 
-A replay's earlier moves, and the debrief's words and colors, are only tested.
+A replay's earlier moves, that it never steers, and the debrief's words and colors, are only tested.
+
+**The debrief marks what went against the advice.**
+
+- A widening is marked just when the advice wasn't to widen, and a revert just when it wasn't to revert.
+- Given the groups that a release reached, it's called a shipped bug just when one of them has the bug.
+
+The rest of the list of decisions, and the other judgments, are only tested. So is the estimate of a wait, apart from its rounding.
 
 The randomness of the traffic, the exact number of users hurt and the links are only tested. A link's numbers are checked for range at run time, and so is any index or sum that Stet can't prove safe.
 
@@ -113,7 +129,7 @@ The randomness of the traffic, the exact number of users hurt and the links are 
 
 The rules are about what was measured, and the measurements can miss a bug. In a trial, the advice shipped a 1% bug in one of the smallest groups 21 times in 100.
 
-**A healthy release isn't always shipped.** This is how following the advice ended on the seeds 0 to 399:
+**A healthy release isn't always shipped.** This is how following the advice, without steering, ended on the seeds 0 to 399:
 
 | Setup | Shipped | False alarm | Ran out of time |
 |-|-:|-:|-:|
@@ -143,10 +159,14 @@ Under a 50% outage, a 2% crash typically needs about 66,000 requests on each ver
 - A gap is *clear* beyond 3.5 standard errors. That's wide because the page looks at 26 comparisons every minute. The smaller of two samples is never taken to be steadier than the larger.
 - A crash shows as missing reports, so they're judged as errors are. A clear rise, in a group or at the same mix, means reverting. A group that has its samples and is past 70% of its margin means waiting.
 - A group with no samples of one version is left out of the same mix for both, and the page says so.
+- A revert while the advice is to wait goes against the advice, even once time is up.
+- Taking an offer is one decision, however many groups it holds back. With advice to revert, it covers the groups that are clearly worse in errors and those that are in missing reports.
+- Holding a group back redraws the same-mix chart's current minute. The group has no finding or tick in the table until it's let back in.
+- Steering restarts the estimate's pace even if it's undone at once, and a tick doesn't. That no reports arrive is said even just after a change.
 - The same setup, seed and decisions always give the same rollout.
 
 ## The code
 
 site/src/rules has the rules and the simulation, with no vars or views, and its proofs/ has the longer proofs. site/src/session.stet has the state, and site/src/views draws it.
 
-The page uses Stet's look, data table, dialog, tabs, toasts, tooltips, list keys and icons. It leaves out the combobox, since no list has more than four choices, the shortcuts, since there are only four commands and each is a button, and panes, since it scrolls as one page. Stet has no part for charts, so those are drawn by hand.
+The page uses Stet's look, data table, dialog, tabs, toasts, tooltips, list keys and icons. It leaves out the combobox, since no list has more than four choices, the shortcuts, since each command is a button or a switch, and panes, since it scrolls as one page. Stet has no part for charts, so those are drawn by hand.
