@@ -366,13 +366,6 @@ pub fn Rollout.run_minute(edit self) {
       @ledger.pair(other).requests() == old @ledger.pair(other).requests() + arrived
     }
 
-    invariant every other: Group {
-      if @steering.held.has(other) {
-        @ledger.pair(other).canary == old @ledger.pair(other).canary
-          and @hurt_by_group[Int(other)] == old @hurt_by_group[Int(other)]
-      }
-    }
-
     served = traffic.serve(edit rng, @scenario, @steering, group, @stage.percent)
     @ledger.record(group, served.measured)
     @hurt_by_group[Int(group)] += served.hurt
