@@ -59,7 +59,7 @@ That the cards and the table show those figures is tested, by working the cards 
 - Holding back takes just the chosen groups, and is refused only if that would leave none or the rollout is over. A group that's let back in is required. No offer would hold back every group.
 - Unless the canary is balanced, a group that isn't held back has the chance that the skew alone gives it. With nobody held back, the advice goes by all the counts.
 
-Balancing is only tested, at every stage and for every choice of groups to hold back. So are which groups are offered, and the users hurt each hour after shipping. That a rollout without steering goes as it did before is tested on 65 setups.
+Balancing is only tested, at every stage and for every choice of groups to hold back. So are which groups are offered, that a group that's held back causes no wait, and the users hurt each hour after shipping. That a rollout without steering goes as it did before is tested on 65 setups.
 
 **Widening is never advised while a required group has too few samples or is clearly worse.** This is about the rollout's own advice, from its own counts, stage and unticked groups. Here a group means one that would get the release, so not one that's held back.
 
