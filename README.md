@@ -7,9 +7,13 @@ A rollout console that compares a new release with the old one among like users,
     stet prove          # proves the claims
 
 1. **Pick a story,** or plant your own bug, skew who gets the canary, and lose some measurements. A **Mystery** keeps its setup secret, and you can send yours to a friend as one.
-2. **Run traffic.** The page compares the versions in 12 groups of device, region and connection, and reweights them to the same mix. The clock stops when the advice turns to widen or revert.
-3. **Steer, widen or revert.** The canary goes from 2% to 10%, 25%, 50% and everyone who isn't held back. You may overrule the advice.
+2. **Run traffic.** The page compares the versions in 12 groups of device, region and connection, and reweights them to the same mix. The clock stops when the advice turns to revert, or to widen with the schedule off.
+3. **Steer, widen or revert.** The canary goes from 2% to 10%, 25%, 50% and everyone who isn't held back. You may overrule the advice, or let a schedule widen for you.
 4. **See the truth:** what was planted, what you did, how many users were hurt, and what following the advice or trusting the overall rate would have cost.
+
+## An open question for the owner
+
+**Should a schedule widen against the advice?** Its ticket says to widen once a stage has run for the chosen time, and doesn't say what to do if the advice is then Wait or Revert. The page already keeps a rule that the canary is widened only on advice to widen, or after you've confirmed, and the ticket doesn't lift it. So a stage that's due stays as it is until the advice is to widen. Otherwise a schedule would ship Blind spot's bug at minute 60 with nobody asked.
 
 ## What the owner has decided
 
@@ -23,16 +27,23 @@ Both figures are taken over the groups that aren't held back and have this stage
 
 **An unticked group stays in the same mix,** so a trickle of samples can hold up widening for longer than none at all. If the only thing left to wait for is ruling out the same-mix gap, and the group with the largest weight times margin is unticked and short of samples, the advice names it and gives its samples.
 
-**You can steer the canary in two ways,** also in a Mystery. Each changes the traffic from the next minute, and can be undone until the rollout ends. Every rollout starts with neither, and the two replays never steer. Steering stops the clock if it turns the advice to widen or revert.
+**You can steer the canary in two ways,** also in a Mystery. Each changes the traffic from the next minute, and can be undone until the rollout ends. Every rollout starts with neither, and the two replays never steer. Steering stops the clock if it turns the advice to revert, or to widen with the schedule off.
 
 - **Hold a group back,** and its users all get the old version, even after shipping. Its counts stay in the table, the totals and the overall rate. It leaves the advice at once: it isn't required or unchecked, can't cause a wait or a revert, and is left out of the same mix and of what could be hidden. The charts keep their earlier minutes. Letting it back in makes it required, and it's judged on all its counts. The last group can't be held back.
 - **Balance the canary** overrides the skew. The stage's share of the users who aren't held back is split equally among their groups, on average. No group has more than half its users on the canary, and the excess is shared equally among the rest. With the switch off, holding one group back changes no other's chance.
+
+**"Widen every" puts the rollout on a schedule** of 15, 30 or 45 minutes, also in a Mystery. Every rollout starts with it off, and the two replays never use it. You can still widen by hand, revert or change the schedule until the rollout ends.
+
+- Once a stage has run that long, the page widens it after that minute's traffic, if the advice is to widen (see the open question). From 50%, that ships the release.
+- A stage's time counts from the last widening, or else from minute 0. Steering, ticks and changing the schedule don't restart it. If you pick a time that the stage has already had, it's due after the next minute.
+- The console says when it's due, or "Not due before time is up" if that's after minute 180.
+- While a schedule is on, neither advice to widen nor a widening short of shipping stops the clock or Skip ahead. They stop for everything else as before. Picking a schedule doesn't start or stop the clock.
 
 **A wait for samples says how long.** For each required group and version that's short, the shortfall is divided by its samples a minute since the stage or the steering last changed, or else since the start, and rounded up. The longest is given, and a tie goes to the earlier group. If that ends after minute 180, or the pace is zero, it won't finish in time at this pace. There's no estimate until a minute has passed since the change. The estimate is rough: the pace may rest on a few samples, and the advice may then wait for something else.
 
 **The advice offers a way out.** Advice to revert for clearly worse groups offers to hold them all back. A wait on required groups with no report from either version says that no reports arrive, in place of an estimate, and offers the same. No offer would hold back every group.
 
-**The debrief lists your decisions,** and marks each widening or revert that went against the advice. If you shipped with groups held back, it gives the share of the users who got the release. That's a good call if every group with the bug was held back, a shipped bug if any wasn't, and a doubtful call if there was no bug. Only the groups that got the release count toward the users hurt each hour.
+**The debrief lists your decisions,** and marks each widening or revert that went against the advice. Once time is up you can't wait, so a revert then isn't marked if the advice is to wait. It lists each change of the schedule, and adds "on schedule" to each widening that the schedule made. If you shipped with groups held back, it gives the share of the users who got the release. That's a good call if every group with the bug was held back, a shipped bug if any wasn't, and a doubtful call if there was no bug. Only the groups that got the release count toward the users hurt each hour.
 
 **Waiting ends at minute 180.** You're then asked to decide. A replay that's still waiting says "Ran out of time" and that the canary was withdrawn, and is colored as neither a good call nor a bad one. The advice's replay also says what it was waiting for. A real decision at minute 180 is shown as one.
 
@@ -159,7 +170,9 @@ Under a 50% outage, a 2% crash typically needs about 66,000 requests on each ver
 - A gap is *clear* beyond 3.5 standard errors. That's wide because the page looks at 26 comparisons every minute. The smaller of two samples is never taken to be steadier than the larger.
 - A crash shows as missing reports, so they're judged as errors are. A clear rise, in a group or at the same mix, means reverting. A group that has its samples and is past 70% of its margin means waiting.
 - A group with no samples of one version is left out of the same mix for both, and the page says so.
-- A revert while the advice is to wait goes against the advice, even once time is up.
+- A revert while the advice is to wait goes against the advice, until time is up.
+- A stage that has had its time without advice to widen is due again after each minute, and the console adds that it needs that advice. That doesn't stop the clock. The next stage's time counts from the late widening.
+- While a schedule is on, widening by hand sets the traffic running even if widening is advised again at once. Asking whether to overrule the advice still stops the clock.
 - Taking an offer is one decision, however many groups it holds back. With advice to revert, it covers the groups that are clearly worse in errors and those that are in missing reports.
 - Holding a group back redraws the same-mix chart's current minute. The group has no finding or tick in the table until it's let back in.
 - Steering restarts the estimate's pace even if it's undone at once, and a tick doesn't. That no reports arrive is said even just after a change.
