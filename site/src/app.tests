@@ -272,3 +272,22 @@ test "going back by Shift+Tab never hides the focus behind the console" {
     tab.press("shift+tab")
   }
 }
+
+// The minutes were taken before there was a schedule. She widens whenever that's advised.
+test "without a schedule, the clock stops at the minutes that it always did" {
+  set_time_limit(120s)
+  (title, minutes) = each(
+    ("Hidden bug", [12, 42, 72, 102, 132]),
+    ("False alarm", [14, 22, 33, 36, 40]),
+    ("Silent crash", [9, 12, 42, 72, 102]),
+    ("Blind spot", [33, 63, 93, 123, 153]),
+    ("Clean release", [14, 23, 32, 39, 66]),
+  )
+
+  tab = open_story(title)
+  for minute in minutes {
+    tab.click("Skip ahead")
+    expect text_of(tab, "#clock") == "Minute {minute} of 180"
+    if text_of(tab, "#advice") == "Widen" { take_step(tab, :widen) }
+  }
+}
