@@ -413,12 +413,21 @@ pub fn Rollout.widen(edit self) {
 pub fn Rollout.revert(edit self) {
   claim if old @is_over() { identical(self, old self) } else { @ending == :reverted }
   claim identical(self, Rollout { ..old self, decisions: @decisions, ending: @ending })
+
+  // Once time is up she can't wait, so reverting doesn't go against advice to wait.
   claim if not old @is_over() {
-    @decisions.last()?.is_against_advice == (old @advice() is not :revert(_))
+    @decisions.last()?.is_against_advice
+      == (old @advice() is :widen or (old @advice() is :wait(_) and @minute() < window_minutes))
   }
 
   if @is_over() { return }
-  @note(:revert, is_against_advice: @advice() is not :revert(_))
+  is_against_advice = match @advice() {
+    :widen => true
+    :wait(_) => @can_wait()
+    :revert(_) => false
+  }
+
+  @note(:revert, is_against_advice: is_against_advice)
   @ending = :reverted
 }
 

@@ -257,3 +257,24 @@ test "the truth doesn't say that everyone had the same chance, if she steered" {
   expect tab.texts(css(".truth dd"))[1]
     == "None. Everyone had the same chance of getting the canary{apart}."
 }
+
+test "once time is up, a revert isn't marked for advice to wait, but still is for advice to widen" {
+  (title, skips, listed) = each(
+    ("Blind spot", 5, "Minute 153 Reverted against the advice"),
+    ("Blind spot", 6, "Minute 180 Reverted"),
+    ("Clean release", 7, "Minute 180 Reverted against the advice"),
+  )
+
+  tab = open_story(title)
+  for _ in 0..skips { tab.click("Skip ahead") }
+  tab.click("Revert now")
+  expect tab.texts(css("#decisions li")) == [listed]
+}
+
+test "once time is up, widening against advice to wait is still marked" {
+  tab = open_story("Blind spot")
+  for _ in 0..6 { tab.click("Skip ahead") }
+  for label in ["Widen to 10%", "Widen anyway", "Revert now"] { tab.click(label) }
+  expect tab.texts(css("#decisions li"))
+    == ["Minute 180 Widened to 10% against the advice", "Minute 180 Reverted"]
+}
