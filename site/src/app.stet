@@ -20,8 +20,9 @@ claim before session.widen() {
   Rollout.advice returned :widen or dialog.confirm returned true
 }
 
-// Nothing else widens it. A replay has a rollout of its own.
-claim never uses Rollout.widen except [session.widen, replay]
+// Nothing else widens it but the schedule, which claims to do so only on advice. A replay has a
+// rollout of its own.
+claim never uses Rollout.widen except [session.widen, Rollout.pass_minute, replay]
 
 view Page() {
   var shows_help = false

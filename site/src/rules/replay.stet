@@ -21,6 +21,7 @@ spec fn ended_as_called_for(rollout: Rollout, habit: Habit) -> Bool {
 
 pub fn replay(scenario: Scenario, habit: Habit) -> Rollout {
   claim result.is_over() and ended_as_called_for(result, habit)
+  claim never uses Rollout.set_schedule
 
   var rollout = Rollout(scenario)
   while not rollout.is_over() {

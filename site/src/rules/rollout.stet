@@ -7,6 +7,7 @@ import ./decisions { Choice, Decision }
 import ./groups { Group, group_count }
 import ./pace { Checkpoint, Outlook }
 import ./scenario { Scenario }
+import ./schedule { Schedule }
 import ./stages { Stage }
 import ./steering { Steering }
 import ./traffic
@@ -36,6 +37,7 @@ pub type Rollout {
   pub readonly history: List<Snapshot> = [],
   pub readonly waived: List<Group> = [],
   pub readonly steering: Steering = Steering {},
+  pub readonly schedule: Schedule = :off,
   // This is when the stage or the steering last changed, or else the start.
   pub readonly last_change: Checkpoint = Checkpoint { minute: 0, ledger: Ledger() },
   pub readonly decisions: List<Decision> = [],
@@ -45,6 +47,8 @@ pub type Rollout {
 }
   claim @history.size <= window_minutes
   claim if @ending == :out_of_time { @history.size == window_minutes }
+  // No minute ran at a later stage than this one.
+  claim every snapshot in @history { Int(snapshot.stage) <= Int(@stage) }
   // Each user who has arrived is counted exactly once, and in their own group.
   claim @ledger.total.requests() == @history.size * traffic.users_a_minute
   claim every group: Group {
@@ -74,6 +78,7 @@ pub proof fn every_rollout_is_within_bounds(rollout: Rollout) {
 pub fn Rollout.new(scenario: Scenario, is_mystery: Bool = false) -> Rollout {
   claim result.minute() == opening_minutes and not result.is_over()
   claim result.stage == :first and result.waived.is_empty() and result.steering == Steering {}
+  claim result.schedule == :off and result.minutes_in_stage() == opening_minutes
   claim result.is_mystery == is_mystery and result.scenario == scenario
 
   hurt_by_group = List.filled(group_count, 0)
@@ -86,6 +91,9 @@ pub fn Rollout.minute(self) -> Int { @history.size }
 fn Rollout.now(self) -> Checkpoint { Checkpoint { minute: @history.size, ledger: @ledger } }
 pub fn Rollout.is_over(self) -> Bool { @ending is not none }
 pub fn Rollout.can_wait(self) -> Bool { not @is_over() and @minute() < window_minutes }
+
+// The minutes since the last widening, or else since the start.
+fn Rollout.minutes_in_stage(self) -> Int { @history.count(snapshot => snapshot.stage == @stage) }
 
 pub fn Rollout.unsealed_truth(self) -> Truth? {
   claim (result is none) == (@is_mystery and @ending is none)
@@ -105,7 +113,7 @@ pub proof fn a_sealed_mystery_gives_nothing_away(one: Rollout, other: Rollout) {
   require one.is_mystery and other.is_mystery and one.ending is none and other.ending is none
   require identical(one.ledger, other.ledger) and identical(one.history, other.history)
   require one.stage == other.stage and one.waived == other.waived and one.steering == other.steering
-  require identical(one.last_change, other.last_change)
+  require identical(one.last_change, other.last_change) and one.schedule == other.schedule
   claim identical(one.unsealed_truth(), other.unsealed_truth())
   claim identical(one.advice(), other.advice())
   claim identical(one.outlook(), other.outlook()) and one.way_out() == other.way_out()
@@ -116,7 +124,7 @@ pub proof fn a_sealed_mystery_gives_nothing_away(one: Rollout, other: Rollout) {
   claim every chosen: List<Group> { one.can_hold_back(chosen) == other.can_hold_back(chosen) }
   claim identical(one.judged(), other.judged()) and one.released_to() == other.released_to()
   claim one.minute() == other.minute() and one.can_wait() == other.can_wait()
-  claim one.is_over() == other.is_over()
+  claim one.is_over() == other.is_over() and one.due_at() == other.due_at()
 }
 
 pub fn Rollout.hurt_each_hour_after(self) -> Int {
@@ -141,12 +149,14 @@ pub fn Rollout.can_hold_back(self, chosen: [Group]) -> Bool {
   not @is_over() and @released_to().any(group => not chosen.has(group))
 }
 
-// Steering never erases a count or a hurt user, or redraws an earlier minute. Once the rollout is
-// over, it changes nothing at all.
+// Steering never erases a count or a hurt user, redraws an earlier minute, or restarts the stage's
+// time. Once the rollout is over, it changes nothing at all.
 spec fn is_only_steered(before: Rollout, after: Rollout) -> Bool {
   identical(after.ledger, before.ledger)
     and after.hurt_by_group == before.hurt_by_group
     and after.stage == before.stage
+    and after.minutes_in_stage() == before.minutes_in_stage()
+    and after.schedule == before.schedule
     and after.ending == before.ending
     and after.scenario == before.scenario
     and after.is_mystery == before.is_mystery
@@ -199,8 +209,13 @@ fn Rollout.steer(edit self, take next: Steering, take choice: Choice) {
   @history[@history.size - 1].same_mix = compare.same_mix(@ledger.without(@steering.held), :errors)
 }
 
-fn Rollout.note(edit self, take choice: Choice, is_against_advice: Bool = false) {
-  @decisions.push(Decision { minute: @minute(), choice, is_against_advice })
+fn Rollout.note(
+  edit self,
+  take choice: Choice,
+  is_against_advice: Bool = false,
+  is_on_schedule: Bool = false,
+) {
+  @decisions.push(Decision { minute: @minute(), choice, is_against_advice, is_on_schedule })
 }
 
 pub fn Rollout.is_required(self, group: Group) -> Bool {
@@ -340,10 +355,11 @@ pub fn Rollout.series(self, measure: Measure) -> List<Comparison?> {
 
 pub fn Rollout.run_minute(edit self) {
   claim if old @can_wait() { @minute() == old @minute() + 1 } else { identical(self, old self) }
+  claim if old @can_wait() { @minutes_in_stage() == old @minutes_in_stage() + 1 }
 
   // Time passing makes none of the engineer's decisions.
   claim @stage == old @stage and @waived == old @waived and @ending == old @ending
-  claim @steering == old @steering and @decisions == old @decisions
+  claim @steering == old @steering and @decisions == old @decisions and @schedule == old @schedule
   claim @is_mystery == old @is_mystery and @scenario == old @scenario
 
   // A group that's held back gets no canary request, and nobody in it is hurt.
@@ -378,8 +394,72 @@ pub fn Rollout.run_minute(edit self) {
   })
 }
 
+pub fn Rollout.set_schedule(edit self, schedule: Schedule) {
+  claim if @is_over() { identical(self, old self) } else { @schedule == schedule }
+  claim identical(self, Rollout { ..old self, schedule: @schedule, decisions: @decisions })
+
+  if @is_over() or schedule == @schedule { return }
+  @note(:set_schedule(schedule))
+  @schedule = schedule
+}
+
+// The minute after whose traffic the schedule is due to widen, which may be past the window.
+pub fn Rollout.due_at(self) -> Int? {
+  claim (result is none) == (@schedule == :off)
+
+  minutes_left = (try @schedule.minutes) - @minutes_in_stage()
+  @minute() + max(minutes_left, 1)
+}
+
+// A minute of the engineer's own rollout: its traffic, and then any widening that's due. The canary
+// is never widened against the advice without asking her, so a stage that's due waits for advice.
+pub fn Rollout.pass_minute(edit self) {
+  spec served = after_traffic(old self)
+  spec has_had_its_time = match old @schedule {
+    :off => false
+    :every_15 => served.minutes_in_stage() >= 15
+    :every_30 => served.minutes_in_stage() >= 30
+    :every_45 => served.minutes_in_stage() >= 45
+  }
+
+  // It widens just when the stage has had its time and that's advised, and does nothing else.
+  claim if old @can_wait() and has_had_its_time and served.advice() is :widen {
+    identical(self, widened_on_schedule(served))
+  } else {
+    identical(self, served)
+  }
+
+  // The harm that it must never do is to give more users a canary that's clearly worse for them.
+  claim every group: Group {
+    spec errors = compare.errors(@ledger.pair(group))
+    spec missing = compare.missing_reports(@ledger.pair(group))
+    if not @is_held(group) and (errors?.reading() == :worse or missing?.reading() == :worse) {
+      @stage == old @stage and @ending == old @ending
+    }
+  }
+
+  // Nor does it widen sooner than the console said.
+  claim if @stage != old @stage or @ending != old @ending { old @due_at() == @minute() }
+
+  is_due = @can_wait() and @due_at() == @minute() + 1
+  @run_minute()
+  if is_due and @advice() is :widen { @widen(is_on_schedule: true) }
+}
+
+spec fn after_traffic(before: Rollout) -> Rollout {
+  var after = before
+  after.run_minute()
+  after
+}
+
+spec fn widened_on_schedule(before: Rollout) -> Rollout {
+  var after = before
+  after.widen(is_on_schedule: true)
+  after
+}
+
 // The engineer has the last word, so the advice is only noted.
-pub fn Rollout.widen(edit self) {
+pub fn Rollout.widen(edit self, is_on_schedule: Bool = false) {
   claim if old @is_over() { identical(self, old self) }
 
   // Widening never wipes out the evidence against a canary, or waives a group.
@@ -396,16 +476,21 @@ pub fn Rollout.widen(edit self) {
     if old @stage == :last {
       @ending == :shipped
     } else {
-      Int(@stage) == Int(old @stage) + 1 and not @is_over()
+      Int(@stage) == Int(old @stage) + 1 and not @is_over() and @minutes_in_stage() == 0
     }
   }
 
   claim if not old @is_over() {
     @decisions.last()?.is_against_advice == (old @advice() is not :widen)
+      and @decisions.last()?.is_on_schedule == is_on_schedule
   }
 
   if @is_over() { return }
-  @note(:widen_to(@stage.next_percent()), is_against_advice: @advice() is not :widen)
+  @note(
+    :widen_to(@stage.next_percent()),
+    is_against_advice: @advice() is not :widen,
+    is_on_schedule: is_on_schedule,
+  )
   @last_change = @now()
   if @stage.next() is some(next) { @stage = next } else { @ending = :shipped }
 }

@@ -72,7 +72,7 @@ test "users whose canary crashed are hurt, and none of them is a success" {
 fn fingerprint(scenario: Scenario) -> Int {
   var rollout = Rollout(scenario), folded = 0
   while not rollout.is_over() {
-    rollout.run_minute()
+    rollout.pass_minute()
     var figures: List<Int> = [
       match rollout.advice() {
         :widen => 0
@@ -96,8 +96,8 @@ fn fingerprint(scenario: Scenario) -> Int {
   folded + rollout.hurt_each_hour_after()
 }
 
-// The figure was taken before there was any steering.
-test "without steering, the counts, users hurt and advice are as they always were" {
+// The figure was taken before there was any steering, or a schedule.
+test "without steering or a schedule, the counts, users hurt and advice are as they always were" {
   scenarios =
     Story.all.map(story => story.scenario()) + List.filled_by(60, seed => mystery.invent(seed))
   expect scenarios.sum(fingerprint) == 33_408_462_505

@@ -9,6 +9,10 @@ fn describe(choice: Choice) -> Text {
     :set_balanced(false) => "Stopped balancing the canary"
     :set_required(group, true) => "Ticked {group.label()}"
     :set_required(group, false) => "Unticked {group.label()}"
+    :set_schedule(chosen) => match chosen.minutes {
+      some(minutes) => "Scheduled a widening every {minutes} minutes"
+      none => "Turned the schedule off"
+    }
     :widen_to(percent) => "Widened to {percent}%"
     :revert => "Reverted"
   }
@@ -23,6 +27,7 @@ pub view DecisionList(made: List<Decision>) {
           <span class="minute">"Minute {decision.minute} "</span>
           <span>
             {describe(decision.choice)}
+            if decision.is_on_schedule { " on schedule" }
             if decision.is_against_advice {
               " " <span class="verdict tone-doubt">"against the advice"</span>
             }

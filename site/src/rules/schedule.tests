@@ -1,0 +1,111 @@
+import ./groups { Group }
+import ./rollout { Rollout }
+import ./scenario { Scenario }
+import ./stories { Story }
+
+fn widenings(rollout: Rollout) -> List<Int> {
+  rollout.decisions.filter(made => made.choice is :widen_to(_)).map(made => made.minute)
+}
+
+fn run_to_the_end(scenario: Scenario, schedule: Schedule) -> Rollout {
+  var rollout = Rollout(scenario)
+  rollout.set_schedule(schedule)
+  while rollout.can_wait() { rollout.pass_minute() }
+  rollout
+}
+
+test "a healthy release is widened at each multiple of the chosen time, and the last ships it" {
+  (schedule, minutes) = each(
+    (Schedule.every_15, [15, 30, 45, 60]),
+    (Schedule.every_30, [30, 60, 90, 120]),
+    (Schedule.every_45, [45, 90, 135, 180]),
+  )
+
+  rollout = run_to_the_end(Scenario {}, schedule)
+  expect widenings(rollout) == minutes and rollout.ending == :shipped
+}
+
+test "left alone, a schedule never widens a story's bug" {
+  story = each(Story.hidden_bug, Story.silent_crash, Story.blind_spot)
+  rollout = run_to_the_end(story.scenario(), each(Schedule.all))
+  expect widenings(rollout).is_empty() and rollout.minute() == 180
+}
+
+test "a stage that's due waits for advice to widen, and the next one's time counts from then" {
+  var rollout = Rollout(Story.blind_spot.scenario())
+  rollout.set_schedule(:every_15)
+  for _ in 3..20 { rollout.pass_minute() }
+  rollout.hold_back([:desktop_asia_fast])
+  expect rollout.stage == :first and rollout.due_at() == 21
+  rollout.pass_minute()
+  expect widenings(rollout) == [21] and rollout.due_at() == 36
+}
+
+test "once time is up, a schedule widens nothing" {
+  var rollout = run_to_the_end(Scenario {}, :off)
+  rollout.set_schedule(:every_15)
+  rollout.pass_minute()
+  expect rollout.advice() is :widen and rollout.stage == :first and rollout.due_at() == 181
+}
+
+test "picking the same schedule is no decision, and none is picked after the end" {
+  var rollout = Rollout(Scenario {})
+  for schedule in [Schedule.off, :every_30, :every_30] { rollout.set_schedule(schedule) }
+  rollout.revert()
+  rollout.set_schedule(:off)
+  expect rollout.decisions.map(made => made.choice) == [:set_schedule(:every_30), :revert]
+}
+
+type Action =
+  | pick(Schedule)
+  | widen
+  | hold_back(Group)
+  | let_back_in(Group)
+  | balance(Bool)
+  | tick(Group, Bool)
+
+const forever = Int.max_value()
+
+type Minutes = Int where 0 <= it <= 45
+
+fn act(edit rollout: Rollout, action: Action) {
+  match action {
+    :pick(schedule) => rollout.set_schedule(schedule)
+    :widen => rollout.widen()
+    :hold_back(group) => rollout.hold_back([group])
+    :let_back_in(group) => rollout.let_back_in(group)
+    :balance(is_balanced) => rollout.set_balanced(is_balanced)
+    :tick(group, is_required) => rollout.set_required(group, is_required)
+  }
+}
+
+// The model is an engineer who has no schedule, but watches the clock and presses Widen herself.
+test "a schedule does what she would do by hand, with a stopwatch" (
+  story: Story,
+  first: Schedule,
+  steps: [(Action, Minutes); 6],
+) {
+  set_time_limit(120s)
+  var rollout = Rollout(story.scenario()), by_hand = Rollout(story.scenario())
+  var chosen = first
+  rollout.set_schedule(first)
+  for (action, minutes) in steps {
+    act(edit rollout, action)
+    if action is :pick(schedule) { chosen = schedule } else { act(edit by_hand, action) }
+    for _ in 0..minutes {
+      if not by_hand.can_wait() { break }
+      time = [forever, 15, 30, 45][Int(chosen)]
+      began = widenings(by_hand).last() else 0
+      if chosen != :off {
+        expect rollout.due_at() == max(began + time, by_hand.minute() + 1)
+      }
+
+      rollout.pass_minute()
+      by_hand.run_minute()
+      if by_hand.minute() - began >= time and by_hand.advice() is :widen { by_hand.widen() }
+    }
+  }
+
+  expect widenings(rollout) == widenings(by_hand) and rollout.ending == by_hand.ending
+  expect rollout.ledger == by_hand.ledger and rollout.outlook() == by_hand.outlook()
+}
