@@ -5,6 +5,7 @@ import ./rules/groups { Group }
 import ./rules/mystery
 import ./rules/rollout { Rollout }
 import ./rules/scenario { Scenario, seed_count }
+import ./rules/schedule { Schedule }
 import ./rules/stories { Story }
 
 const time_for_a_minute = 250ms
@@ -14,6 +15,7 @@ pub var current = Rollout(Story.hidden_bug.scenario())
 pub var is_running = false
 
 pub live latest_advice = @current.advice()
+live is_scheduled = @current.schedule != :off
 
 // What was planted, or none while that's sealed.
 pub live setup = @current.unsealed_truth()?.scenario
@@ -30,15 +32,17 @@ task clock {
 // Returns false once there's something new to decide, so that the clock doesn't run past it.
 fn pass_minute() -> Bool {
   before = @current.advice()
-  @current.run_minute()
-  @current.can_wait() and not is_news(before, @current.advice())
+  @current.pass_minute()
+  @current.can_wait() and not is_news(before, @current.advice(), @is_scheduled)
 }
 
-table is_news(before: Advice, after: Advice) -> Bool {
-  _          | :wait(_)   => false
-  :widen     | :widen     => false
-  :revert(_) | :revert(_) => false
-  _          | _          => true
+// A schedule acts on advice to widen by itself, so that leaves her nothing to decide.
+table is_news(before: Advice, after: Advice, is_scheduled: Bool) -> Bool {
+  _          | :wait(_)   | _    => false
+  _          | :widen     | true => false
+  :widen     | :widen     | _    => false
+  :revert(_) | :revert(_) | _    => false
+  _          | _          | _    => true
 }
 
 pub fn start(planted: Scenario, as_mystery: Bool = false) {
@@ -61,11 +65,12 @@ pub fn set_required(group: Group, is_required: Bool) {
 pub fn hold_back(chosen: [Group]) { pause_on_news(() => @current.hold_back(chosen)) }
 pub fn let_back_in(group: Group) { pause_on_news(() => @current.let_back_in(group)) }
 pub fn set_balanced(is_balanced: Bool) { pause_on_news(() => @current.set_balanced(is_balanced)) }
+pub fn set_schedule(chosen: Schedule) { @current.set_schedule(chosen) }
 
 fn pause_on_news(change: fn()) {
   before = @current.advice()
   change()
-  if is_news(before, @current.advice()) { pause() }
+  if is_news(before, @current.advice(), @is_scheduled) { pause() }
 }
 
 pub fn resume() { @is_running = @current.can_wait() }
@@ -82,7 +87,7 @@ pub fn widen() {
   @current.widen()
 
   // After a long wait, the samples may already be enough for the next stage too.
-  if @latest_advice is :widen { pause() } else { resume() }
+  if @latest_advice is :widen and not @is_scheduled { pause() } else { resume() }
 }
 
 pub fn revert() {

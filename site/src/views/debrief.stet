@@ -62,7 +62,8 @@ pub view Debrief() {
     </div>
     <p class="note">
       "A user is hurt if the canary failed them where the old version would have worked. The other two "
-      "rollouts replay the same scenario and seed. They never steer, and the advice there requires every group."
+      "rollouts replay the same scenario and seed. They never steer or use a schedule, and the advice "
+      "there requires every group."
     </p>
     <DecisionList made={own.decisions}/>
   </section>

@@ -1,7 +1,8 @@
-// The part of the console that shows how the canary is being steered.
+// The part of the console that shows how the canary is being steered, and its schedule.
 import icons { Icon }
 import ../session
 import ./group_words { describe_share, name_all }
+import ./schedule_picker { SchedulePicker }
 
 pub view SteeringBar() {
   held = session.current.steering.held
@@ -16,6 +17,7 @@ pub view SteeringBar() {
       />
       "Balance the canary"
     </label>
+    <SchedulePicker/>
     <div role="status">
       if not held.is_empty() {
         <p id="held" class="held">

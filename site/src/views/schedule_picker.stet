@@ -1,0 +1,27 @@
+// Where the engineer picks a schedule, and sees when it's due.
+import ../rules/rollout { Rollout, window_minutes }
+import ../rules/schedule { Schedule }
+import ../session
+
+fn describe_due(current: Rollout) -> Text? {
+  minute = try current.due_at()
+  if minute > window_minutes { return "Not due before time is up" }
+  condition = if current.is_overdue() { ", if that's advised by then" } else { "" }
+  "Due to widen to {current.stage.next_percent()}% at minute {minute}{condition}"
+}
+
+pub view SchedulePicker() {
+  <div class="schedule">
+    <label>
+      "Widen every"
+      <select value={session.current.schedule} on.change={session.set_schedule(value)}>
+        for choice in Schedule.all {
+          <option value={choice.name}>
+            if choice.minutes is some(minutes) { "{minutes} minutes" } else { "Off" }
+          </option>
+        }
+      </select>
+    </label>
+    if describe_due(session.current) is some(sentence) { <p id="due">{sentence}</p> }
+  </div>
+}
