@@ -87,11 +87,12 @@ test "the help stops the clock, and gives each stage's bar" {
   expect text_of(tab, "#clock") == "Minute 3 of 180" and tab.count(css("dialog")) == 0
 }
 
-test "the help explains both ways to steer" {
+test "the help explains both ways to steer, and the schedule" {
   tab = open_tab("/")
   tab.click("How it works")
   headings = tab.texts(css("dialog h3"))
   expect headings.has("Holding a group back") and headings.has("Balancing the canary")
+  expect headings.has("Widening on a schedule")
 }
 
 test "on a phone the setup unfolds, and nothing runs off the screen" {

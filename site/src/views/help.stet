@@ -61,6 +61,14 @@ pub view Help(on.close) {
       "is split equally among their groups, so small ones get their samples sooner. No group has more "
       "than half its users on the canary, and the others share the excess."
     </p>
+    <h3>"Widening on a schedule"</h3>
+    <p>
+      "Pick a time under “Widen every”, and once a stage has run that long, the page widens it for you. "
+      "From 50%, that ships the release. A stage's time counts from the last widening, or else from "
+      "minute 0, and nothing else restarts it. The schedule never overrules the advice: while that's to "
+      "wait or revert, a stage that's due stays as it is. Advice to widen no longer stops the clock, but "
+      "advice to revert does. You can still widen by hand, revert, or change the schedule."
+    </p>
     <h3>"How long a wait is"</h3>
     <p>
       "That's a rough estimate, from the slowest required group's pace since the stage or the steering "
