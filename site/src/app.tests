@@ -255,18 +255,20 @@ test "going back by Shift+Tab never hides the focus behind the console" {
   set_time_limit(120s)
 
   // At a width of 1250, the choices take a row of their own.
-  (is_wordy, held, width, height) = each(
-    (false, 0, 1280, 860),
-    (false, 0, 1280, 960),
-    (true, 0, 1250, 860),
-    (true, 0, 1280, 960),
-    (true, 3, 1250, 860),
+  (is_wordy, held, schedule, width, height) = each(
+    (false, 0, "Off", 1280, 860),
+    (false, 0, "Off", 1280, 960),
+    (true, 0, "Off", 1250, 860),
+    (true, 0, "Off", 1280, 960),
+    (true, 3, "Off", 1250, 860),
+    (true, 6, "15 minutes", 1250, 860),
   )
   tab = if is_wordy { open_wordiest_advice() } else { open_tab("/") }
   for group in Group.all[12 - held..] { toggle_held(tab, group) }
+  tab.type("Widen every", schedule)
   tab.resize(width, height)
   tab.focus(css("#comparison tr:last-child .hold"))
-  while not tab.is_focused("Balance the canary") {
+  while not tab.is_focused("Widen every") {
     console = tab.bounding_box(css(".console"))
     focused = tab.bounding_box(css(":focus"))
     expect focused.y + focused.height > console.y + console.height

@@ -55,6 +55,7 @@ pub type Step =
   | toggle_held(Group)
   | toggle_balance
   | take_offer
+  | pick_schedule(Text)
 
 // A way through all four stages, which asks for no advice on the way.
 pub const tour: List<Step> = [
@@ -90,6 +91,15 @@ pub const steered_tour: List<Step> = [
   :run_a_minute,
 ]
 
+// This one has a schedule, which the advice may hold up until the offer is taken.
+pub const scheduled_tour: List<Step> = [
+  :pick_schedule("15 minutes"),
+  :skip_ahead,
+  :take_offer,
+  :run_a_minute,
+  :pick_schedule("45 minutes"),
+]
+
 // This stops short of shipping, so the rollout is never over.
 pub fn act_out(tab: BrowserTab, step: Step) {
   match step {
@@ -106,6 +116,7 @@ pub fn act_out(tab: BrowserTab, step: Step) {
     :toggle_held(group) => toggle_held(tab, group)
     :toggle_balance => tab.click("Balance the canary")
     :take_offer => if tab.count(css("#offer")) > 0 { tab.click(css("#offer")) }
+    :pick_schedule(choice) => tab.type("Widen every", choice)
   }
 }
 

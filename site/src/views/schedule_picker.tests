@@ -159,3 +159,23 @@ test "every rollout starts with the schedule off" {
   tab.click(each("Hidden bug", "Mystery"))
   expect tab.value("Widen every") == "off" and tab.count(css("#due")) == 0
 }
+
+test "the schedule is beside the switch on a laptop, and fits a phone, even at its wordiest" {
+  set_time_limit(120s)
+  tab = open_story("Hidden bug")
+  pick(tab, "15 minutes")
+  for label in ["Skip ahead", "Or hold back Phone · Asia · Slow", "Skip ahead"] { tab.click(label) }
+  for width in [1024, 1250, 1440] {
+    tab.resize(width, 800)
+    switch = tab.bounding_box("Balance the canary")
+    for selector in [".schedule select", "#due"] {
+      part = tab.bounding_box(css(selector))
+      expect part.x > switch.x and part.y < switch.y + switch.height / 2.0 < part.y + part.height
+    }
+  }
+
+  tab.resize(360, 740)
+  (console, due) = (tab.bounding_box(css(".console")), tab.bounding_box(css("#due")))
+  expect due.x + due.width < console.x + console.width
+  expect not tab.overflows_horizontally(css("html"))
+}

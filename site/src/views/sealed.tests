@@ -1,5 +1,5 @@
 import test_tabs { BrowserTab, css, open_tab }
-import ../helpers { open_story, steered_tour, take_step, text_of, tour }
+import ../helpers { open_story, scheduled_tour, steered_tour, take_step, text_of, tour }
 import ../rules/groups { Segment }
 import ../rules/link_code
 import ../rules/scenario { Bug, Outage, Scenario, Skew }
@@ -72,7 +72,7 @@ test "mysteries with the same measurements look the same, until they're over" {
     expect appearance(tabs[0]) == appearance(tabs[1])
   }
 
-  for step in each(tour, steered_tour) {
+  for step in each(tour, steered_tour, scheduled_tour) {
     for tab in tabs { take_step(tab, step) }
     expect appearance(tabs[0]) == appearance(tabs[1])
   }
