@@ -80,7 +80,7 @@ Balancing is only tested, at every stage and for every choice of groups to hold 
 - With 6,000 requests to each, a canary that loses at least 2% of a group's reports is clearly worse, if the old version loses at most 1%.
 - A group with enough samples shows no harm if its canary is no worse in either way. Widening *is* advised when every group shows no harm, and the same-mix gap in errors plus its margin is tolerable, and neither same-mix gap is clearly worse.
 - Every group starts out required. Unticking one changes no other, and neither waiting nor widening unticks any.
-- The Widen command runs only on advice to widen, or after you've confirmed, and nothing else widens your rollout. This proof relies on Stet's experimental model of a page.
+- The Widen command runs only on advice to widen, or after you've confirmed. Nothing else widens your rollout but the schedule, and that only on advice to widen. This proof relies on Stet's experimental model of a page.
 
 | Canary's share | 2% | 10% | 25% | 50% |
 |-|-:|-:|-:|-:|
@@ -88,6 +88,15 @@ Balancing is only tested, at every stage and for every choice of groups to hold 
 | Gap, in percentage points | 18 | 8 | 5 | 4 |
 
 Those gaps are for the noisiest rates, and smaller ones are usually clear too. The exact margins, including the same-mix ones, are only tested, as are how seldom luck passes one and the wait on a group that's near one. So is it that the advice on the screen fits the counts, stage and ticks beside it.
+
+**The schedule never widens a stage that has run for less than the chosen time.**
+
+- It widens after a minute's traffic just when the stage has had its time and the advice is to widen. It then goes one stage, and notes that it was on schedule. Otherwise, and always when it's off, the minute brings its traffic and nothing more.
+- A stage's time counts from the last widening, or else from minute 0. Steering, ticks and changing the schedule don't restart it.
+- It never widens while a group that would get the release is clearly worse, or at any minute but the one that was due.
+- Every rollout starts with it off, and a replay never picks one. Once the rollout is over, picking one changes nothing.
+
+When the clock stops, and the console's words on what's due, are only tested. So is it that rollouts with the schedule off go as they did before: their counts, users hurt and advice on 65 setups, and the clock's stops on the five stories.
 
 **Advice to widen never understates what could be hidden.**
 
@@ -116,7 +125,7 @@ The weights' sum and those gaps allow 10⁻¹² for rounding. The proofs that co
 **A sealed mystery shows only its measurements.**
 
 - A mystery's rollout withholds its setup and the users hurt until it's over. They're private fields, so a view that reads them doesn't compile. The setup that it then reveals is the one that was planted.
-- Two sealed mysteries with the same measurements and decisions give the same advice, estimate, offer, rates and clock, and the same figures for what could be hidden.
+- Two sealed mysteries with the same measurements and decisions give the same advice, estimate, offer, rates, clock and minute that's due, and the same figures for what could be hidden.
 
 That the whole screen is the same is only tested, on two pairs of setups, through every stage. A link has the setup in it, encoded but not encrypted.
 
@@ -129,7 +138,7 @@ A replay's earlier moves, that it never steers, and the debrief's words and colo
 
 **The debrief marks what went against the advice.**
 
-- A widening is marked just when the advice wasn't to widen, and a revert just when it wasn't to revert.
+- A widening is marked just when the advice wasn't to widen, and a revert just when the advice was to widen, or to wait with time still left.
 - Given the groups that a release reached, it's called a shipped bug just when one of them has the bug.
 
 The rest of the list of decisions, and the other judgments, are only tested. So is the estimate of a wait, apart from its rounding.
@@ -182,4 +191,4 @@ Under a 50% outage, a 2% crash typically needs about 66,000 requests on each ver
 
 site/src/rules has the rules and the simulation, with no vars or views, and its proofs/ has the longer proofs. site/src/session.stet has the state, and site/src/views draws it.
 
-The page uses Stet's look, data table, dialog, tabs, toasts, tooltips, list keys and icons. It leaves out the combobox, since no list has more than four choices, the shortcuts, since each command is a button or a switch, and panes, since it scrolls as one page. Stet has no part for charts, so those are drawn by hand.
+The page uses Stet's look, data table, dialog, tabs, toasts, tooltips, list keys and icons. It leaves out the combobox, since no list has more than four choices, the shortcuts, since each command is a button, a switch or a short list, and panes, since it scrolls as one page. Stet has no part for charts, so those are drawn by hand.
