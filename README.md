@@ -53,62 +53,65 @@ Both figures are taken over the groups that aren't held back and have this stage
 
 ## The rules that it keeps
 
-The bullets here are proved, and the text below each list says where the proof stops. No proof covers what a view draws.
+The bullets here are proved, and the text below each list says where the proof stops. One gap is common to them all: the proofs are about the figures and decisions behind the page. That the buttons and the clock set off the right ones, and what the page then draws and says, are only tested. REVIEWS.md has a case where the advice quotes the wrong rates.
+
+A *sample* is a request whose outcome was reported. A group is *required* until you untick it or hold it back. The canary is *clearly worse* when its rate is above the old version's by more than the *margin* that's allowed for luck.
 
 **The groups' counts add up exactly to the totals.**
 
 - That holds for each version's requests, errors and missing reports.
 - Each user is counted exactly once. Whatever is planted or decided, a group's requests equal its arrivals so far, and the total is 30,000 a minute.
-- Each rate card's series ends with what the current counts give. For the overall card, that's each version's total errors out of its known outcomes.
+- Each rate card's latest figures come from the current counts. For the overall card, they're each version's errors out of its samples.
 
-That the cards and the table show those figures is tested, by working the cards out from the counts on the screen. The charts' earlier minutes are only tested.
+The charts' earlier minutes are only tested.
 
-**A group that's held back is safe, and steering erases nothing.**
+**A group that's held back gets no canary traffic, and steering erases nothing.**
 
 - While a group is held back, a minute of traffic brings it no canary request, and hurts nobody in it.
 - Steering changes no count, no number of users hurt and no earlier minute of the charts. Once the rollout is over, it changes nothing.
-- Holding back takes just the chosen groups, and is refused only if that would leave none or the rollout is over. A group that's let back in is required. No offer would hold back every group.
-- Unless the canary is balanced, a group that isn't held back has the chance that the skew alone gives it. With nobody held back, the advice goes by all the counts.
+- Holding back takes just the chosen groups, and is refused only if that would leave none or the rollout is over. A group that's let back in is required. The advice never offers to hold back every group.
+- Unless the canary is balanced, holding one group back changes no other's chance of getting it.
 
-Balancing is only tested, at every stage and for every choice of groups to hold back. So are which groups are offered, that a group that's held back causes no wait, and the users hurt each hour after shipping. That a rollout without steering goes as it did before is tested on 65 setups.
+Balancing is only tested, at every stage and for every choice of groups to hold back. So are which groups are offered, that a group that's held back causes no wait, and that nobody in it is hurt after shipping. That a rollout without steering goes as it did before is tested on 65 setups.
 
-**Widening is never advised while a required group has too few samples or is clearly worse.** This is about the rollout's own advice, from its own counts, stage and unticked groups. Here a group means one that would get the release, so not one that's held back.
+**Widening is never advised while a required group has too few samples or is clearly worse.** The advice leaves out groups that are held back, and so does this list.
 
-- If any group is clearly worse, in errors or in missing reports, the advice is to revert, even if that group isn't required. So it is if the canary is clearly worse at the same mix, in either way. Reverting is never advised otherwise.
-- When the advice is to widen, every required group has the samples below from both versions. Its canary is also worse by less than the gap below, in errors and in missing reports.
-- With that many samples of each version, such a gap in errors is always clearly worse. With that many requests, so is such a gap in missing reports.
-- With 6,000 requests to each, a canary that loses at least 2% of a group's reports is clearly worse, if the old version loses at most 1%.
-- A group with enough samples shows no harm if its canary is no worse in either way. Widening *is* advised when every group shows no harm, and the same-mix gap in errors plus its margin is tolerable, and neither same-mix gap is clearly worse.
+- Reverting is advised just when the canary is clearly worse, in errors or in missing reports. That may be at the same mix, or in any one group, even an unticked one.
+- When the advice is to widen, every required group has the samples in the table below, from both versions. Its canary is also worse by less than the table's gap, in errors and in missing reports.
+- With that many samples of each version, a gap of that size in errors is always clearly worse. With that many requests, so is one in missing reports.
+- With 6,000 requests to each version, a canary that loses at least 2% of a group's reports is clearly worse, if the old version loses at most 1%.
+- With nobody held back, widening *is* advised once three things hold. Every group has its samples and is no worse on the canary, in errors or in missing reports. The canary isn't clearly worse at the same mix. And the same-mix gap in errors plus its margin is within the stage's limit.
 - Every group starts out required. Unticking one changes no other, and neither waiting nor widening unticks any.
-- The Widen command runs only on advice to widen, or after you've confirmed. Nothing else widens your rollout but the schedule, and that only on advice to widen. This proof relies on Stet's experimental model of a page.
+- The Widen button widens only on advice to widen, or after you've confirmed. Nothing else widens your rollout but the schedule, and that only on advice to widen. This proof relies on Stet's experimental model of a page.
 
 | Canary's share | 2% | 10% | 25% | 50% |
 |-|-:|-:|-:|-:|
 | Samples | 200 | 1,000 | 3,000 | 6,000 |
 | Gap, in percentage points | 18 | 8 | 5 | 4 |
 
-Those gaps are for the noisiest rates, and smaller ones are usually clear too. The exact margins, including the same-mix ones, are only tested, as are how seldom luck passes one and the wait on a group that's near one. So is it that the advice on the screen fits the counts, stage and ticks beside it.
+Those gaps are for the noisiest rates, and smaller ones are usually clear too. That widening is ever advised while a group is held back is only tested. So are the exact margins, how seldom luck passes one, and the wait on a group that's near one.
 
 **The schedule never widens a stage that has run for less than the chosen time.**
 
 - It widens after a minute's traffic just when the stage has had its time and the advice is to widen. It then goes one stage, and notes that it was on schedule. Otherwise, and always when it's off, the minute brings its traffic and nothing more.
 - A stage's time counts from the last widening, or else from minute 0. Steering, ticks and changing the schedule don't restart it.
-- It never widens while a group that would get the release is clearly worse, or at any minute but the one that was due.
+- It never widens while a group that would get the release is clearly worse.
 - Every rollout starts with it off, and a replay never picks one. Once the rollout is over, picking one changes nothing.
 
-When the clock stops, and the console's words on what's due, are only tested. So is it that rollouts with the schedule off go as they did before: their counts, users hurt and advice on 65 setups, and the clock's stops on the five stories.
+It may widen much later than the minute that the console gives, since it waits for the advice. That minute, and when the clock stops, are only tested. So is it that rollouts with the schedule off go as they did before: their counts, users hurt and advice on 65 setups, and the clock's stops on the five stories.
 
-**Advice to widen never understates what could be hidden.**
+**Advice to widen never understates what the measurements leave open.** It comes with two figures: the largest rise in errors, and the largest crash, that could still be hidden.
 
-- When the advice is to widen, every group that isn't held back is either within both figures or counted as unchecked. A figure of 100 covers anything.
-- Each figure is the rounded figure of the group that it names. A group is unchecked just when it's unticked and short of samples. One that's held back is in neither figure, and isn't unchecked.
-- A group that the wait blames for the same-mix margin is unticked and short of samples.
+- Unless a group is held back or counted as unchecked, neither its possible rise nor its possible crash is above those figures. A figure of 100 covers anything.
+- Each figure is that of the group that it names, rounded up.
+- A group is unchecked just when it's unticked and short of samples. One that's held back is in neither figure, and isn't unchecked.
+- When the advice to wait blames a group for a wide same-mix margin, that group is short of samples and isn't required.
 
-"Within" goes by the measured gaps and margins, so luck can still hide more. Ties, that rounding adds under a tenth, the unchecked groups' order and share, when the wait names a group, and the words on the screen are only tested.
+The figures go by the measured gaps and margins, so luck can still hide more. Ties, that rounding adds under a tenth, the unchecked groups' order and share, and which group the wait blames are only tested.
 
 **Missing measurements never count as successes.**
 
-- Recording one adds nothing to the successes, none counts toward a group's samples, and an error rate is errors out of known outcomes alone.
+- Recording one adds nothing to the successes or the samples, and an error rate is errors out of samples alone.
 - A group's hurt users never outnumber its canary's errors and missing reports.
 - A minute in which a group loses all its reports brings it no successes.
 
@@ -120,30 +123,31 @@ How many reports a partial outage loses isn't proved.
 - A group's weight is its share of the users, among the groups that aren't held back and have samples of both versions. If there are any such groups, the weights add up to 1.
 - Equal rates in every group give no gap, under any skew. A version that's worse in no group is no worse at the same mix, in errors or in missing reports.
 
-The weights' sum and those gaps allow 10⁻¹² for rounding. The proofs that compare rates in whole numbers cover up to ten million requests in a group, and it's proved that no rollout has more.
+The weights' sum and those gaps allow 10⁻¹² for rounding. This doesn't cover the same-mix rates that the advice quotes in words, which are wrong while a group is held back.
 
-**A sealed mystery shows only its measurements.**
+**A sealed mystery gives away only its measurements.**
 
-- A mystery's rollout withholds its setup and the users hurt until it's over. They're private fields, so a view that reads them doesn't compile. The setup that it then reveals is the one that was planted.
-- Two sealed mysteries with the same measurements and decisions give the same advice, estimate, offer, rates, clock and minute that's due, and the same figures for what could be hidden.
+- The page can't read a mystery's setup or its users hurt until it's over. The setup that's then revealed is the one that was planted.
+- Two sealed mysteries with the same measurements and decisions give the same advice, estimate, offer, rates, minute and due time, and the same figures for what could be hidden.
 
 That the whole screen is the same is only tested, on two pairs of setups, through every stage. A link has the setup in it, encoded but not encrypted.
 
-**A replay reports only the decisions that were made.**
+**A replay's ending is the one that its method called for.**
 
-- The advice's replay ends as shipped just when its last advice was to widen, and as reverted just when that was to revert. The other replay ends as reverted just when the overall rate is clearly worse.
+- "Following the advice" ends as shipped just when its last advice was to widen, and as reverted just when that was to revert.
+- "Trusting the overall rate" ends as reverted just when that rate is clearly worse.
 - No rollout runs out of time before minute 180.
 
-A replay's earlier moves, that it never steers, and the debrief's words and colors, are only tested.
+A replay's earlier moves, and that it never steers, are only tested.
 
 **The debrief marks what went against the advice.**
 
 - A widening is marked just when the advice wasn't to widen, and a revert just when the advice was to widen, or to wait with time still left.
-- Given the groups that a release reached, it's called a shipped bug just when one of them has the bug.
+- A release is called a shipped bug just when a group that it reached has the bug. Finding the groups that it reached is only tested.
 
-The rest of the list of decisions, and the other judgments, are only tested. So is the estimate of a wait, apart from its rounding.
+The rest of the list of decisions, and the other judgments, are only tested.
 
-The randomness of the traffic, the exact number of users hurt and the links are only tested. A link's numbers are checked for range at run time, and so is any index or sum that Stet can't prove safe.
+Beyond those lists, these are only tested: the estimate of a wait (apart from its rounding), the randomness of the traffic, the exact number of users hurt, and the links. A link's numbers are checked for range at run time, and so is any index or sum that Stet can't prove safe.
 
 ## Where the advice can be wrong
 
