@@ -31,3 +31,39 @@ One group is enough, and missing reports are wrong too. Both of these start from
 - Every group unticked under a 99% or 100% outage, and sorting the table with blank and held-back rows.
 - Eleven odd links, such as an empty one, a repeated one and ones with numbers out of range.
 - In Chromium: a double click on Revert now at six window sizes, 600 random steps from a scheduled rollout, and screenshots of a laptop and a phone.
+
+## 2027-01-08, of 58c129a
+
+This one looked at touch, the keyboard, the running clock and the page's wording, in the built page in Chromium. It found two more bugs, both smaller than the one above, which is still open.
+
+### Bug: on a phone, tapping Skip ahead again can revert the release
+
+**Input.** On a touch screen of 390 × 844, open Clean release, balance the canary, and tap Skip ahead, which stops at minute 7. Then tap the middle of Skip ahead four more times, most of a second apart, without moving the finger.
+
+**The right answer** is four skips, with the rollout still open. Tapping it over and over is how she gets through a wait, as in the ticket's case 6, and a revert can't be undone.
+
+**What it did.** The first three go to minutes 37, 67 and 97. The buttons then jump up by 39 pixels, which puts Revert now under her finger. So the fourth ends the rollout with no question: "You reverted a healthy release", marked "against the advice".
+
+It's the same at widths of 360, 375 and 412. The advice needn't turn, either: in Clean release, untick the six slow groups and skip to minute 12, and two more taps revert at minute 42. At a width of 375, two taps near the button's lower edge revert Blind spot as it opens. This was Chromium's emulated touch, and not a real phone. A quick double tap did no harm.
+
+### Bug: a bar's tip keeps its old figures while traffic runs
+
+**Input.** Open Hidden bug, press Run traffic, and at once rest the pointer on the canary's last bar under "Who got each version". Giving that bar the keyboard's focus also does it.
+
+**The right answer** at minute 9 is "Phone · Asia · Slow: 1.9% of the mix, 17.35% errors", which is how the bar is then drawn.
+
+**What it did.** The tip still said "1.7% of the mix, 27.50% errors", as when it opened, with no sign that this was old. It can outlast the clock: in Blind spot, that group's tip still said 8.56% once time was up, when the rate was 8.26%.
+
+### For the owner to decide
+
+1. **Should the advice mention a crash when errors are up too?** In Hidden bug, set the bug to 50%, make it a crash, take off the skew, and press Skip ahead. At minute 3 the advice said "losing reports, as a crash would: 47.53%". At minute 33 it says only "fails clearly more often: 14.71% on the canary, against 7.85%", and so does "Widen against the advice?". Those rates are right, but they make it look like a far smaller bug. Of that group's 1,833 canary requests, 820 went missing and 812 users were hurt, and the missing reports now show only under Raw counts.
+2. **Should a schedule act on a choice that she only passes through?** Widen Clean release on advice up to 50%, pick every 45 minutes, and run traffic to minute 48. Then turn the schedule off by the keyboard, with three presses of Up on the closed list, a third of a second apart. Each press counts as a pick, so it passes through 15 minutes, which the stage has had. The release ships at minute 50, while she's trying to stop the schedule.
+
+### What else was tried, with no bug found
+
+- 166 random mysteries opened by link, with random ticks, steering, schedules and widenings. About 2,800 screens were checked against a separate model, written for this review and fed the raw counts. It covered the advice and its reason, the estimate, the offer, what could be hidden, the findings, both cards, the due minute, and the debrief's users hurt each hour. The only wrong figures were those of the first review's bug.
+- Both tables under "Where the advice can be wrong" in README.md, with all 10,000 mysteries, and its 21 in 100. Every count came out the same.
+- Where a second click would land after Skip ahead, an offer, Widen, Revert now, Run it again and each dialog's buttons, at 13 window sizes. Holding Enter down on Widen.
+- While the clock runs: a slow click on Hold back, the focus in a sorted table, and picking from the schedule's open list.
+- A link through the real clipboard, one with a parameter added, and one cut short. Dragging a slider from the debrief.
+- A 100% bug in dark mode, eleven groups held back in a small window, and a full rollout on a processor slowed four times, where no skip or revert took much over half a second.
