@@ -1,4 +1,4 @@
-import test_tabs { css }
+import test_tabs { BrowserTab, css, open_blank_tab, wait }
 import ../helpers { open_story, take_step, text_of, toggle_held }
 import ../rules/groups { Group }
 
@@ -62,4 +62,48 @@ test "there's no offer that would hold back every group, counting those that alr
   if each(false, true) { toggle_held(tab, :phone_asia_slow) }
   expect text_of(tab, "#advice") == advised and tab.count(css("#offer")) == 0
   expect tab.has_text(css(".advice"), "No reports arrive") == (advised == "Wait")
+}
+
+fn open_on_phone(title: Str, width: Int, height: Int) -> BrowserTab {
+  tab = open_blank_tab()
+  tab.add_touch_screen()
+  tab.resize(width, height)
+  tab.visit("/")
+  tab.click(title)
+  tab
+}
+
+// Taps one spot of the screen, which is this far down Skip ahead at first, and gives the minute and
+// the advice after each tap. The taps are too slow to be taken for double ones.
+fn keep_tapping_skip(tab: BrowserTab, taps: Int, part_down: F64 = 0.5) -> List<Text> {
+  tab.scroll_by(css("html"), 0.0, -9999.0)
+  buttons = tab.bounding_boxes(css(".choices button"))
+  skip = tab.bounding_box("Skip ahead")
+  List.filled_by(taps, _ => {
+    wait(800ms)
+    tab.finger_down(css("html"), skip.x + skip.width / 2.0, skip.y + skip.height * part_down)
+    tab.finger_up()
+    expect tab.bounding_boxes(css(".choices button")) == buttons
+    "{text_of(tab, "#clock").words().list()[1]} {text_of(tab, "#advice")}"
+  })
+}
+
+test "on a phone, five taps on one spot of Skip ahead are five skips" {
+  set_time_limit(120s)
+  tab = open_on_phone("Clean release", each(360, 375, 390, 412), 844)
+  tab.click("Balance the canary")
+  expect keep_tapping_skip(tab, 5) == ["7 Widen", "37 Widen", "67 Widen", "97 Wait", "99 Widen"]
+}
+
+test "on a phone, Skip ahead stays put when advice to widen gets shorter" {
+  set_time_limit(120s)
+  tab = open_on_phone("Clean release", 390, 844)
+  for group in Group.all[6..] { tab.click("Require {group.label()}") }
+  expect keep_tapping_skip(tab, 3) == ["12 Widen", "42 Widen", "72 Widen"]
+}
+
+test "on a phone, two taps near the lower edge of Skip ahead are two skips" {
+  set_time_limit(120s)
+  tab = open_on_phone("Blind spot", 375, 740)
+  expect keep_tapping_skip(tab, 2, part_down: 0.95) == ["33 Wait", "63 Wait"]
 }
