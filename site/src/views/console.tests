@@ -1,5 +1,5 @@
-import test_tabs { BrowserTab, css, open_blank_tab, wait }
-import ../helpers { open_story, take_step, text_of, toggle_held }
+import test_tabs { BoundingBox, BrowserTab, css, open_blank_tab, wait }
+import ../helpers { Step, open_story, take_step, text_of, toggle_held }
 import ../rules/groups { Group }
 
 with test_tabs
@@ -64,6 +64,12 @@ test "there's no offer that would hold back every group, counting those that alr
   expect tab.has_text(css(".advice"), "No reports arrive") == (advised == "Wait")
 }
 
+fn choices(tab: BrowserTab) -> List<BoundingBox> { tab.bounding_boxes(css(".choices button")) }
+
+fn scroll_to(tab: BrowserTab, y: F64) {
+  tab.scroll_by(css("html"), 0.0, y + tab.bounding_box(css("html")).y)
+}
+
 fn open_on_phone(title: Str, width: Int, height: Int) -> BrowserTab {
   tab = open_blank_tab()
   tab.add_touch_screen()
@@ -76,14 +82,14 @@ fn open_on_phone(title: Str, width: Int, height: Int) -> BrowserTab {
 // Taps one spot of the screen, which is this far down Skip ahead at first, and gives the minute and
 // the advice after each tap. The taps are too slow to be taken for double ones.
 fn keep_tapping_skip(tab: BrowserTab, taps: Int, part_down: F64 = 0.5) -> List<Text> {
-  tab.scroll_by(css("html"), 0.0, -9999.0)
-  buttons = tab.bounding_boxes(css(".choices button"))
+  buttons = choices(tab)
   skip = tab.bounding_box("Skip ahead")
+  (x, y) = (skip.x + skip.width / 2.0, skip.y + skip.height * part_down)
   List.filled_by(taps, _ => {
     wait(800ms)
-    tab.finger_down(css("html"), skip.x + skip.width / 2.0, skip.y + skip.height * part_down)
+    tab.finger_down(css("html"), x, y - tab.bounding_box(css("html")).y)
     tab.finger_up()
-    expect tab.bounding_boxes(css(".choices button")) == buttons
+    expect choices(tab) == buttons
     "{text_of(tab, "#clock").words().list()[1]} {text_of(tab, "#advice")}"
   })
 }
@@ -99,6 +105,7 @@ test "on a phone, Skip ahead stays put when advice to widen gets shorter" {
   set_time_limit(120s)
   tab = open_on_phone("Clean release", 390, 844)
   for group in Group.all[6..] { tab.click("Require {group.label()}") }
+  scroll_to(tab, 0.0)
   expect keep_tapping_skip(tab, 3) == ["12 Widen", "42 Widen", "72 Widen"]
 }
 
@@ -106,4 +113,77 @@ test "on a phone, two taps near the lower edge of Skip ahead are two skips" {
   set_time_limit(120s)
   tab = open_on_phone("Blind spot", 375, 740)
   expect keep_tapping_skip(tab, 2, part_down: 0.95) == ["33 Wait", "63 Wait"]
+}
+
+// From phones to a wide screen, with sizes on both sides of each change of layout.
+const widths = [320, 360, 390, 412, 430, 640, 641, 768, 900, 950, 960, 1024, 1247, 1248, 1280, 1920]
+
+fn at_each_width(tab: BrowserTab, selector: Str) -> List<List<BoundingBox>> {
+  scroll_to(tab, 0.0)
+  widths.map(width => {
+    tab.resize(width, 900)
+    tab.bounding_boxes(css(selector))
+  })
+}
+
+// In Hidden bug, this brings each kind of advice, an offer, every stage and the end of the time.
+const changing_tour: List<Step> = [
+  :skip_ahead,
+  :take_offer,
+  :skip_ahead,
+  :skip_ahead,
+  :widen,
+  :pick_schedule("30 minutes"),
+  :skip_ahead,
+  :widen,
+  :widen,
+  :toggle_held(:phone_asia_slow),
+  :skip_ahead,
+  :skip_ahead,
+  :skip_ahead,
+]
+
+test "at every width, the four buttons stay where they began, whatever the console says" {
+  set_time_limit(240s)
+  tab = open_story("Hidden bug")
+  at_first = at_each_width(tab, ".choices button")
+  var advised = Set<Text>()
+  for step in changing_tour {
+    take_step(tab, step)
+    expect at_each_width(tab, ".choices button") == at_first
+    _ = advised.add(text_of(tab, "#advice"))
+  }
+
+  expect advised.size == 3 and tab.is_visible("Widen to 100%")
+  expect text_of(tab, "#clock") == "Time is up. Decide now."
+}
+
+// A browser may scroll by itself when the console's height changes, to keep the evidence in place
+// or because the page has become shorter.
+test "however far the page is scrolled, buttons that are in sight hold still" {
+  set_time_limit(120s)
+  (width, height, scrolled) = each(
+    (390, 844, 270.0),
+    (1280, 800, 146.0),
+    (1280, 800, 600.0),
+    (1280, 1450, 130.0),
+    (900, 1600, 130.0),
+  )
+
+  tab = open_story("Clean release")
+  tab.resize(width, height)
+  for label in ["Balance the canary", "Skip ahead", "Skip ahead", "Skip ahead"] { tab.click(label) }
+  scroll_to(tab, scrolled)
+  expect keep_tapping_skip(tab, 2) == ["97 Wait", "99 Widen"]
+}
+
+test "when a schedule ships the release, the debrief puts no button where the four were" {
+  set_time_limit(120s)
+  tab = open_story("Clean release")
+  tab.type("Widen every", "15 minutes")
+  before = at_each_width(tab, ".choices button")
+  for _ in 0..2 { tab.click("Skip ahead") }
+  for at, after in at_each_width(tab, "#debrief button") {
+    expect not before[at].any(button => button.overlaps(after[0]))
+  }
 }
