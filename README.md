@@ -39,6 +39,8 @@ Both figures are taken over the groups that aren't held back and have this stage
 - The console says when it's due, or "Not due before time is up" if that's after minute 180.
 - While a schedule is on, neither advice to widen nor a widening short of shipping stops the clock or Skip ahead. They stop for everything else as before. Picking a schedule doesn't start or stop the clock.
 
+**The four buttons hold still.** Run traffic or Pause, Skip ahead, Widen and Revert now are above the advice at every window size, and nothing that the console says moves them. So pressing one spot again never presses another button. The debrief's "Run it again" is below the outcomes, clear of where they were.
+
 **A wait for samples says how long.** For each required group and version that's short, the shortfall is divided by its samples a minute since the stage or the steering last changed, or else since the start, and rounded up. The longest is given, and a tie goes to the earlier group. If that ends after minute 180, or the pace is zero, it won't finish in time at this pace. There's no estimate until a minute has passed since the change. The estimate is rough: the pace may rest on a few samples, and the advice may then wait for something else.
 
 **The advice offers a way out.** Advice to revert for clearly worse groups offers to hold them all back. A wait on required groups with no report from either version says that no reports arrive, in place of an estimate, and offers the same. No offer would hold back every group.

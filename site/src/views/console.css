@@ -39,6 +39,7 @@ h2 strong { font-size: 1.8rem; letter-spacing: -0.02em }
   white-space: normal;
 }
 
+/* Each part here has a set width, so no change of its words can move a button or wrap the row. */
 .controls {
   display: flex;
   flex-wrap: wrap;
@@ -47,6 +48,7 @@ h2 strong { font-size: 1.8rem; letter-spacing: -0.02em }
   padding: 0.45rem 1.15rem 0.7rem;
 }
 
+.progress { width: 14rem }
 .stages { display: flex; gap: 2px; margin: 0; padding: 0; list-style: none }
 
 .stages li {
@@ -63,13 +65,17 @@ h2 strong { font-size: 1.8rem; letter-spacing: -0.02em }
 .stages .done { background: color-mix(in srgb, var(--canary) 25%, var(--panel)); color: inherit }
 .stages [aria-current] { background: var(--canary); color: #1d1600; font-weight: 700 }
 
-#clock { color: var(--muted-foreground); font-size: 0.85rem }
+#clock { flex: 1 1 7rem; color: var(--muted-foreground); font-size: 0.85rem }
 
-.choices { display: flex; flex-wrap: wrap; gap: 0.4rem; margin-left: auto }
-.wait { min-width: 7.75rem }
+.choices { display: grid; grid-template-columns: 7.5rem 7.5rem 9rem 7.5rem; gap: 0.4rem; margin-left: auto }
+.choices button { padding-inline: 0 }
 
 @media (max-width: 40rem) {
   .advice { display: grid; align-content: start; min-height: 9rem }
   h2 { display: flex; align-items: baseline; gap: 0.5rem }
-  .choices { display: grid; grid-template-columns: 1fr 1fr; width: 100% }
+  .choices { grid-template-columns: repeat(2, minmax(0, 1fr)); width: 100% }
+}
+
+@media (max-width: 22rem) {
+  .choices :global(svg) { display: none }
 }

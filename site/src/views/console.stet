@@ -21,6 +21,11 @@ pub view RolloutConsole() {
   outlook = session.current.outlook()
 
   <section class="panel console {tone(advised)}" aria-label="Rollout">
+    // Whatever changes height goes below the buttons, so that they hold still under her finger.
+    <div class="controls">
+      <Progress/>
+      <Choices/>
+    </div>
     // This takes the focus when an offer is taken, and its button goes.
     <div class="advice" tabindex="-1">
       <h2 aria-live="polite">
@@ -36,10 +41,6 @@ pub view RolloutConsole() {
         }
         <Offer/>
       </div>
-    </div>
-    <div class="controls">
-      <Progress/>
-      <Choices/>
     </div>
     <SteeringBar/>
   </section>
@@ -63,7 +64,7 @@ view Offer() {
 view Progress() {
   current = session.current
 
-  <div>
+  <div class="progress">
     <p id="share" class="note">"The canary's share of traffic"</p>
     <ol class="stages" aria-labelledby="share">
       for stage in Stage.all {

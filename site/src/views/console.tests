@@ -141,6 +141,8 @@ const changing_tour: List<Step> = [
   :skip_ahead,
   :skip_ahead,
   :skip_ahead,
+  :skip_ahead,
+  :skip_ahead,
 ]
 
 test "at every width, the four buttons stay where they began, whatever the console says" {

@@ -3,6 +3,8 @@
 h2 { color: var(--tone); font-size: 1.7rem; outline: none; scroll-margin-top: 10rem }
 h3 { font-size: 0.95rem }
 
+.again { justify-self: start }
+
 .truth { display: grid; grid-template-columns: auto 1fr; gap: 0.3rem 1rem; margin: 0 }
 .truth dt { color: var(--muted-foreground); font-weight: 400 }
 .truth dt, .truth dd { margin: 0 }

@@ -40,12 +40,7 @@ pub view Debrief() {
   most_hurt = max(toll(own), max(toll(@advised), toll(@trusting)))
 
   <section id="debrief" class="panel debrief {tone}" aria-label="The truth">
-    <header>
-      <h2 id="judgment" tabindex="-1" autofocus>{headline}</h2>
-      <button class="primary" on.click={session.start(@planted)}>
-        <Icon name={icons.rotate_ccw}/>"Run it again"
-      </button>
-    </header>
+    <h2 id="judgment" tabindex="-1" autofocus>{headline}</h2>
     <WhatHappened
       revealed={truth_of(own)}
       was_steered={own.decisions.any(made => made.is_steering())}
@@ -65,6 +60,10 @@ pub view Debrief() {
       "rollouts replay the same scenario and seed. They never steer or use a schedule, and the advice "
       "there requires every group."
     </p>
+    // The console's buttons were at the top, and a late press there mustn't wipe the debrief.
+    <button class="primary again" on.click={session.start(@planted)}>
+      <Icon name={icons.rotate_ccw}/>"Run it again"
+    </button>
     <DecisionList made={own.decisions}/>
   </section>
 }

@@ -1,4 +1,4 @@
-.steering { display: flex; flex-wrap: wrap; align-items: center; gap: 0 1.25rem; padding: 0 1.15rem 0.6rem }
+.steering { display: flex; flex-wrap: wrap; align-items: center; gap: 0 1.25rem; padding: 0.45rem 1.15rem }
 [role="status"] { flex: 1 1 22rem }
 
 label { flex: none; margin: 0; padding-block: 0.15rem; font-size: 0.86rem }

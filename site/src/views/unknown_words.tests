@@ -6,7 +6,9 @@ import ../rules/scenario { Scenario }
 
 with test_tabs
 
-fn shown(tab: BrowserTab) -> List<Text> { tab.texts(css("#advice, #unknowns li, #clock")) }
+fn shown(tab: BrowserTab) -> List<Text> {
+  tab.texts(css("#advice, #unknowns li")) + [text_of(tab, "#clock")]
+}
 
 // Widens as soon as it's advised, and stops when widening to 100% is.
 fn reach_last_widening(tab: BrowserTab) {
