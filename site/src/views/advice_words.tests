@@ -67,6 +67,52 @@ test "a thin crash in every group is reported with its missing reports at the sa
       + "against {(baseline / users).to_fixed(2)}% on the old version."
 }
 
+test "with the slow groups held back, a same-mix revert quotes the card's rates, and so does the question" {
+  tab = open_story("Clean release")
+  for (field, value) in [("Bug size", "1"), ("Bug connection", "Fast"), ("Skew size", "20")] {
+    tab.type(field, value)
+  }
+
+  for group in Group.all[6..] { toggle_held(tab, group) }
+  tab.click("Skip ahead")
+  sentence = "No one group in the rollout stands out, but at the same mix errors are clearly up: "
+    + "1.88% on the canary, against 0.84% on the old version."
+  expect (text_of(tab, "#clock"), text_of(tab, "#reason")) == ("Minute 6 of 180", sentence)
+  expect tab.texts(css("#same-mix dd"))[..2] == ["0.84%", "1.88%"]
+  tab.click("Widen to 10%")
+  expect tab.has_text(css("dialog"), sentence)
+}
+
+test "one group that's held back is left out of the error rates that the advice quotes" {
+  tab = open_story("Clean release")
+  tab.type("Bug size", "1")
+  toggle_held(tab, :phone_asia_slow)
+  tab.click("Skip ahead")
+  expect text_of(tab, "#clock") == "Minute 14 of 180"
+  expect text_of(tab, "#reason")
+    .ends_with("errors are clearly up: 2.45% on the canary, against 1.72% on the old version.")
+}
+
+test "an outage in a group that's held back is left out of the missing reports that it quotes" {
+  tab = open_story("Clean release")
+  for (field, value) in [
+    ("Bug size", "1"),
+    ("Outage size", "50"),
+    ("Outage device", "Phone"),
+    ("Outage region", "Asia"),
+    ("Outage connection", "Fast"),
+  ] {
+    tab.type(field, value)
+  }
+
+  tab.click("Crashes without a report")
+  toggle_held(tab, :phone_asia_fast)
+  tab.click("Skip ahead")
+  expect text_of(tab, "#clock") == "Minute 6 of 180"
+  expect text_of(tab, "#reason")
+    .ends_with("reports are clearly up: 1.42% on the canary, against 0.48% on the old version.")
+}
+
 test "a group that may be crashing is named in the advice, and marked in the table" {
   tab = open_story("Silent crash")
   tab.type("Outage size", "9")
