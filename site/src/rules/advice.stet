@@ -90,6 +90,17 @@ pub fn advise(ledger: Ledger, stage: Stage, waived: [Group]) -> Advice {
     }
   }
 
+  // The reason that it gives is true.
+  claim if result is :revert(fault) {
+    match fault {
+      :errors_in(found) =>
+        found.first() is some(group) and is_clearly_worse(compare.errors(ledger.pair(group)))
+      :silence_in(found) => found.first() is some(group)
+        and is_clearly_worse(compare.missing_reports(ledger.pair(group)))
+      :at_same_mix(signal) => is_clearly_worse(compare.same_mix(ledger, signal))
+    }
+  }
+
   // Widening needs the worst case for errors at the same mix to be tolerable.
   claim if result is :widen {
     compare.same_mix(ledger, :errors) is some(c)

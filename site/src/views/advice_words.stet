@@ -95,26 +95,37 @@ fn and_for_others(found: [Group]) -> Text {
 }
 
 fn describe_fault(fault: Fault, current: Rollout) -> Text {
+  quoted = rates_behind(fault, current) else panic("a fault is found by a comparison")
+  rates =
+    "{percent(quoted.canary)} on the canary, against {percent(quoted.baseline)} on the old version"
   match fault {
-    :errors_in(found) => {
-      rates = against(compare.errors(current.ledger.pair(found[0])))
-      "{found[0].label()} fails clearly more often: {rates}." + others(found)
-    }
-    :silence_in(found) => {
-      rates = against(compare.missing_reports(current.ledger.pair(found[0])))
+    :errors_in(found) => "{found[0].label()} fails clearly more often: {rates}." + others(found)
+    :silence_in(found) =>
       "{found[0].label()} is losing reports, as a crash would: {rates}." + others(found)
-    }
     :at_same_mix(signal) => {
       what = if signal == :errors { "errors" } else { "missing reports" }
-      rates = against(compare.same_mix(current.ledger, signal))
       "No one {judged_group(current)} stands out, but at the same mix {what} are clearly up: {rates}."
     }
   }
 }
 
-fn against(comparison: compare.Comparison?) -> Text {
-  rates = comparison else panic("a fault is found by a comparison")
-  "{percent(rates.canary)} on the canary, against {percent(rates.baseline)} on the old version"
+fn rates_behind(fault: Fault, current: Rollout) -> compare.Comparison? {
+  // The rates that are given as the reason to revert do show a canary that's clearly worse.
+  claim if current.advice() == :revert(fault) {
+    result is some(rates) and rates.canary - rates.baseline > rates.margin
+  }
+
+  // For errors at the same mix, they're the ones on that card.
+  claim if fault == :at_same_mix(:errors) and current.series(:same_mix).last() is some(on_card) {
+    identical(result, on_card)
+  }
+
+  counts = current.ledger
+  match fault {
+    :errors_in(found) => compare.errors(counts.pair(found[0]))
+    :silence_in(found) => compare.missing_reports(counts.pair(found[0]))
+    :at_same_mix(signal) => compare.same_mix(counts, signal)
+  }
 }
 
 fn others(found: [Group]) -> Text {

@@ -1,5 +1,7 @@
 import test_tabs { css }
 import ../helpers { numbers_in, open_story, shown_rows, take_step, text_of, toggle_held }
+import ../rules/counts { Version }
+import ../rules/scenario { Bug, Outage, Scenario, Seed, Skew, Symptom }
 
 with test_tabs
 
@@ -111,6 +113,51 @@ test "an outage in a group that's held back is left out of the missing reports t
   expect text_of(tab, "#clock") == "Minute 6 of 180"
   expect text_of(tab, "#reason")
     .ends_with("reports are clearly up: 1.42% on the canary, against 0.48% on the old version.")
+}
+
+// One version's rate over some groups, each weighted by its users, straight from the counts.
+fn plain_rate(rollout: Rollout, groups: [Group], version: Version, is_of_errors: Bool) -> Text {
+  var users = 0.0, weighted = 0.0
+  for group in groups {
+    pair = rollout.ledger.pair(group)
+    tally = pair.side(version)
+    (hits, out_of) = if is_of_errors {
+      (tally.errors, tally.samples())
+    } else {
+      (tally.missing, tally.requests())
+    }
+
+    users += F64(pair.requests())
+    weighted += F64(pair.requests()) * F64(hits) / F64(out_of)
+  }
+
+  "{(100.0 * weighted / users).to_fixed(2)}%"
+}
+
+// A thin bug shows at the same mix first, and later in single groups.
+test "each minute, advice to revert quotes the current rates of groups that aren't held back" (
+  seed: Seed,
+  symptom: Symptom,
+  skew: Skew,
+  outage: Outage,
+  held: [Group; 4],
+) {
+  set_time_limit(120s)
+  var rollout = Rollout(Scenario { bug: Bug { percent: 1, symptom }, skew, outage, seed })
+  rollout.hold_back(held)
+  for _ in 0..30 {
+    rollout.run_minute()
+    if rollout.advice() is not :revert(_) { continue }
+    sentence = reason(rollout.advice(), rollout)
+    groups = Group.all.filter(group => {
+      is_in_mix = sentence.contains("same mix") and rollout.ledger.pair(group).fewest_samples() > 0
+      not held.has(group) and (is_in_mix or sentence.starts_with(group.label()))
+    })
+
+    canary = plain_rate(rollout, groups, :canary, not sentence.contains("reports"))
+    baseline = plain_rate(rollout, groups, :baseline, not sentence.contains("reports"))
+    expect sentence.contains(": {canary} on the canary, against {baseline} on the old version.")
+  }
 }
 
 test "a group that may be crashing is named in the advice, and marked in the table" {
