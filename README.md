@@ -55,7 +55,7 @@ Both figures are taken over the groups that aren't held back and have this stage
 
 ## The rules that it keeps
 
-The bullets here are proved, and the text below each list says where the proof stops. One gap is common to them all: the proofs are about the figures and decisions behind the page. That the buttons and the clock set off the right ones, and what the page then draws and says, are only tested. REVIEWS.md has a case where the advice quotes the wrong rates.
+The bullets here are proved, and the text below each list says where the proof stops. One gap is common to them all: the proofs are about the figures and decisions behind the page. That the buttons and the clock set off the right ones, and what the page then draws and says, are only tested.
 
 A *sample* is a request whose outcome was reported. A group is *required* until you untick it or hold it back. The canary is *clearly worse* when its rate is above the old version's by more than the *margin* that's allowed for luck.
 
@@ -79,6 +79,7 @@ Balancing is only tested, at every stage and for every choice of groups to hold 
 **Widening is never advised while a required group has too few samples or is clearly worse.** The advice leaves out groups that are held back, and so does this list.
 
 - Reverting is advised just when the canary is clearly worse, in errors or in missing reports. That may be at the same mix, or in any one group, even an unticked one.
+- The two rates that advice to revert quotes do show a canary that's clearly worse. For errors at the same mix, they're the ones on that card.
 - When the advice is to widen, every required group has the samples in the table below, from both versions. Its canary is also worse by less than the table's gap, in errors and in missing reports.
 - With that many samples of each version, a gap of that size in errors is always clearly worse. With that many requests, so is one in missing reports.
 - With 6,000 requests to each version, a canary that loses at least 2% of a group's reports is clearly worse, if the old version loses at most 1%.
@@ -91,7 +92,7 @@ Balancing is only tested, at every stage and for every choice of groups to hold 
 | Samples | 200 | 1,000 | 3,000 | 6,000 |
 | Gap, in percentage points | 18 | 8 | 5 | 4 |
 
-Those gaps are for the noisiest rates, and smaller ones are usually clear too. That widening is ever advised while a group is held back is only tested. So are the exact margins, how seldom luck passes one, and the wait on a group that's near one.
+Those gaps are for the noisiest rates, and smaller ones are usually clear too. That widening is ever advised while a group is held back is only tested. So are the exact margins, how seldom luck passes one, and the wait on a group that's near one. That the other quoted rates are exactly the current ones, without the groups that are held back, is tested on generated rollouts.
 
 **The schedule never widens a stage that has run for less than the chosen time.**
 
@@ -125,7 +126,7 @@ How many reports a partial outage loses isn't proved.
 - A group's weight is its share of the users, among the groups that aren't held back and have samples of both versions. If there are any such groups, the weights add up to 1.
 - Equal rates in every group give no gap, under any skew. A version that's worse in no group is no worse at the same mix, in errors or in missing reports.
 
-The weights' sum and those gaps allow 10⁻¹² for rounding. This doesn't cover the same-mix rates that the advice quotes in words, which are wrong while a group is held back.
+The weights' sum and those gaps allow 10⁻¹² for rounding.
 
 **A sealed mystery gives away only its measurements.**
 

@@ -120,7 +120,7 @@ fn rates_behind(fault: Fault, current: Rollout) -> compare.Comparison? {
     identical(result, on_card)
   }
 
-  counts = current.ledger
+  counts = current.judged()
   match fault {
     :errors_in(found) => compare.errors(counts.pair(found[0]))
     :silence_in(found) => compare.missing_reports(counts.pair(found[0]))
