@@ -1,5 +1,5 @@
 import test_tabs { BrowserTab, css, wait }
-import ../helpers { open_story, shown_rows, text_of }
+import ../helpers { open_story, shown_rows, take_step, text_of }
 
 with test_tabs
 
@@ -128,6 +128,33 @@ test "a stage that's due isn't widened on advice to wait or revert, and the cons
   // She can still overrule the advice herself.
   for label in ["Widen to 10%", "Widen anyway", "Revert now"] { tab.click(label) }
   expect decisions(tab)[1] == "Minute {minute} Widened to 10% against the advice"
+}
+
+test "turning the schedule off by the arrow keys doesn't ship the release on the way" {
+  set_time_limit(120s)
+  tab = open_story("Clean release")
+  for _ in 0..3 {
+    tab.click("Skip ahead")
+    take_step(tab, :widen)
+  }
+
+  pick(tab, "45 minutes")
+  tab.click("Run traffic")
+  wait(4100ms)
+  expect text_of(tab, ".wait") == "Pause"
+  for passed in ["every_30", "every_15", "off"] {
+    tab.press_in("Widen every", "up")
+    wait(333ms)
+    expect tab.value("Widen every") == passed and text_of(tab, ".wait") == "Run traffic"
+  }
+
+  expect progress(tab) == ["50%", "Minute 48 of 180"]
+  pick(tab, "15 minutes")
+  wait(2s)
+  expect text_of(tab, "#clock") == "Minute 48 of 180"
+  tab.click("Run traffic")
+  wait(2s)
+  expect tab.texts(css(".ending"))[0] == "Shipped at minute 49"
 }
 
 test "picking a schedule neither starts nor stops the clock" {
