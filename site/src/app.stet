@@ -24,6 +24,9 @@ claim before session.widen() {
 // rollout of its own.
 claim never uses Rollout.widen except [session.widen, Rollout.pass_minute, replay]
 
+// Every change of the schedule goes through the function that claims to stop the clock.
+claim never uses Rollout.set_schedule except [session.set_schedule]
+
 view Page() {
   var shows_help = false
 

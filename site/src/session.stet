@@ -65,7 +65,13 @@ pub fn set_required(group: Group, is_required: Bool) {
 pub fn hold_back(chosen: [Group]) { pause_on_news(() => @current.hold_back(chosen)) }
 pub fn let_back_in(group: Group) { pause_on_news(() => @current.let_back_in(group)) }
 pub fn set_balanced(is_balanced: Bool) { pause_on_news(() => @current.set_balanced(is_balanced)) }
-pub fn set_schedule(chosen: Schedule) { @current.set_schedule(chosen) }
+
+// The arrow keys pick each choice that they pass through, and none of those may be acted on.
+pub fn set_schedule(chosen: Schedule) {
+  claim not @is_running
+
+  @current.set_schedule(chosen)
+}
 
 fn pause_on_news(change: fn()) {
   before = @current.advice()

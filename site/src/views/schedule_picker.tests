@@ -157,14 +157,18 @@ test "turning the schedule off by the arrow keys doesn't ship the release on the
   expect tab.texts(css(".ending"))[0] == "Shipped at minute 49"
 }
 
-test "picking a schedule neither starts nor stops the clock" {
+test "every change of the schedule leaves the clock stopped, whether or not it was running" {
+  set_time_limit(120s)
   tab = open_story("Clean release")
   tab.click("Skip ahead")
-  if each(false, true) { tab.click("Run traffic") }
-  clock = text_of(tab, ".wait")
-  for choice in ["15 minutes", "45 minutes", "Off"] {
-    pick(tab, choice)
-    expect text_of(tab, ".wait") == clock
+  is_running = each(false, true)
+
+  // This goes once from each choice to each other.
+  for at in [1, 2, 3, 0, 2, 1, 3, 2, 0, 3, 1, 0] {
+    if is_running { tab.click("Run traffic") }
+    pick(tab, ["Off", "15 minutes", "30 minutes", "45 minutes"][at])
+    wait(1s)
+    expect (text_of(tab, ".wait"), text_of(tab, "#clock")) == ("Run traffic", "Minute 14 of 180")
   }
 }
 
