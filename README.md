@@ -37,7 +37,8 @@ Both figures are taken over the groups that aren't held back and have this stage
 - Once a stage has run that long, the page widens it after that minute's traffic, if the advice is to widen (see the open question). From 50%, that ships the release.
 - A stage's time counts from the last widening, or else from minute 0. Steering, ticks and changing the schedule don't restart it. If you pick a time that the stage has already had, it's due after the next minute.
 - The console says when it's due, or "Not due before time is up" if that's after minute 180.
-- While a schedule is on, neither advice to widen nor a widening short of shipping stops the clock or Skip ahead. They stop for everything else as before. Picking a schedule doesn't start or stop the clock.
+- While a schedule is on, neither advice to widen nor a widening short of shipping stops the clock or Skip ahead. They stop for everything else as before.
+- Any change of the schedule stops the clock, and none starts it. So a choice that the arrow keys pass through isn't acted on.
 
 **The four buttons hold still.** Run traffic or Pause, Skip ahead, Widen and Revert now are above the advice at every window size, and nothing that the console says moves them. So pressing one spot again never presses another button. The debrief's "Run it again" is below the outcomes, clear of where they were.
 
@@ -99,9 +100,10 @@ Those gaps are for the noisiest rates, and smaller ones are usually clear too. T
 - It widens after a minute's traffic just when the stage has had its time and the advice is to widen. It then goes one stage, and notes that it was on schedule. Otherwise, and always when it's off, the minute brings its traffic and nothing more.
 - A stage's time counts from the last widening, or else from minute 0. Steering, ticks and changing the schedule don't restart it.
 - It never widens while a group that would get the release is clearly worse.
+- Any change of the schedule leaves the clock stopped. This proof relies on Stet's experimental model of a page.
 - Every rollout starts with it off, and a replay never picks one. Once the rollout is over, picking one changes nothing.
 
-It may widen much later than the minute that the console gives, since it waits for the advice. That minute, and when the clock stops, are only tested. So is it that rollouts with the schedule off go as they did before: their counts, users hurt and advice on 65 setups, and the clock's stops on the five stories.
+It may widen much later than the minute that the console gives, since it waits for the advice. That minute, and when else the clock stops, are only tested. So is it that rollouts with the schedule off go as they did before: their counts, users hurt and advice on 65 setups, and the clock's stops on the five stories.
 
 **Advice to widen never understates what the measurements leave open.** It comes with two figures: the largest rise in errors, and the largest crash, that could still be hidden.
 

@@ -71,6 +71,7 @@ pub fn set_schedule(chosen: Schedule) {
   claim not @is_running
 
   @current.set_schedule(chosen)
+  pause()
 }
 
 fn pause_on_news(change: fn()) {

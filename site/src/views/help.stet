@@ -67,7 +67,8 @@ pub view Help(on.close) {
       "From 50%, that ships the release. A stage's time counts from the last widening, or else from "
       "minute 0, and nothing else restarts it. The schedule never overrules the advice: while that's to "
       "wait or revert, a stage that's due stays as it is. Advice to widen no longer stops the clock, but "
-      "advice to revert does. You can still widen by hand, revert, or change the schedule."
+      "advice to revert does. You can still widen by hand, revert, or change the schedule. Any "
+      "change of the schedule stops the clock."
     </p>
     <h3>"How long a wait is"</h3>
     <p>
