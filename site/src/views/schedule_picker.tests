@@ -130,6 +130,25 @@ test "a stage that's due isn't widened on advice to wait or revert, and the cons
   expect decisions(tab)[1] == "Minute {minute} Widened to 10% against the advice"
 }
 
+test "a minute that's still to come depends on the advice, whether that's wait, revert or widen" {
+  (title, skips, minute, advised) = each(
+    ("Hidden bug", 0, 3, "Wait"),
+    ("Hidden bug", 1, 12, "Revert"),
+    ("Clean release", 1, 14, "Widen"),
+  )
+
+  tab = open_story(title)
+  if title == "Hidden bug" { pick(tab, "15 minutes") }
+  for _ in 0..skips { tab.click("Skip ahead") }
+  if title == "Clean release" { pick(tab, "15 minutes") }
+  expect text_of(tab, "#advice") == advised
+  expect progress(tab) == [
+    "2%",
+    "Minute {minute} of 180",
+    "Due to widen to 10% at minute 15, if that's advised by then",
+  ]
+}
+
 test "turning the schedule off by the arrow keys doesn't ship the release on the way" {
   set_time_limit(120s)
   tab = open_story("Clean release")
