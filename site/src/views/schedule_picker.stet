@@ -4,6 +4,11 @@ import ../rules/schedule { Schedule }
 import ../session
 
 fn describe_due(current: Rollout) -> Text? {
+  // The advice can turn in any minute, so no widening is promised outright.
+  claim if result is some(sentence) {
+    sentence == "Not due before time is up" or sentence.ends_with(", if that's advised by then")
+  }
+
   minute = try current.due_at()
   if minute > window_minutes { return "Not due before time is up" }
   condition = if current.is_overdue() { ", if that's advised by then" } else { "" }
