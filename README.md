@@ -36,7 +36,7 @@ Both figures are taken over the groups that aren't held back and have this stage
 
 - Once a stage has run that long, the page widens it after that minute's traffic, if the advice is to widen (see the open question). From 50%, that ships the release.
 - A stage's time counts from the last widening, or else from minute 0. Steering, ticks and changing the schedule don't restart it. If you pick a time that the stage has already had, it's due after the next minute.
-- The console says when it's due, or "Not due before time is up" if that's after minute 180.
+- The console says when it's due, always ending ", if that's advised by then". If that's after minute 180, it says "Not due before time is up".
 - While a schedule is on, neither advice to widen nor a widening short of shipping stops the clock or Skip ahead. They stop for everything else as before.
 - Any change of the schedule stops the clock, and none starts it. So a choice that the arrow keys pass through isn't acted on.
 
@@ -100,6 +100,7 @@ Those gaps are for the noisiest rates, and smaller ones are usually clear too. T
 - It widens after a minute's traffic just when the stage has had its time and the advice is to widen. It then goes one stage, and notes that it was on schedule. Otherwise, and always when it's off, the minute brings its traffic and nothing more.
 - A stage's time counts from the last widening, or else from minute 0. Steering, ticks and changing the schedule don't restart it.
 - It never widens while a group that would get the release is clearly worse.
+- Whenever the console gives a minute for it, the line ends ", if that's advised by then".
 - Any change of the schedule leaves the clock stopped. This proof relies on Stet's experimental model of a page.
 - Every rollout starts with it off, and a replay never picks one. Once the rollout is over, picking one changes nothing.
 
@@ -189,7 +190,7 @@ Under a 50% outage, a 2% crash typically needs about 66,000 requests on each ver
 - A crash shows as missing reports, so they're judged as errors are. A clear rise, in a group or at the same mix, means reverting. A group that has its samples and is past 70% of its margin means waiting.
 - A group with no samples of one version is left out of the same mix for both, and the page says so.
 - A revert while the advice is to wait goes against the advice, until time is up.
-- A stage that has had its time without advice to widen is due again after each minute, and the console adds that it needs that advice. That doesn't stop the clock. The next stage's time counts from the late widening.
+- A stage that has had its time without advice to widen is due again after each minute. That doesn't stop the clock. The next stage's time counts from the late widening.
 - While a schedule is on, widening by hand sets the traffic running even if widening is advised again at once. Asking whether to overrule the advice still stops the clock.
 - Taking an offer is one decision, however many groups it holds back. With advice to revert, it covers the groups that are clearly worse in errors and those that are in missing reports.
 - Holding a group back redraws the same-mix chart's current minute. The group has no finding or tick in the table until it's let back in.

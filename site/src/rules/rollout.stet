@@ -125,7 +125,7 @@ pub proof fn a_sealed_mystery_gives_nothing_away(one: Rollout, other: Rollout) {
   claim identical(one.judged(), other.judged()) and one.released_to() == other.released_to()
   claim one.minute() == other.minute() and one.can_wait() == other.can_wait()
   claim one.is_over() == other.is_over()
-  claim one.due_at() == other.due_at() and one.is_overdue() == other.is_overdue()
+  claim one.due_at() == other.due_at()
 }
 
 pub fn Rollout.hurt_each_hour_after(self) -> Int {
@@ -410,11 +410,6 @@ pub fn Rollout.due_at(self) -> Int? {
 
   minutes_left = (try @schedule.minutes) - @minutes_in_stage()
   @minute() + max(minutes_left, 1)
-}
-
-// The stage has had its time, and only the advice holds it up.
-pub fn Rollout.is_overdue(self) -> Bool {
-  @schedule.minutes is some(time) and @minutes_in_stage() >= time and @advice() is not :widen
 }
 
 // A minute of the engineer's own rollout: its traffic, and then any widening that's due. The canary

@@ -11,8 +11,7 @@ fn describe_due(current: Rollout) -> Text? {
 
   minute = try current.due_at()
   if minute > window_minutes { return "Not due before time is up" }
-  condition = if current.is_overdue() { ", if that's advised by then" } else { "" }
-  "Due to widen to {current.stage.next_percent()}% at minute {minute}{condition}"
+  "Due to widen to {current.stage.next_percent()}% at minute {minute}, if that's advised by then"
 }
 
 pub view SchedulePicker() {

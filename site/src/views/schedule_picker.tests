@@ -8,6 +8,10 @@ fn pick(tab: BrowserTab, choice: Str) { tab.type("Widen every", choice) }
 // The canary's share, the clock, and what's due, if anything is.
 fn progress(tab: BrowserTab) -> List<Text> { tab.texts(css("[aria-current=step], #clock, #due")) }
 
+fn due(share: Int, minute: Int) -> Text {
+  "Due to widen to {share}% at minute {minute}, if that's advised by then"
+}
+
 fn decisions(tab: BrowserTab) -> List<Text> { tab.texts(css("#decisions li")) }
 fn canary_requests(tab: BrowserTab) -> Int { shown_rows(tab).sum(row => row.canary.requests) }
 
@@ -15,9 +19,9 @@ test "every 15 minutes, two skips ship a clean release, and the replays don't us
   tab = open_story("Clean release")
   expect tab.texts(css(".schedule option")) == ["Off", "15 minutes", "30 minutes", "45 minutes"]
   pick(tab, "15 minutes")
-  expect progress(tab) == ["2%", "Minute 3 of 180", "Due to widen to 10% at minute 15"]
+  expect progress(tab) == ["2%", "Minute 3 of 180", due(10, 15)]
   tab.click("Skip ahead")
-  expect progress(tab) == ["25%", "Minute 33 of 180", "Due to widen to 50% at minute 45"]
+  expect progress(tab) == ["25%", "Minute 33 of 180", due(50, 45)]
   tab.click("Skip ahead")
   expect tab.texts(css(".ending"))[..2] == ["Shipped at minute 60", "Shipped at minute 39"]
   expect canary_requests(tab) == 391_583
@@ -42,7 +46,7 @@ test "every 45 minutes, one press of Run traffic ships it in the last minute" {
   pick(tab, "45 minutes")
   tab.click("Run traffic")
   wait(40s)
-  expect text_of(tab, "#due") == "Due to widen to 100% at minute 180"
+  expect text_of(tab, "#due") == due(100, 180)
   wait(5s)
   expect decisions(tab)[1..] == [
     "Minute 45 Widened to 10% on schedule",
@@ -74,9 +78,9 @@ test "a time that the stage has already had is due after the next minute, and Of
   tab = open_story("Clean release")
   for _ in 0..2 { tab.click("Skip ahead") }
   pick(tab, "15 minutes")
-  expect progress(tab) == ["2%", "Minute 44 of 180", "Due to widen to 10% at minute 45"]
+  expect progress(tab) == ["2%", "Minute 44 of 180", due(10, 45)]
   tab.click("Skip ahead")
-  expect progress(tab) == ["25%", "Minute 74 of 180", "Due to widen to 50% at minute 75"]
+  expect progress(tab) == ["25%", "Minute 74 of 180", due(50, 75)]
   pick(tab, "Off")
   expect progress(tab) == ["25%", "Minute 74 of 180"]
   tab.click("Skip ahead")
@@ -91,7 +95,7 @@ test "advice to revert still stops the clock, and steering doesn't restart the s
   pick(tab, "30 minutes")
   tab.click("Skip ahead")
   for label in ["Or hold back Phone · Asia · Slow", "Balance the canary"] { tab.click(label) }
-  expect progress(tab) == ["2%", "Minute 12 of 180", "Due to widen to 10% at minute 30"]
+  expect progress(tab) == ["2%", "Minute 12 of 180", due(10, 30)]
   tab.click("Run traffic")
   wait(28s)
   expect decisions(tab)[3..] == [
@@ -119,11 +123,7 @@ test "a stage that's due isn't widened on advice to wait or revert, and the cons
   tab = open_story(title)
   pick(tab, "15 minutes")
   for _ in 0..skips { tab.click("Skip ahead") }
-  expect progress(tab) == [
-    "2%",
-    "Minute {minute} of 180",
-    "Due to widen to 10% at minute {minute + 1}, if that's advised by then",
-  ]
+  expect progress(tab) == ["2%", "Minute {minute} of 180", due(10, minute + 1)]
 
   // She can still overrule the advice herself.
   for label in ["Widen to 10%", "Widen anyway", "Revert now"] { tab.click(label) }
@@ -205,7 +205,7 @@ test "on a schedule, advice to widen that follows a tick, an offer or a widening
 test "every rollout starts with the schedule off" {
   tab = open_story("Mystery")
   pick(tab, "30 minutes")
-  expect text_of(tab, "#due") == "Due to widen to 10% at minute 30"
+  expect text_of(tab, "#due") == due(10, 30)
   tab.click(each("Hidden bug", "Mystery"))
   expect tab.value("Widen every") == "off" and tab.count(css("#due")) == 0
 }
