@@ -11,10 +11,6 @@ A rollout console that compares a new release with the old one among like users,
 3. **Steer, widen or revert.** The canary goes from 2% to 10%, 25%, 50% and everyone who isn't held back. You may overrule the advice, or let a schedule widen for you.
 4. **See the truth:** what was planted, what you did, how many users were hurt, and what following the advice or trusting the overall rate would have cost.
 
-## An open question for the owner
-
-**Should a schedule widen against the advice?** Its ticket says to widen once a stage has run for the chosen time, and doesn't say what to do if the advice is then Wait or Revert. The page already keeps a rule that the canary is widened only on advice to widen, or after you've confirmed, and the ticket doesn't lift it. So a stage that's due stays as it is until the advice is to widen. Otherwise a schedule would ship Blind spot's bug at minute 60 with nobody asked.
-
 ## What the owner has decided
 
 **Advice to widen says what could still be hidden.** It doesn't wait until harm is ruled out in each group, so it comes with these:
@@ -34,15 +30,21 @@ Both figures are taken over the groups that aren't held back and have this stage
 
 **"Widen every" puts the rollout on a schedule** of 15, 30 or 45 minutes, also in a Mystery. Every rollout starts with it off, and the two replays never use it. You can still widen by hand, revert or change the schedule until the rollout ends.
 
-- Once a stage has run that long, the page widens it after that minute's traffic, if the advice is to widen (see the open question). From 50%, that ships the release.
+- Once a stage has run that long, the page widens it after that minute's traffic, if the advice is to widen. From 50%, that ships the release.
+- It never widens against the advice. A stage that's due stays as it is until the advice is to widen.
+- It stays on after advice to revert, and doesn't pause for unchecked groups or for what could be hidden.
 - A stage's time counts from the last widening, or else from minute 0. Steering, ticks and changing the schedule don't restart it. If you pick a time that the stage has already had, it's due after the next minute.
 - The console says when it's due, always ending ", if that's advised by then". If that's after minute 180, it says "Not due before time is up".
 - While a schedule is on, neither advice to widen nor a widening short of shipping stops the clock or Skip ahead. They stop for everything else as before.
 - Any change of the schedule stops the clock, and none starts it. So a choice that the arrow keys pass through isn't acted on.
+- A stage that has had its time without advice to widen is due again after each minute. That doesn't stop the clock. The next stage's time counts from the late widening.
+- While a schedule is on, widening by hand sets the traffic running even if widening is advised again at once. Asking whether to overrule the advice still stops the clock.
 
 **The four buttons hold still.** Run traffic or Pause, Skip ahead, Widen and Revert now are above the advice at every window size, and nothing that the console says moves them. So pressing one spot again never presses another button. The debrief's "Run it again" is below the outcomes, clear of where they were.
 
 **A wait for samples says how long.** For each required group and version that's short, the shortfall is divided by its samples a minute since the stage or the steering last changed, or else since the start, and rounded up. The longest is given, and a tie goes to the earlier group. If that ends after minute 180, or the pace is zero, it won't finish in time at this pace. There's no estimate until a minute has passed since the change. The estimate is rough: the pace may rest on a few samples, and the advice may then wait for something else.
+
+**Advice to revert gives one reason,** with errors before missing reports. It looks at single groups first, and then at the same mix. The rates that it quotes are the ones that it judged, without the groups that are held back.
 
 **The advice offers a way out.** Advice to revert for clearly worse groups offers to hold them all back. A wait on required groups with no report from either version says that no reports arrive, in place of an estimate, and offers the same. No offer would hold back every group.
 
@@ -171,6 +173,8 @@ The rules are about what was measured, and the measurements can miss a bug. In a
 | Skew of 7 toward fast connections | 1 | 10 | 389 |
 | The 3,977 healthy mysteries, on their own seeds | 3,867 | 88 | 22 |
 
+**A schedule can ship a bug** that the advice misses, or that it has stopped blaming. It stays on after advice to revert, so if you run on and the advice turns to widen, it widens with no question. Nor does it pause for unchecked groups or for what could be hidden. In Blind spot, with Desktop · Asia · Fast unticked, every 15 minutes ships the bug at minute 60.
+
 **An outage can hide a crash.** A silent crash shows only as extra missing reports, and an outage makes their number far noisier. The advice reverts when the rise is clear, and waits when it's nearly clear, but doesn't wait until a rise is ruled out. It only says how large a crash could be hidden. This is how often following it shipped the crash on the seeds 0 to 29, with both planted in Desktop · Europe · Slow:
 
 | Silent crash | No outage | 10% outage | 20% outage | 50% outage |
@@ -190,8 +194,6 @@ Under a 50% outage, a 2% crash typically needs about 66,000 requests on each ver
 - A crash shows as missing reports, so they're judged as errors are. A clear rise, in a group or at the same mix, means reverting. A group that has its samples and is past 70% of its margin means waiting.
 - A group with no samples of one version is left out of the same mix for both, and the page says so.
 - A revert while the advice is to wait goes against the advice, until time is up.
-- A stage that has had its time without advice to widen is due again after each minute. That doesn't stop the clock. The next stage's time counts from the late widening.
-- While a schedule is on, widening by hand sets the traffic running even if widening is advised again at once. Asking whether to overrule the advice still stops the clock.
 - Taking an offer is one decision, however many groups it holds back. With advice to revert, it covers the groups that are clearly worse in errors and those that are in missing reports.
 - Holding a group back redraws the same-mix chart's current minute. The group has no finding or tick in the table until it's let back in.
 - Steering restarts the estimate's pace even if it's undone at once, and a tick doesn't. That no reports arrive is said even just after a change.
