@@ -1,5 +1,5 @@
 import test_tabs { css, role, wait }
-import ../helpers { open_story, toggle_held }
+import ../helpers { open_story, text_of, toggle_held }
 
 with test_tabs
 
@@ -60,4 +60,14 @@ test "a group that's held back stays as served, and is left out when reweighted"
   expect tab.texts(css(".average")) == ["Average 2.30%", "Average 1.21%"]
   tab.click("Reweighted")
   expect tab.texts(css(".average")) == ["Average 1.76%", "Average 1.52%"]
+}
+
+test "a tip that's opened as traffic starts has the last minute's figures when the clock stops" {
+  tab = open_story("Hidden bug")
+  tab.click("Run traffic")
+  last_bar = css("#bar-canary-11")
+  if each(false, true) { tab.focus(last_bar) } else { tab.hover(last_bar) }
+  wait(3s)
+  expect text_of(tab, "#clock") == "Minute 12 of 180"
+  expect tab.texts(role(:tooltip)) == ["Phone · Asia · Slow: 1.9% of the mix, 20.15% errors"]
 }
