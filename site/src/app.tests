@@ -251,6 +251,16 @@ test "Tab and the arrows reach every tip that a mouse can bring up" {
   expect reached.size == tab.count(css("[data-tip]"))
 }
 
+// Stet's tooltips read a data-tip once, as they open, so a rate in one would go stale.
+test "no data-tip on the page quotes a rate" {
+  tab = open_story("Hidden bug")
+  for label in ["Skip ahead", "Reweighted", "Raw counts", "Revert now"] {
+    expect tab.count(css("[data-tip]")) > 0
+    tab.click(label)
+    expect tab.count(css("[data-tip*='%']")) == 0
+  }
+}
+
 test "going back by Shift+Tab never hides the focus behind the console" {
   set_time_limit(120s)
 
