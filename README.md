@@ -42,6 +42,8 @@ Both figures are taken over the groups that aren't held back and have this stage
 
 **The four buttons hold still.** Run traffic or Pause, Skip ahead, Widen and Revert now are above the advice at every window size, and nothing that the console says moves them. So pressing one spot again never presses another button. The debrief's "Run it again" is below the outcomes, clear of where they were.
 
+**A bar's tip keeps up with its bar,** whether the pointer or the keyboard opened it.
+
 **A wait for samples says how long.** For each required group and version that's short, the shortfall is divided by its samples a minute since the stage or the steering last changed, or else since the start, and rounded up. The longest is given, and a tie goes to the earlier group. If that ends after minute 180, or the pace is zero, it won't finish in time at this pace. There's no estimate until a minute has passed since the change. The estimate is rough: the pace may rest on a few samples, and the advice may then wait for something else.
 
 **Advice to revert gives one reason,** with errors before missing reports. It looks at single groups first, and then at the same mix. The rates that it quotes are the ones that it judged, without the groups that are held back.
@@ -58,7 +60,7 @@ Both figures are taken over the groups that aren't held back and have this stage
 
 ## The rules that it keeps
 
-The bullets here are proved, and the text below each list says where the proof stops. One gap is common to them all: the proofs are about the figures and decisions behind the page. That the buttons and the clock set off the right ones, and what the page then draws and says, are only tested.
+The bullets here are proved, and the text below each list says where the proof stops. One gap is common to them all: the proofs are about the figures and decisions behind the page. That the buttons and the clock set off the right ones, and what the page then draws and says, are only tested. That includes that the four buttons hold still, which is tested in Chromium at 16 widths, and that a bar's tip keeps up.
 
 A *sample* is a request whose outcome was reported. A group is *required* until you untick it or hold it back. The canary is *clearly worse* when its rate is above the old version's by more than the *margin* that's allowed for luck.
 
@@ -203,4 +205,4 @@ Under a 50% outage, a 2% crash typically needs about 66,000 requests on each ver
 
 site/src/rules has the rules and the simulation, with no vars or views, and its proofs/ has the longer proofs. site/src/session.stet has the state, and site/src/views draws it.
 
-The page uses Stet's look, data table, dialog, tabs, toasts, tooltips, list keys and icons. It leaves out the combobox, since no list has more than four choices, the shortcuts, since each command is a button, a switch or a short list, and panes, since it scrolls as one page. Stet has no part for charts, so those are drawn by hand.
+The page uses Stet's look, data table, dialog, tabs, toasts, tooltips, list keys and icons. It leaves out the combobox, since no list has more than four choices, the shortcuts, since each command is a button, a switch or a short list, and panes, since it scrolls as one page. Stet has no part for charts, so those are drawn by hand. Their bars' tips are in its floating panel, since a tooltip keeps the text that it opened with, and a hover card is a dialog that stays open beside the next one.

@@ -1,4 +1,4 @@
-import test_tabs { css, open_tab, wait }
+import test_tabs { css, open_tab, role, wait }
 import ./helpers {
   Step, act_out, is_held, steered_tour, open_story, open_wordiest_advice, shown_rows, take_step,
   text_of, toggle_held, tour,
@@ -239,7 +239,7 @@ test "Tab and the arrows reach every tip that a mouse can bring up" {
   tab.focus("How it works")
   var reached = Set<Text>()
   while not tab.is_focused("Require Phone · Asia · Slow") {
-    tip = tab.attribute(css(":focus"), "data-tip")
+    tip = tab.texts(role(:tooltip)).first()
     if tip is some(text) and not reached.has(text) {
       _ = reached.add(text)
       tab.press("right")
@@ -248,7 +248,7 @@ test "Tab and the arrows reach every tip that a mouse can bring up" {
     }
   }
 
-  expect reached.size == tab.count(css("[data-tip]"))
+  expect reached.size == tab.count(css("[data-tip], .slot"))
 }
 
 // Stet's tooltips read a data-tip once, as they open, so a rate in one would go stale.

@@ -5,6 +5,7 @@ import ../rules/compare
 import ../rules/counts { Ledger, Version }
 import ../rules/groups { Group }
 import ../session
+import ./bar_tip { BarKey, BarTip }
 import ./figures { percent }
 
 table Mix    | title: Str {
@@ -80,15 +81,20 @@ view Skyline(version: Version, title: Str, bars: List<Bar>, top: F64, flagged: L
       <span class="top note">{percent(top, places: 0)}</span>
       for at, bar in bars {
         description = "{bar.group.label()}: {percent(bar.share, places: 1)} of the mix, {percent(bar.rate)} errors"
+        bar_key = BarKey { version, group: bar.group }
         <div
           id="bar-{version.name}-{at}"
           class="slot"
           tabindex={if at == 0 { 0 } else { -1 }}
           role="img"
           aria-label={description}
-          data-tip={description}
           style.width="{in_percent(bar.share)}%"
           on.keydown={move_focus(at, event)}
+          on.pointerenter={bar_tip.point_at(bar_key)}
+          on.pointermove={bar_tip.move_over(bar_key)}
+          on.pointerleave={bar_tip.point_at(none)}
+          on.focus={bar_tip.focus_on(bar_key)}
+          on.blur={bar_tip.hide()}
         >
           <div
             class="bar {bar.group.connection.name}"
@@ -96,6 +102,9 @@ view Skyline(version: Version, title: Str, bars: List<Bar>, top: F64, flagged: L
             style.height="{in_percent(bar.rate / top)}%"
           ></div>
         </div>
+        if bar_tip.open_for == bar_key {
+          <BarTip bar_id="bar-{version.name}-{at}" text={description}/>
+        }
       }
       if not bars.is_empty() {
         <div class="average" style.bottom="{in_percent(average / top)}%">

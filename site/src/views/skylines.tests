@@ -130,3 +130,18 @@ test "a tip goes with the focus from bar to bar, and closes when that leaves" {
   wait(1s)
   expect tab.count(role(:tooltip)) == 0
 }
+
+test "a bar that scrolls under a resting pointer doesn't take the tip from the focus" {
+  tab = open_story("Hidden bug")
+  tab.resize(800, 700)
+  tab.click("Run traffic")
+  tab.focus(css("#bar-canary-11"))
+  wait(3s)
+  expect tab.count(css(".slot:hover:not(:focus)")) == 1
+  expect tab.texts(role(:tooltip)) == ["Phone · Asia · Slow: 1.9% of the mix, 20.15% errors"]
+
+  // Moving the pointer does.
+  tab.hover(css(".slot:hover"))
+  wait(1s)
+  expect tab.texts(role(:tooltip)) == [tab.attribute(css(".slot:hover"), "aria-label") else ""]
+}
