@@ -107,6 +107,7 @@ view Choices() {
     <button
       disabled={not can_wait}
       data-tip="Jumps up to {session.minutes_in_a_skip} minutes, and stops early if there's something to decide"
+      data-tip-side="top"
       on.click={session.skip_ahead()}
     >
       <Icon name={icons.fast_forward}/>"Skip ahead"

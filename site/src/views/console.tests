@@ -1,4 +1,4 @@
-import test_tabs { BoundingBox, BrowserTab, css, open_blank_tab, wait }
+import test_tabs { BoundingBox, BrowserTab, css, open_blank_tab, role, wait }
 import ../helpers { Step, open_story, take_step, text_of, toggle_held }
 import ../rules/groups { Group }
 
@@ -188,4 +188,11 @@ test "when a schedule ships the release, the debrief puts no button where the fo
   for at, after in at_each_width(tab, "#debrief button") {
     expect not before[at].any(button => button.overlaps(after[0]))
   }
+}
+
+test "the tip of Skip ahead doesn't cover the advice" {
+  tab = open_story("Hidden bug")
+  tab.hover("Skip ahead")
+  wait(1s)
+  expect not tab.bounding_box(role(:tooltip)).overlaps(tab.bounding_box(css(".advice")))
 }
