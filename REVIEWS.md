@@ -1,5 +1,7 @@
 # Reviews
 
+The bugs in both reviews below have since been fixed, and README.md has the owner's answers to their questions.
+
 ## 2027-01-08, of 78ee9fd
 
 ### Bug: with a group held back, the reason for a same-mix revert gives the wrong rates
