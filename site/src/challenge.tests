@@ -1,5 +1,5 @@
 import test_tabs { BrowserTab, css, open_tab }
-import ./helpers { Step, open_story, take_step, text_of }
+import ./helpers { Step, link_to, open_mystery, open_story, take_step, text_of }
 import ./rules/stories { Story }
 
 with test_tabs
@@ -25,7 +25,7 @@ test "a damaged link says so, and opens the first story" {
 }
 
 test "a reload keeps a friend's mystery, until she has left it" {
-  tab = open_tab("/?mystery={link_code.encode(Scenario { seed: 7 })}")
+  tab = open_mystery(Scenario { seed: 7 })
   first_seen = tab.texts(css("#comparison td"))
   tab.reload()
   expect tab.count(css(".sealed")) == 1 and tab.texts(css("#comparison td")) == first_seen
@@ -47,7 +47,7 @@ fn use_control(tab: BrowserTab, label: Str) {
 
 test "the address names a friend's mystery for just as long as that rollout is on the screen" {
   set_time_limit(120s)
-  link = "/?mystery={link_code.encode(Story.silent_crash.scenario())}"
+  link = link_to(Story.silent_crash.scenario())
   tab = open_tab(link)
   for step in [Step.skip_ahead, :toggle_required(:phone_asia_slow), :widen] { take_step(tab, step) }
   tab.click("Revert now")
@@ -76,4 +76,14 @@ test "leaving a mystery keeps the rest of the address, and Back doesn't return t
   expect tab.address() == "/canary/?from=ann&to=bo#top" and tab.is_focused("Mystery")
   tab.back()
   expect tab.address() == "/earlier"
+}
+
+test "running a friend's mystery again has the same traffic, with the setup unsealed" {
+  tab = open_mystery(Story.silent_crash.scenario())
+  first_seen = tab.texts(css("#comparison td"))
+  for label in ["Revert now", "Run it again"] { tab.click(label) }
+  expect text_of(tab, "#clock") == "Minute 3 of 180"
+  expect tab.texts(css("#comparison td")) == first_seen and tab.count(css(".sealed")) == 0
+  expect text_of(tab, ".story[aria-pressed=true] strong") == "Silent crash"
+  expect tab.texts(css(".amount"))[0] == "Breaks 2% of their requests"
 }

@@ -1,10 +1,18 @@
 import test_tabs { BrowserTab, css, open_tab, wait }
 import ./rules/groups { Group }
+import ./rules/link_code
+import ./rules/scenario { Scenario }
 
 pub fn open_story(title: Str) -> BrowserTab {
   tab = open_tab("/")
   tab.click(title)
   tab
+}
+
+pub fn link_to(planted: Scenario) -> Text { "/?mystery={link_code.encode(planted)}" }
+
+pub fn open_mystery(planted: Scenario, browser: Str = "tab") -> BrowserTab {
+  open_tab(link_to(planted), browser: browser)
 }
 
 // Advice to widen, with both figures and more unchecked groups than it names.
@@ -30,11 +38,15 @@ pub fn text_of(tab: BrowserTab, selector: Str) -> Text {
   text
 }
 
+fn shown_minute(tab: BrowserTab) -> Int {
+  text_of(tab, "#clock").words().list()[1].to_int() else panic("time isn't up")
+}
+
 // Widens as soon as it's advised until the release ships, and gives the minute of each widening.
 pub fn ship_on_advice(tab: BrowserTab) -> List<Int> {
   [10, 25, 50, 100].map(percent => {
     if text_of(tab, "#advice") != "Widen" { tab.click("Skip ahead") }
-    minute = text_of(tab, "#clock").words().list()[1].to_int() else panic("time isn't up")
+    minute = shown_minute(tab)
     tab.click("Widen to {percent}%")
     minute
   })
@@ -124,6 +136,11 @@ pub fn act_out(tab: BrowserTab, step: Step) {
 pub fn take_step(tab: BrowserTab, step: Step) {
   act_out(tab, step)
   if tab.is_visible("Pause") { tab.click("Pause") }
+}
+
+pub fn run_to_minute(tab: BrowserTab, minute: Int) {
+  while shown_minute(tab) < minute { take_step(tab, :run_a_minute) }
+  expect shown_minute(tab) == minute
 }
 
 // One version's part of a row in the table of raw counts.

@@ -1,5 +1,7 @@
 import test_tabs { css }
-import ../helpers { numbers_in, open_story, shown_rows, take_step, text_of, toggle_held }
+import ../helpers {
+  numbers_in, open_story, run_to_minute, shown_rows, take_step, text_of, toggle_held,
+}
 import ../rules/counts { Version }
 import ../rules/scenario { Bug, Outage, Scenario, Seed, Skew, Symptom }
 
@@ -228,4 +230,44 @@ test "unticking the slowest group takes it out of the estimate, and doesn't rest
   tab = open_story("Clean release")
   tab.click("Require Desktop · Americas · Slow")
   expect text_of(tab, "#outlook") == "The wait is about 8 more minutes, for Desktop · Asia · Slow."
+}
+
+test "a wait of one minute is in the singular" {
+  tab = open_story("False alarm")
+  run_to_minute(tab, 10)
+  expect text_of(tab, "#advice") == "Wait"
+  expect text_of(tab, "#outlook") == "The wait is about 1 more minute, for Desktop · Asia · Fast."
+}
+
+test "a wait to rule out a gap has no estimate or offer, and vouches only for groups in the rollout" {
+  tab = open_story("False alarm")
+  run_to_minute(tab, 11)
+  rest = "is clearly worse, but a gap of over +1.00 points at the same mix can't be ruled out yet."
+  shown = css("#advice, #reason, #outlook, #offer")
+  expect tab.texts(shown) == ["Wait", "No group {rest}"]
+  toggle_held(tab, :phone_asia_slow)
+  expect tab.texts(shown) == ["Wait", "No group in the rollout {rest}"]
+}
+
+test "a group that may be worse is waited on even if it's unticked, but not if it's held back" {
+  tab = open_story("False alarm")
+  for minute in [14, 22] {
+    run_to_minute(tab, minute)
+    expect text_of(tab, "#advice") == "Widen"
+    take_step(tab, :widen)
+  }
+
+  run_to_minute(tab, 31)
+  suspect = Group.desktop_europe_slow
+  shown = css("#advice, #reason, #offer")
+  waiting: List<Text> = [
+    "Wait",
+    "Desktop · Europe · Slow looks worse on the canary, but that could still be luck.",
+  ]
+  expect tab.texts(shown) == waiting
+  expect tab.texts(css("#comparison .verdict"))[Int(suspect)] == "Maybe worse"
+  tab.click("Require {suspect.label()}")
+  expect tab.texts(shown) == waiting
+  toggle_held(tab, suspect)
+  expect text_of(tab, "#advice") == "Widen"
 }

@@ -1,5 +1,5 @@
 import test_tabs { BrowserTab, css, open_tab, wait }
-import ../helpers { open_story, ship_on_advice, shown_rows, text_of, toggle_held }
+import ../helpers { open_mystery, open_story, ship_on_advice, shown_rows, text_of, toggle_held }
 import ../rules/groups { Group, Segment }
 import ../rules/link_code
 import ../rules/scenario { Bug, Outage, Percent, Scenario, Seed }
@@ -124,7 +124,7 @@ fn late_debrief(bug_percent: Percent, seed: Seed) -> BrowserTab {
     seed,
   }
 
-  tab = open_tab("/?mystery={link_code.encode(planted)}")
+  tab = open_mystery(planted)
   tab.click("Revert now")
   tab
 }
@@ -277,4 +277,15 @@ test "once time is up, widening against advice to wait is still marked" {
   for label in ["Widen to 10%", "Widen anyway", "Revert now"] { tab.click(label) }
   expect tab.texts(css("#decisions li"))
     == ["Minute 180 Widened to 10% against the advice", "Minute 180 Reverted"]
+}
+
+test "one user hurt is in the singular" {
+  tab = open_story("Clean release")
+  tab.type("Bug size", "1")
+  tab.type("Bug device", "Desktop")
+  tab.type("Bug region", "Europe")
+  tab.type("Bug connection", "Fast")
+  tab.click("Revert now")
+  expect text_of(tab, "#judgment") == "You stopped a real bug."
+  expect outcome(tab, 1)[..3] == ["Your rollout", "Reverted at minute 3", "1 user hurt"]
 }

@@ -1,5 +1,7 @@
 import test_tabs { BrowserTab, css, open_tab }
-import ../helpers { open_story, scheduled_tour, steered_tour, take_step, text_of, tour }
+import ../helpers {
+  open_mystery, open_story, scheduled_tour, steered_tour, take_step, text_of, tour,
+}
 import ../rules/groups { Segment }
 import ../rules/link_code
 import ../rules/scenario { Bug, Outage, Scenario, Skew }
@@ -23,10 +25,6 @@ test "each press deals a new mystery, and a story unseals the setup" {
   expect tab.texts(css(".rates dd")) != first
   tab.click("Hidden bug")
   expect tab.value("Bug size") == "12"
-}
-
-fn open_mystery(planted: Scenario, browser: Str) -> BrowserTab {
-  open_tab("/?mystery={link_code.encode(planted)}", browser: browser)
 }
 
 // All the words and controls below the address, with the colors and the lines of the charts.
@@ -61,7 +59,7 @@ const twins = [
 test "mysteries with the same measurements look the same, until they're over" {
   set_time_limit(120s)
   (one, other) = each(twins)
-  tabs = [open_mystery(one, "one"), open_mystery(other, "other")]
+  tabs = [open_mystery(one, browser: "one"), open_mystery(other, browser: "other")]
   expect appearance(tabs[0]) == appearance(tabs[1])
 
   // These reach the views and the dialogs that the tour doesn't stop at.
@@ -89,7 +87,7 @@ test "a mystery that's dealt after a debrief is sealed" {
 }
 
 test "a mystery stays sealed when time is up, since there's still a decision to make" {
-  tab = open_mystery(healthy, "one")
+  tab = open_mystery(healthy)
   for _ in 0..6 { tab.click("Skip ahead") }
   expect text_of(tab, "#clock") == "Time is up. Decide now."
   expect tab.count(css(".sealed")) == 1 and tab.count(css(".setup, .truth")) == 0

@@ -1,5 +1,5 @@
 import test_tabs { css, wait }
-import ../helpers { numbers_in, open_story, text_of }
+import ../helpers { numbers_in, open_mystery, open_story, text_of }
 
 with test_tabs
 
@@ -63,4 +63,26 @@ test "rerolling brings different traffic" {
   before = tab.texts(css(".rates dd"))
   tab.click("Reroll")
   expect text_of(tab, "#seed") == "Traffic seed 2" and tab.texts(css(".rates dd")) != before
+}
+
+test "a skew that favors everyone is no skew, in the setup, the table and the debrief" {
+  tab = open_story("Clean release")
+  unskewed = tab.texts(css("#comparison td"))
+  tab.type("Skew size", "9")
+  expect tab.texts(css("#comparison td")) != unskewed
+  tab.type("Skew connection", "Any")
+  expect tab.texts(css(".amount"))[1] == "No skew until you pick who's favored"
+  expect tab.texts(css("#comparison td")) == unskewed
+  tab.click("Revert now")
+  truth = tab.texts(css(".truth dd"))
+  expect truth[1] == "None. Everyone had the same chance of getting the canary."
+  expect truth[3] == "Nobody, during the rollout."
+}
+
+test "rerolling the last seed goes round to the first" {
+  tab = open_mystery(Scenario { seed: 9999 })
+  tab.click("Revert now")
+  expect text_of(tab, "#seed") == "Traffic seed 9999"
+  tab.click("Reroll")
+  expect (text_of(tab, "#seed"), text_of(tab, "#clock")) == ("Traffic seed 0", "Minute 3 of 180")
 }

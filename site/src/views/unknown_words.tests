@@ -1,5 +1,5 @@
 import test_tabs { BrowserTab, css, open_tab }
-import ../helpers { open_story, open_wordiest_advice, text_of, toggle_held }
+import ../helpers { open_mystery, open_story, open_wordiest_advice, text_of, toggle_held }
 import ../rules/groups { Group }
 import ../rules/link_code
 import ../rules/scenario { Scenario }
@@ -95,7 +95,7 @@ test "the largest unchecked groups are named first, and the share covers them al
 }
 
 test "the figures are left out when every group is unchecked" {
-  tab = open_tab("/?mystery={link_code.encode(Scenario { seed: 12 })}")
+  tab = open_mystery(Scenario { seed: 12 })
   for group in Group.all { tab.click("Require {group.label()}") }
   for label in ["Skip ahead", "Widen to 10%", "Skip ahead"] { tab.click(label) }
   expect shown(tab) == [
