@@ -1,8 +1,5 @@
 import test_tabs { css, open_tab, role, wait }
-import ./helpers {
-  Step, act_out, is_held, steered_tour, open_story, open_wordiest_advice, shown_rows, take_step,
-  text_of, toggle_held, tour,
-}
+import ./helpers { Step, act_out, is_held, open_story, open_wordiest_advice, shown_rows, steered_tour, take_step, text_of, toggle_held, tour }
 import ./rules/groups { Group }
 import ./rules/stories { Story }
 

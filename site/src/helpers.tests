@@ -1,4 +1,6 @@
 import test_tabs { BrowserTab, css, open_tab, wait }
+import ./rules/compare { Signal }
+import ./rules/counts { Version }
 import ./rules/groups { Group }
 import ./rules/link_code
 import ./rules/scenario { Scenario }
@@ -50,6 +52,16 @@ pub fn ship_on_advice(tab: BrowserTab) -> List<Int> {
     tab.click("Widen to {percent}%")
     minute
   })
+}
+
+// Widens as soon as it's advised, and stops when widening to 100% is.
+pub fn reach_last_widening(tab: BrowserTab) {
+  for share in [10, 25, 50] {
+    tab.click("Skip ahead")
+    tab.click("Widen to {share}%")
+  }
+
+  tab.click("Skip ahead")
 }
 
 // The whole numbers that the matching elements show.
@@ -161,4 +173,30 @@ pub fn shown_rows(tab: BrowserTab) -> List<ShownRow> {
       canary: ShownCounts { requests: row[3], errors: row[4], missing: row[5] },
     }
   })
+}
+
+// The next two work out a rate as a reader would, from the raw counts and with none of the page's
+// own code.
+pub fn plain_overall(rows: [ShownRow], version: Version, signal: Signal) -> Text {
+  hits = rows.sum(row => hits_out_of(row, version, signal).0)
+  out_of = rows.sum(row => hits_out_of(row, version, signal).1)
+  "{(100.0 * F64(hits) / F64(out_of)).to_fixed(2)}%"
+}
+
+pub fn plain_same_mix(rows: [ShownRow], version: Version, signal: Signal) -> Text {
+  var users = 0.0, weighted = 0.0
+  for row in rows {
+    if row.baseline.known() == 0 or row.canary.known() == 0 { continue }
+    in_group = F64(row.baseline.requests + row.canary.requests)
+    (hits, out_of) = hits_out_of(row, version, signal)
+    users += in_group
+    weighted += in_group * F64(hits) / F64(out_of)
+  }
+
+  "{(100.0 * weighted / users).to_fixed(2)}%"
+}
+
+fn hits_out_of(row: ShownRow, version: Version, signal: Signal) -> (Int, Int) {
+  shown = if version == :canary { row.canary } else { row.baseline }
+  if signal == :errors { (shown.errors, shown.known()) } else { (shown.missing, shown.requests) }
 }

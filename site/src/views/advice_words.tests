@@ -1,8 +1,10 @@
 import test_tabs { css }
 import ../helpers {
-  numbers_in, open_story, run_to_minute, shown_rows, take_step, text_of, toggle_held,
+  ShownCounts, ShownRow, numbers_in, open_story, plain_overall, plain_same_mix, run_to_minute,
+  shown_rows, take_step, text_of, toggle_held,
 }
-import ../rules/counts { Version }
+import ../rules/compare { Signal }
+import ../rules/counts { Tally }
 import ../rules/scenario { Bug, Outage, Scenario, Seed, Skew, Symptom }
 
 with test_tabs
@@ -57,18 +59,11 @@ test "a thin crash in every group is reported with its missing reports at the sa
   tab.type("Bug size", "1")
   tab.click("Crashes without a report")
   tab.click("Skip ahead")
-  var users = 0.0, baseline = 0.0, canary = 0.0
-  for row in shown_rows(tab) {
-    in_group = F64(row.baseline.requests + row.canary.requests)
-    users += in_group
-    baseline += in_group * 100.0 * F64(row.baseline.missing) / F64(row.baseline.requests)
-    canary += in_group * 100.0 * F64(row.canary.missing) / F64(row.canary.requests)
-  }
-
+  rows = shown_rows(tab)
   expect text_of(tab, "#reason")
     == "No one group stands out, but at the same mix missing reports are clearly up: "
-      + "{(canary / users).to_fixed(2)}% on the canary, "
-      + "against {(baseline / users).to_fixed(2)}% on the old version."
+      + "{plain_same_mix(rows, :canary, :silence)} on the canary, "
+      + "against {plain_same_mix(rows, :baseline, :silence)} on the old version."
 }
 
 test "with the slow groups held back, a same-mix revert quotes the card's rates, and so does the question" {
@@ -117,23 +112,16 @@ test "an outage in a group that's held back is left out of the missing reports t
     .ends_with("reports are clearly up: 1.42% on the canary, against 0.48% on the old version.")
 }
 
-// One version's rate over some groups, each weighted by its users, straight from the counts.
-fn plain_rate(rollout: Rollout, groups: [Group], version: Version, is_of_errors: Bool) -> Text {
-  var users = 0.0, weighted = 0.0
-  for group in groups {
+fn as_shown(tally: Tally) -> ShownCounts {
+  ShownCounts { requests: tally.requests(), errors: tally.errors, missing: tally.missing }
+}
+
+// The raw counts of these groups, for a rollout that isn't on a page.
+fn rows_of(rollout: Rollout, groups: [Group]) -> List<ShownRow> {
+  groups.map(group => {
     pair = rollout.ledger.pair(group)
-    tally = pair.side(version)
-    (hits, out_of) = if is_of_errors {
-      (tally.errors, tally.samples())
-    } else {
-      (tally.missing, tally.requests())
-    }
-
-    users += F64(pair.requests())
-    weighted += F64(pair.requests()) * F64(hits) / F64(out_of)
-  }
-
-  "{(100.0 * weighted / users).to_fixed(2)}%"
+    ShownRow { baseline: as_shown(pair.baseline), canary: as_shown(pair.canary) }
+  })
 }
 
 // A thin bug shows at the same mix first, and later in single groups.
@@ -151,13 +139,16 @@ test "each minute, advice to revert quotes the current rates of groups that aren
     rollout.run_minute()
     if rollout.advice() is not :revert(_) { continue }
     sentence = reason(rollout.advice(), rollout)
-    groups = Group.all.filter(group => {
-      is_in_mix = sentence.contains("same mix") and rollout.ledger.pair(group).fewest_samples() > 0
-      not held.has(group) and (is_in_mix or sentence.starts_with(group.label()))
-    })
+    signal = if sentence.contains("reports") { Signal.silence } else { :errors }
+    judged = Group.all.filter(group => not held.has(group))
+    (canary, baseline) = if sentence.contains("same mix") {
+      rows = rows_of(rollout, judged)
+      (plain_same_mix(rows, :canary, signal), plain_same_mix(rows, :baseline, signal))
+    } else {
+      named = rows_of(rollout, judged.filter(group => sentence.starts_with(group.label())))
+      (plain_overall(named, :canary, signal), plain_overall(named, :baseline, signal))
+    }
 
-    canary = plain_rate(rollout, groups, :canary, not sentence.contains("reports"))
-    baseline = plain_rate(rollout, groups, :baseline, not sentence.contains("reports"))
     expect sentence.contains(": {canary} on the canary, against {baseline} on the old version.")
   }
 }

@@ -1,5 +1,5 @@
 import test_tabs { css }
-import ../helpers { open_story, text_of, toggle_held }
+import ../helpers { open_story, reach_last_widening, text_of, toggle_held }
 
 with test_tabs
 
@@ -97,12 +97,7 @@ test "the last group's button is disabled, and so is every one after the end" {
 test "on a laptop, every column fits, even with the last stage's long numbers" {
   set_time_limit(120s)
   tab = open_story("Clean release")
-  for share in [10, 25, 50] {
-    tab.click("Skip ahead")
-    tab.click("Widen to {share}%")
-  }
-
-  tab.click("Skip ahead")
+  reach_last_widening(tab)
   tab.resize(each(1024, 1250, 1440), 900)
   expect not tab.overflows_horizontally(css("#comparison"))
 }

@@ -1,7 +1,6 @@
-import test_tabs { BrowserTab, css, open_tab, wait }
+import test_tabs { BrowserTab, css, wait }
 import ../helpers { open_mystery, open_story, ship_on_advice, shown_rows, text_of, toggle_held }
 import ../rules/groups { Group, Segment }
-import ../rules/link_code
 import ../rules/scenario { Bug, Outage, Percent, Scenario, Seed }
 
 with test_tabs

@@ -1,7 +1,8 @@
 // The expected figures were worked out separately, from each group's counts.
 import test_tabs { BrowserTab, css }
 import ../helpers {
-  ShownCounts, ShownRow, is_held, open_story, shown_rows, steered_tour, take_step, text_of, tour,
+  is_held, open_story, plain_overall, plain_same_mix, shown_rows, steered_tour, take_step, text_of,
+  tour,
 }
 import ../rules/groups { Group }
 import ../rules/stories { Story }
@@ -54,24 +55,6 @@ test "the same mix says when it leaves a group out" {
     == "Covers only the 11 of 12 groups with samples of both versions."
 }
 
-// The next two work out a card's rate as a reader would, without any of the page's own code.
-fn plain_overall(rows: [ShownRow], side: fn(ShownRow) -> ShownCounts) -> Text {
-  rate = F64(rows.sum(row => side(row).errors)) / F64(rows.sum(row => side(row).known()))
-  "{(100.0 * rate).to_fixed(2)}%"
-}
-
-fn plain_same_mix(rows: [ShownRow], side: fn(ShownRow) -> ShownCounts) -> Text {
-  var users = 0.0, would_fail = 0.0
-  for row in rows {
-    if row.baseline.known() == 0 or row.canary.known() == 0 { continue }
-    in_group = F64(row.baseline.requests + row.canary.requests)
-    users += in_group
-    would_fail += in_group * F64(side(row).errors) / F64(side(row).known())
-  }
-
-  "{(100.0 * would_fail / users).to_fixed(2)}%"
-}
-
 test "after each step, both cards agree with the raw counts" {
   set_time_limit(120s)
   tab = open_story(each(Story.all).title)
@@ -80,9 +63,9 @@ test "after each step, both cards agree with the raw counts" {
     rows = shown_rows(tab)
     judged = Group.all.filter(group => not is_held(tab, group)).map(group => rows[Int(group)])
     expect tab.texts(css("#overall dd"))[..2]
-      == [plain_overall(rows, row => row.baseline), plain_overall(rows, row => row.canary)]
+      == [plain_overall(rows, :baseline, :errors), plain_overall(rows, :canary, :errors)]
     expect tab.texts(css("#same-mix dd"))[..2]
-      == [plain_same_mix(judged, row => row.baseline), plain_same_mix(judged, row => row.canary)]
+      == [plain_same_mix(judged, :baseline, :errors), plain_same_mix(judged, :canary, :errors)]
   }
 }
 

@@ -1,9 +1,6 @@
-import test_tabs { BrowserTab, css, open_tab }
-import ../helpers {
-  open_mystery, open_story, scheduled_tour, steered_tour, take_step, text_of, tour,
-}
+import test_tabs { BrowserTab, css }
+import ../helpers { open_mystery, open_story, scheduled_tour, steered_tour, take_step, text_of, tour }
 import ../rules/groups { Segment }
-import ../rules/link_code
 import ../rules/scenario { Bug, Outage, Scenario, Skew }
 import ../rules/stories { Story }
 

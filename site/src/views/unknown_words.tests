@@ -1,23 +1,14 @@
-import test_tabs { BrowserTab, css, open_tab }
-import ../helpers { open_mystery, open_story, open_wordiest_advice, text_of, toggle_held }
+import test_tabs { BrowserTab, css }
+import ../helpers {
+  open_mystery, open_story, open_wordiest_advice, reach_last_widening, text_of, toggle_held,
+}
 import ../rules/groups { Group }
-import ../rules/link_code
 import ../rules/scenario { Scenario }
 
 with test_tabs
 
 fn shown(tab: BrowserTab) -> List<Text> {
   tab.texts(css("#advice, #unknowns li")) + [text_of(tab, "#clock")]
-}
-
-// Widens as soon as it's advised, and stops when widening to 100% is.
-fn reach_last_widening(tab: BrowserTab) {
-  for share in [10, 25, 50] {
-    tab.click("Skip ahead")
-    tab.click("Widen to {share}%")
-  }
-
-  tab.click("Skip ahead")
 }
 
 test "only advice to widen says what could still be hidden" {
