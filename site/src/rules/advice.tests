@@ -1,70 +1,50 @@
 import ./counts { Tally }
+import ./fixtures { ledger_with }
 
-const healthy = Tally { successes: 9900, errors: 100 }
 const odd_one = Group.phone_asia_slow
-
-// Every group is healthy, apart from the odd one.
-fn ledger_with(canary: Tally, baseline: Tally = healthy) -> Ledger {
-  var ledger = Ledger()
-  for group in Group.all {
-    ledger.record(
-      group,
-      if group == odd_one {
-        Pair { baseline, canary }
-      } else {
-        Pair { baseline: healthy, canary: healthy }
-      },
-    )
-  }
-
-  ledger
-}
-
-fn every_group_with(baseline: Tally, canary: Tally) -> Ledger {
-  var ledger = Ledger()
-  for group in Group.all { ledger.record(group, Pair { baseline, canary }) }
-  ledger
-}
 
 test "the first stage needs exactly 200 samples of each version" {
   short = Advice.wait(:too_few_in([odd_one]))
-  expect advise(ledger_with(Tally { successes: 199 }), :first, []) == short
-  expect advise(ledger_with(healthy, baseline: Tally { successes: 199 }), :first, []) == short
-  expect advise(ledger_with(Tally { successes: 199, errors: 1 }), :first, []) == :widen
-  expect advise(ledger_with(Tally { successes: 199, errors: 1 }), :second, []) == short
+  expect advise(ledger_with([odd_one], canary: Tally { successes: 199 }), :first, []) == short
+  expect advise(ledger_with([odd_one], baseline: Tally { successes: 199 }), :first, []) == short
+  expect advise(ledger_with([odd_one], canary: Tally { successes: 199, errors: 1 }), :first, [])
+    == :widen
+  expect advise(ledger_with([odd_one], canary: Tally { successes: 199, errors: 1 }), :second, [])
+    == short
 }
 
 test "missing reports never make up the samples" {
   blackout = Tally { successes: 199, missing: 50_000 }
-  expect advise(ledger_with(blackout, baseline: blackout), :first, [])
+  expect advise(ledger_with([odd_one], baseline: blackout, canary: blackout), :first, [])
     == :wait(:too_few_in([odd_one]))
 }
 
 test "waiving a group excuses its samples, but not its errors" {
-  expect advise(ledger_with(Tally {}), :first, [odd_one]) == :widen
-  expect advise(ledger_with(Tally {}), :first, [:phone_asia_fast]) is :wait(_)
-  broken = ledger_with(Tally { successes: 20, errors: 20 })
+  expect advise(ledger_with([odd_one], canary: Tally {}), :first, [odd_one]) == :widen
+  expect advise(ledger_with([odd_one], canary: Tally {}), :first, [:phone_asia_fast]) is :wait(_)
+  broken = ledger_with([odd_one], canary: Tally { successes: 20, errors: 20 })
   expect advise(broken, :first, [odd_one]) == :revert(:errors_in([odd_one]))
 }
 
 test "a canary that goes silent is reverted, though it reports no errors" {
-  ledger = ledger_with(Tally { successes: 900, missing: 100 })
+  ledger = ledger_with([odd_one], canary: Tally { successes: 900, missing: 100 })
   expect advise(ledger, :first, []) == :revert(:silence_in([odd_one]))
 }
 
 test "a group that's nearly clearly worse is waited on" {
-  ledger = ledger_with(Tally { successes: 974, errors: 26 })
+  ledger = ledger_with([odd_one], canary: Tally { successes: 974, errors: 26 })
   expect advise(ledger, :first, []) == :wait(:suspect_in([odd_one]))
 }
 
 test "a small rise in every group adds up to a revert" {
-  ledger = every_group_with(healthy, Tally { successes: 9870, errors: 130 })
+  ledger = ledger_with(Group.all, canary: Tally { successes: 9870, errors: 130 })
   expect advise(ledger, :first, []) == :revert(:at_same_mix(:errors))
 }
 
 test "equal rates aren't enough while a large rise can't be ruled out" {
   noisy = Tally { successes: 160, errors: 40 }
-  expect advise(every_group_with(noisy, noisy), :first, []) == :wait(:could_be_worse)
+  expect advise(ledger_with(Group.all, baseline: noisy, canary: noisy), :first, [])
+    == :wait(:could_be_worse)
 }
 
 test "with nothing measured, even waiving every group doesn't widen" {
@@ -84,19 +64,24 @@ test "a canary that fails a fifth more of a group's users is never widened" (
   if canary_errors > canary_samples { return }
   baseline = Tally { successes: samples - errors, errors, missing }
   canary = Tally { successes: canary_samples - canary_errors, errors: canary_errors }
-  expect advise(ledger_with(canary, baseline: baseline), stage, []) is not :widen
+  expect advise(ledger_with([odd_one], baseline: baseline, canary: canary), stage, []) is not :widen
 }
 
 // One run in 135 loses all 22, and the page looks at 12 groups every minute.
 test "a short run of lost reports, under an outage, isn't taken for a crash" {
-  ledger = ledger_with(Tally { missing: 22 }, baseline: Tally { successes: 1000, missing: 4000 })
+  ledger = ledger_with(
+    [odd_one],
+    baseline: Tally { successes: 1000, missing: 4000 },
+    canary: Tally { missing: 22 },
+  )
   expect advise(ledger, :first, []) == :wait(:too_few_in([odd_one]))
 }
 
 // The gap is 3 points, and its margin 3.2.
 test "a group that's nearly clearly losing reports is waited on" {
   canary = Tally { successes: 2820, missing: 3180 }
-  ledger = ledger_with(canary, baseline: Tally { successes: 3000, missing: 3000 })
+  ledger =
+    ledger_with([odd_one], baseline: Tally { successes: 3000, missing: 3000 }, canary: canary)
   expect advise(ledger, :first, []) == :wait(:maybe_silent_in([odd_one]))
 }
 
@@ -138,10 +123,12 @@ test "a rise in missing reports gets the same advice as that rise in errors" (
 test "a waived group is named as the holdup only while it's short of samples" {
   thin = Tally { successes: 100, errors: 99, missing: 9801 }
   enough = Tally { successes: 100, errors: 100, missing: 9800 }
-  expect advise(ledger_with(thin, baseline: thin), :first, [odd_one])
+  expect advise(ledger_with([odd_one], baseline: thin, canary: thin), :first, [odd_one])
     == :wait(:margin_kept_wide_by(odd_one))
-  expect advise(ledger_with(thin, baseline: thin), :first, []) == :wait(:too_few_in([odd_one]))
-  expect advise(ledger_with(enough, baseline: enough), :first, [odd_one]) == :wait(:could_be_worse)
+  expect advise(ledger_with([odd_one], baseline: thin, canary: thin), :first, [])
+    == :wait(:too_few_in([odd_one]))
+  expect advise(ledger_with([odd_one], baseline: enough, canary: enough), :first, [odd_one])
+    == :wait(:could_be_worse)
 }
 
 // With 10 samples it has the widest margin, but a twentieth of the weight. With none it's left out.

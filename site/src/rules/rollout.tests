@@ -1,24 +1,22 @@
+import ./fixtures { Move, make_move }
 import ./groups { Segment }
 import ./mystery
 import ./scenario { Bug }
 import ./stories { Story }
 
-type Step = wait | widen | revert | hold_back(Segment) | let_back_in(Group) | balance(Bool)
+type Position = Int where 0 <= it <= 8
 
+// She may wait a minute after each move, and reverts before one of them, or not at all.
 test "every user who arrives is counted once, whatever is planted or decided" (
   scenario: Scenario,
-  steps: [Step; 4],
+  steps: [(Move, Bool); 6],
+  revert_at: Position,
 ) {
   var rollout = Rollout(scenario)
-  for step in steps {
-    match step {
-      :wait => rollout.run_minute()
-      :widen => rollout.widen()
-      :revert => rollout.revert()
-      :hold_back(users) => rollout.hold_back(users.groups())
-      :let_back_in(group) => rollout.let_back_in(group)
-      :balance(is_balanced) => rollout.set_balanced(is_balanced)
-    }
+  for at, (move, waits) in steps {
+    if at == revert_at { rollout.revert() }
+    make_move(edit rollout, move)
+    if waits { rollout.run_minute() }
   }
 
   expect rollout.ledger.total.requests() == 30_000 * rollout.minute()

@@ -1,4 +1,4 @@
-import ./groups { Group }
+import ./fixtures { Move, make_move }
 import ./rollout { Rollout }
 import ./scenario { Scenario }
 import ./stories { Story }
@@ -56,42 +56,23 @@ test "picking the same schedule is no decision, and none is picked after the end
   expect rollout.decisions.map(made => made.choice) == [:set_schedule(:every_30), :revert]
 }
 
-type Action =
-  | pick(Schedule)
-  | widen
-  | hold_back(Group)
-  | let_back_in(Group)
-  | balance(Bool)
-  | tick(Group, Bool)
-
 const forever = Int.max_value()
 
 type Minutes = Int where 0 <= it <= 45
-
-fn act(edit rollout: Rollout, action: Action) {
-  match action {
-    :pick(schedule) => rollout.set_schedule(schedule)
-    :widen => rollout.widen()
-    :hold_back(group) => rollout.hold_back([group])
-    :let_back_in(group) => rollout.let_back_in(group)
-    :balance(is_balanced) => rollout.set_balanced(is_balanced)
-    :tick(group, is_required) => rollout.set_required(group, is_required)
-  }
-}
 
 // The model is an engineer who has no schedule, but watches the clock and presses Widen herself.
 test "a schedule does what she would do by hand, with a stopwatch" (
   story: Story,
   first: Schedule,
-  steps: [(Action, Minutes); 6],
+  steps: [(Move, Minutes); 7],
 ) {
   set_time_limit(120s)
   var rollout = Rollout(story.scenario()), by_hand = Rollout(story.scenario())
   var chosen = first
   rollout.set_schedule(first)
-  for (action, minutes) in steps {
-    act(edit rollout, action)
-    if action is :pick(schedule) { chosen = schedule } else { act(edit by_hand, action) }
+  for (move, minutes) in steps {
+    make_move(edit rollout, move)
+    if move is :pick(schedule) { chosen = schedule } else { make_move(edit by_hand, move) }
     for _ in 0..minutes {
       if not by_hand.can_wait() { break }
       time = [forever, 15, 30, 45][Int(chosen)]
