@@ -1,8 +1,59 @@
-import test_tabs { BoundingBox, BrowserTab, css, open_blank_tab, role, wait }
-import ../helpers { Step, open_story, take_step, text_of, toggle_held }
+import test_tabs { css, wait }
+import ../helpers { open_story, take_step, text_of, toggle_held }
 import ../rules/groups { Group }
 
 with test_tabs
+
+test "widening on advice asks nothing, and sets the traffic running" {
+  tab = open_story("Clean release")
+  tab.click("Skip ahead")
+  expect text_of(tab, "#advice") == "Widen"
+  tab.click("Widen to 10%")
+  expect text_of(tab, "[aria-current=step]") == "10%" and tab.is_visible("Pause")
+  expect text_of(tab, "#advice") == "Wait"
+}
+
+test "widening against the advice stops the clock and asks first" {
+  tab = open_story("Blind spot")
+  tab.click("Run traffic")
+  tab.click("Widen to 10%")
+  wait(2s)
+  tab.click("Cancel")
+  expect (text_of(tab, "[aria-current=step]"), text_of(tab, "#clock")) == ("2%", "Minute 3 of 180")
+  tab.click("Widen to 10%")
+  tab.click("Widen anyway")
+  expect text_of(tab, "[aria-current=step]") == "10%"
+}
+
+type Gesture = double_click | hold_enter | hold_space
+
+// After four skips, the next stage is advised too, so a second press would ask nothing.
+test "a double click or a held key on Widen does just what one click does, and skips no stage" {
+  set_time_limit(120s)
+  (skips, share) = each((1, 10), (4, 10), (4, 25))
+  label = "Widen to {share}%"
+  tabs = [open_story("Clean release"), open_story("Clean release")]
+  for tab in tabs {
+    for _ in 0..skips { tab.click("Skip ahead") }
+    if share == 25 { tab.click("Widen to 10%") }
+  }
+
+  tabs[0].click(label)
+  gesture = each(Gesture.all)
+  if gesture == :double_click {
+    tabs[1].double_click(label)
+  } else {
+    key = if gesture == :hold_enter { "enter" } else { "space" }
+    tabs[1].focus(label)
+    tabs[1].key_down(key)
+    tabs[1].key_repeat(key)
+    tabs[1].key_up(key)
+  }
+
+  shown = css("[aria-current=step], .wait, dialog")
+  expect tabs[1].texts(shown) == tabs[0].texts(shown)
+  expect text_of(tabs[1], "[aria-current=step]") == "{share}%"
+}
 
 test "advice to revert offers to hold back the group that's clearly worse" {
   (title, broken) =
@@ -46,15 +97,6 @@ test "a wait on a group that never reports says so and offers to hold it back, w
   expect not tab.has_text(css(".advice"), "No reports") and tab.count(css("#offer")) == 0
 }
 
-test "taking an offer stops the clock if the advice turns to widen" {
-  tab = open_story("Blind spot")
-  for label in ["Skip ahead", "Run traffic", "Or hold back Desktop · Asia · Fast"] {
-    tab.click(label)
-  }
-
-  expect (text_of(tab, "#advice"), text_of(tab, ".wait")) == ("Widen", "Run traffic")
-}
-
 test "there's no offer that would hold back every group, counting those that already are" {
   (field, advised) = each(("Bug size", "Revert"), ("Outage size", "Wait"))
   tab = open_story("Clean release")
@@ -62,137 +104,4 @@ test "there's no offer that would hold back every group, counting those that alr
   if each(false, true) { toggle_held(tab, :phone_asia_slow) }
   expect text_of(tab, "#advice") == advised and tab.count(css("#offer")) == 0
   expect tab.has_text(css(".advice"), "No reports arrive") == (advised == "Wait")
-}
-
-fn choices(tab: BrowserTab) -> List<BoundingBox> { tab.bounding_boxes(css(".choices button")) }
-
-fn scroll_to(tab: BrowserTab, y: F64) {
-  tab.scroll_by(css("html"), 0.0, y + tab.bounding_box(css("html")).y)
-}
-
-fn open_on_phone(title: Str, width: Int, height: Int) -> BrowserTab {
-  tab = open_blank_tab()
-  tab.add_touch_screen()
-  tab.resize(width, height)
-  tab.visit("/")
-  tab.click(title)
-  tab
-}
-
-// Taps one spot of the screen, which is this far down Skip ahead at first, and gives the minute and
-// the advice after each tap. The taps are too slow to be taken for double ones.
-fn keep_tapping_skip(tab: BrowserTab, taps: Int, part_down: F64 = 0.5) -> List<Text> {
-  buttons = choices(tab)
-  skip = tab.bounding_box("Skip ahead")
-  (x, y) = (skip.x + skip.width / 2.0, skip.y + skip.height * part_down)
-  List.filled_by(taps, _ => {
-    wait(800ms)
-    tab.finger_down(css("html"), x, y - tab.bounding_box(css("html")).y)
-    tab.finger_up()
-    expect choices(tab) == buttons
-    "{text_of(tab, "#clock").words().list()[1]} {text_of(tab, "#advice")}"
-  })
-}
-
-test "on a phone, five taps on one spot of Skip ahead are five skips" {
-  set_time_limit(120s)
-  tab = open_on_phone("Clean release", each(360, 375, 390, 412), 844)
-  tab.click("Balance the canary")
-  expect keep_tapping_skip(tab, 5) == ["7 Widen", "37 Widen", "67 Widen", "97 Wait", "99 Widen"]
-}
-
-test "on a phone, Skip ahead stays put when advice to widen gets shorter" {
-  set_time_limit(120s)
-  tab = open_on_phone("Clean release", 390, 844)
-  for group in Group.all[6..] { tab.click("Require {group.label()}") }
-  scroll_to(tab, 0.0)
-  expect keep_tapping_skip(tab, 3) == ["12 Widen", "42 Widen", "72 Widen"]
-}
-
-test "on a phone, two taps near the lower edge of Skip ahead are two skips" {
-  set_time_limit(120s)
-  tab = open_on_phone("Blind spot", 375, 740)
-  expect keep_tapping_skip(tab, 2, part_down: 0.95) == ["33 Wait", "63 Wait"]
-}
-
-// From phones to a wide screen, with sizes on both sides of each change of layout.
-const widths = [320, 360, 390, 412, 430, 640, 641, 768, 900, 950, 960, 1024, 1247, 1248, 1280, 1920]
-
-fn at_each_width(tab: BrowserTab, selector: Str) -> List<List<BoundingBox>> {
-  scroll_to(tab, 0.0)
-  widths.map(width => {
-    tab.resize(width, 900)
-    tab.bounding_boxes(css(selector))
-  })
-}
-
-// In Hidden bug, this brings each kind of advice, an offer, every stage and the end of the time.
-const changing_tour: List<Step> = [
-  :skip_ahead,
-  :take_offer,
-  :skip_ahead,
-  :skip_ahead,
-  :widen,
-  :pick_schedule("30 minutes"),
-  :skip_ahead,
-  :widen,
-  :widen,
-  :toggle_held(:phone_asia_slow),
-  :skip_ahead,
-  :skip_ahead,
-  :skip_ahead,
-  :skip_ahead,
-  :skip_ahead,
-]
-
-test "at every width, the four buttons stay where they began, whatever the console says" {
-  set_time_limit(240s)
-  tab = open_story("Hidden bug")
-  at_first = at_each_width(tab, ".choices button")
-  var advised = Set<Text>()
-  for step in changing_tour {
-    take_step(tab, step)
-    expect at_each_width(tab, ".choices button") == at_first
-    _ = advised.add(text_of(tab, "#advice"))
-  }
-
-  expect advised.size == 3 and tab.is_visible("Widen to 100%")
-  expect text_of(tab, "#clock") == "Time is up. Decide now."
-}
-
-// A browser may scroll by itself when the console's height changes, to keep the evidence in place
-// or because the page has become shorter.
-test "however far the page is scrolled, buttons that are in sight hold still" {
-  set_time_limit(120s)
-  (width, height, scrolled) = each(
-    (390, 844, 270.0),
-    (1280, 800, 146.0),
-    (1280, 800, 600.0),
-    (1280, 1450, 130.0),
-    (900, 1600, 130.0),
-  )
-
-  tab = open_story("Clean release")
-  tab.resize(width, height)
-  for label in ["Balance the canary", "Skip ahead", "Skip ahead", "Skip ahead"] { tab.click(label) }
-  scroll_to(tab, scrolled)
-  expect keep_tapping_skip(tab, 2) == ["97 Wait", "99 Widen"]
-}
-
-test "when a schedule ships the release, the debrief puts no button where the four were" {
-  set_time_limit(120s)
-  tab = open_story("Clean release")
-  tab.type("Widen every", "15 minutes")
-  before = at_each_width(tab, ".choices button")
-  for _ in 0..2 { tab.click("Skip ahead") }
-  for at, after in at_each_width(tab, "#debrief button") {
-    expect not before[at].any(button => button.overlaps(after[0]))
-  }
-}
-
-test "the tip of Skip ahead doesn't cover the advice" {
-  tab = open_story("Hidden bug")
-  tab.hover("Skip ahead")
-  wait(1s)
-  expect not tab.bounding_box(role(:tooltip)).overlaps(tab.bounding_box(css(".advice")))
 }

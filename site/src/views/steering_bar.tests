@@ -27,21 +27,6 @@ test "the console names every group that's held back, in the usual order" {
       + "Desktop · Asia · Fast and Phone · Americas · Fast, 47% of the users."
 }
 
-test "holding back and letting in stop the clock just when they turn the advice to a decision" {
-  (title, group, clocks) = each(
-    ("Blind spot", Group.desktop_asia_fast, ["Run traffic", "Pause"]),
-    ("Hidden bug", Group.phone_asia_slow, ["Pause", "Run traffic"]),
-  )
-
-  tab = open_story(title)
-  tab.click("Skip ahead")
-  for expected in clocks {
-    if tab.is_visible("Run traffic") { tab.click("Run traffic") }
-    toggle_held(tab, group)
-    expect text_of(tab, ".wait") == expected
-  }
-}
-
 test "a balanced canary ships a healthy release in 22 minutes" {
   tab = open_story("Clean release")
   rows = shown_rows(tab)

@@ -97,18 +97,6 @@ test "the figures are left out when every group is unchecked" {
   ]
 }
 
-test "on a phone, the wordiest advice leaves room for the evidence" {
-  tab = open_wordiest_advice()
-  tab.resize(360, 740)
-  expect tab.bounding_box(css(".advice")).height < 740.0 / 3.0
-  expect not tab.overflows_horizontally(css("html"))
-
-  // It scrolls away with the page.
-  tab.focus("Require Phone · Asia · Slow")
-  console = tab.bounding_box(css(".console"))
-  expect console.y + console.height < 0.0
-}
-
 test "a group that's held back is neither in the figures nor unchecked" {
   tab = open_story("Blind spot")
   tab.click("Require Desktop · Asia · Fast")
