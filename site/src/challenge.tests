@@ -18,6 +18,16 @@ test "a friend's link has the same traffic, and doesn't say which story it is" {
   expect friend.texts(css(".truth dd"))[0].starts_with("The canary silently crashed 2%")
 }
 
+test "running a friend's mystery again has the same traffic, with the setup unsealed" {
+  tab = open_mystery(Story.silent_crash.scenario())
+  first_seen = tab.texts(css("#comparison td"))
+  for label in ["Revert now", "Run it again"] { tab.click(label) }
+  expect text_of(tab, "#clock") == "Minute 3 of 180"
+  expect tab.texts(css("#comparison td")) == first_seen and tab.count(css(".sealed")) == 0
+  expect text_of(tab, ".story[aria-pressed=true] strong") == "Silent crash"
+  expect tab.texts(css(".amount"))[0] == "Breaks 2% of their requests"
+}
+
 test "a damaged link says so, and opens the first story" {
   tab = open_tab("/?mystery=eyJidWci")
   expect tab.is_visible("That link is damaged, so its mystery couldn't be opened.")
@@ -76,14 +86,4 @@ test "leaving a mystery keeps the rest of the address, and Back doesn't return t
   expect tab.address() == "/canary/?from=ann&to=bo#top" and tab.is_focused("Mystery")
   tab.back()
   expect tab.address() == "/earlier"
-}
-
-test "running a friend's mystery again has the same traffic, with the setup unsealed" {
-  tab = open_mystery(Story.silent_crash.scenario())
-  first_seen = tab.texts(css("#comparison td"))
-  for label in ["Revert now", "Run it again"] { tab.click(label) }
-  expect text_of(tab, "#clock") == "Minute 3 of 180"
-  expect tab.texts(css("#comparison td")) == first_seen and tab.count(css(".sealed")) == 0
-  expect text_of(tab, ".story[aria-pressed=true] strong") == "Silent crash"
-  expect tab.texts(css(".amount"))[0] == "Breaks 2% of their requests"
 }

@@ -31,24 +31,19 @@ test "a canary that goes silent is reverted, though it reports no errors" {
   expect advise(ledger, :first, []) == :revert(:silence_in([odd_one]))
 }
 
-test "a group that's nearly clearly worse is waited on" {
-  ledger = ledger_with([odd_one], canary: Tally { successes: 974, errors: 26 })
-  expect advise(ledger, :first, []) == :wait(:suspect_in([odd_one]))
+// One run in 135 loses all 22, and the page looks at 12 groups every minute.
+test "a short run of lost reports, under an outage, isn't taken for a crash" {
+  ledger = ledger_with(
+    [odd_one],
+    baseline: Tally { successes: 1000, missing: 4000 },
+    canary: Tally { missing: 22 },
+  )
+  expect advise(ledger, :first, []) == :wait(:too_few_in([odd_one]))
 }
 
 test "a small rise in every group adds up to a revert" {
   ledger = ledger_with(Group.all, canary: Tally { successes: 9870, errors: 130 })
   expect advise(ledger, :first, []) == :revert(:at_same_mix(:errors))
-}
-
-test "equal rates aren't enough while a large rise can't be ruled out" {
-  noisy = Tally { successes: 160, errors: 40 }
-  expect advise(ledger_with(Group.all, baseline: noisy, canary: noisy), :first, [])
-    == :wait(:could_be_worse)
-}
-
-test "with nothing measured, even waiving every group doesn't widen" {
-  expect advise(Ledger(), :first, Group.all) == :wait(:could_be_worse)
 }
 
 // This states the harm in whole numbers, without the statistics that the advice rests on.
@@ -67,14 +62,9 @@ test "a canary that fails a fifth more of a group's users is never widened" (
   expect advise(ledger_with([odd_one], baseline: baseline, canary: canary), stage, []) is not :widen
 }
 
-// One run in 135 loses all 22, and the page looks at 12 groups every minute.
-test "a short run of lost reports, under an outage, isn't taken for a crash" {
-  ledger = ledger_with(
-    [odd_one],
-    baseline: Tally { successes: 1000, missing: 4000 },
-    canary: Tally { missing: 22 },
-  )
-  expect advise(ledger, :first, []) == :wait(:too_few_in([odd_one]))
+test "a group that's nearly clearly worse is waited on" {
+  ledger = ledger_with([odd_one], canary: Tally { successes: 974, errors: 26 })
+  expect advise(ledger, :first, []) == :wait(:suspect_in([odd_one]))
 }
 
 // The gap is 3 points, and its margin 3.2.
@@ -118,6 +108,16 @@ test "a rise in missing reports gets the same advice as that rise in errors" (
   }
 
   expect severity(advise(quiet, stage, [])) == severity(advise(loud, stage, []))
+}
+
+test "equal rates aren't enough while a large rise can't be ruled out" {
+  noisy = Tally { successes: 160, errors: 40 }
+  expect advise(ledger_with(Group.all, baseline: noisy, canary: noisy), :first, [])
+    == :wait(:could_be_worse)
+}
+
+test "with nothing measured, even waiving every group doesn't widen" {
+  expect advise(Ledger(), :first, Group.all) == :wait(:could_be_worse)
 }
 
 test "a waived group is named as the holdup only while it's short of samples" {

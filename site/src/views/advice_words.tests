@@ -9,16 +9,6 @@ import ../rules/scenario { Bug, Outage, Scenario, Seed, Skew, Symptom }
 
 with test_tabs
 
-test "a shortage counts the table's short groups, and names the thinnest" {
-  tab = open_story("Hidden bug")
-  cells = tab.texts(css("#comparison .samples"))
-  samples = cells.filter_map(cell => cell.cut(' ').0.to_int())
-  expect samples.count(count => count < 200) == 7 and samples.min() == 9 and samples[6] == 9
-  expect text_of(tab, "#reason")
-    == "7 required groups are short of samples. "
-      + "Desktop · Americas · Slow has 9 of the 200 it needs from each version."
-}
-
 test "each stage raises the bar, in the table and in the advice" {
   tab = open_story("Clean release")
   tab.click("Skip ahead")
@@ -31,15 +21,124 @@ test "each stage raises the bar, in the table and in the advice" {
       + "and a gap of over +0.50 points at the same mix is ruled out."
 }
 
-test "a thin bug in every group is reported with the same-mix rates" {
-  tab = open_story("Clean release")
-  tab.type("Bug size", "1")
+test "advice to widen doesn't vouch for a clearly worse group that's held back" {
+  tab = open_story("Silent crash")
+  tab.type("Bug size", "50")
+  toggle_held(tab, :phone_europe_fast)
   tab.click("Skip ahead")
-  rates = tab.texts(css("#same-mix dd"))
-  expect rates[..2] != tab.texts(css("#overall dd"))[..2]
   expect text_of(tab, "#reason")
-    == "No one group stands out, but at the same mix errors are clearly up: "
-      + "{rates[1]} on the canary, against {rates[0]} on the old version."
+    == "Every required group has its 200 samples, no group in the rollout is clearly worse, "
+      + "and a gap of over +1.00 points at the same mix is ruled out."
+}
+
+test "a shortage counts the table's short groups, and names the thinnest" {
+  tab = open_story("Hidden bug")
+  cells = tab.texts(css("#comparison .samples"))
+  samples = cells.filter_map(cell => cell.cut(' ').0.to_int())
+  expect samples.count(count => count < 200) == 7 and samples.min() == 9 and samples[6] == 9
+  expect text_of(tab, "#reason")
+    == "7 required groups are short of samples. "
+      + "Desktop · Americas · Slow has 9 of the 200 it needs from each version."
+}
+
+test "a wait for samples says how long, or that it won't finish in time" {
+  tab = open_story("Clean release")
+  expect text_of(tab, "#reason").contains("Desktop · Americas · Slow has 51 of the 200")
+  expect text_of(tab, "#outlook")
+    == "The wait is about 9 more minutes, for Desktop · Americas · Slow."
+  tab.type("Skew size", "20")
+  expect text_of(tab, "#outlook") == "At this pace, Phone · Europe · Slow won't finish in time."
+}
+
+test "a wait of one minute is in the singular" {
+  tab = open_story("False alarm")
+  run_to_minute(tab, 10)
+  expect text_of(tab, "#advice") == "Wait"
+  expect text_of(tab, "#outlook") == "The wait is about 1 more minute, for Desktop · Asia · Fast."
+}
+
+test "after steering or widening, the estimate takes a minute and goes by the new pace alone" {
+  tab = open_story("Clean release")
+  before = shown_rows(tab)
+  change = each("Balance the canary", "Hold back Phone · Asia · Slow", "Widen")
+  if change == "Widen" { take_step(tab, :widen) } else { tab.click(change) }
+  expect text_of(tab, "#advice") == "Wait" and tab.count(css("#outlook")) == 0
+  take_step(tab, :run_a_minute)
+  expect text_of(tab, "#clock") == "Minute 4 of 180"
+
+  needed = if change == "Widen" { 1000 } else { 200 }
+  var longest = 0, slowest = ""
+  for at, row in shown_rows(tab) {
+    if change.ends_with(Group.all[at].label()) { continue }
+    gained = row.canary.known() - before[at].canary.known()
+    while row.canary.known() + longest * gained < needed {
+      longest += 1
+      slowest = Group.all[at].label()
+    }
+  }
+
+  expect text_of(tab, "#outlook") == "The wait is about {longest} more minutes, for {slowest}."
+}
+
+// The next slowest has 59 samples from 3 minutes, so its other 141 take 7.2 minutes.
+test "unticking the slowest group takes it out of the estimate, and doesn't restart the pace" {
+  tab = open_story("Clean release")
+  tab.click("Require Desktop · Americas · Slow")
+  expect text_of(tab, "#outlook") == "The wait is about 8 more minutes, for Desktop · Asia · Slow."
+}
+
+test "a group that may be worse is waited on even if it's unticked, but not if it's held back" {
+  tab = open_story("False alarm")
+  for minute in [14, 22] {
+    run_to_minute(tab, minute)
+    expect text_of(tab, "#advice") == "Widen"
+    take_step(tab, :widen)
+  }
+
+  run_to_minute(tab, 31)
+  suspect = Group.desktop_europe_slow
+  shown = css("#advice, #reason, #offer")
+  waiting: List<Text> = [
+    "Wait",
+    "Desktop · Europe · Slow looks worse on the canary, but that could still be luck.",
+  ]
+  expect tab.texts(shown) == waiting
+  expect tab.texts(css("#comparison .verdict"))[Int(suspect)] == "Maybe worse"
+  tab.click("Require {suspect.label()}")
+  expect tab.texts(shown) == waiting
+  toggle_held(tab, suspect)
+  expect text_of(tab, "#advice") == "Widen"
+}
+
+test "a group that may be crashing is named in the advice, and marked in the table" {
+  tab = open_story("Silent crash")
+  tab.type("Outage size", "9")
+  for _ in 0..10 { take_step(tab, :run_a_minute) }
+  expect tab.texts(css("#comparison .verdict"))[4] == "Maybe crashing"
+  expect text_of(tab, "#reason")
+    == "Phone · Europe · Fast loses more reports on the canary, but that could still be luck."
+}
+
+test "a wait to rule out a gap has no estimate or offer, and vouches only for groups in the rollout" {
+  tab = open_story("False alarm")
+  run_to_minute(tab, 11)
+  rest = "is clearly worse, but a gap of over +1.00 points at the same mix can't be ruled out yet."
+  shown = css("#advice, #reason, #outlook, #offer")
+  expect tab.texts(shown) == ["Wait", "No group {rest}"]
+  toggle_held(tab, :phone_asia_slow)
+  expect tab.texts(shown) == ["Wait", "No group in the rollout {rest}"]
+}
+
+test "the wait names an unticked group that keeps the same-mix margin wide" {
+  tab = open_story("Blind spot")
+  tab.type("Bug size", "0")
+  tab.type("Outage size", "99")
+  tab.click("Require Desktop · Asia · Fast")
+  tab.click("Skip ahead")
+  expect (text_of(tab, "#advice"), text_of(tab, "#clock")) == ("Wait", "Minute 33 of 180")
+  expect text_of(tab, "#reason")
+    == "Desktop · Asia · Fast is unticked, but with 7 samples it keeps the same-mix margin "
+      + "too wide to rule out a gap of over +1.00 points."
 }
 
 test "silence is reported as missing requests out of all requests" {
@@ -52,6 +151,17 @@ test "silence is reported as missing requests out of all requests" {
   expect text_of(tab, "#reason")
     == "Phone · Europe · Fast is losing reports, as a crash would: "
       + "{canary}% on the canary, against {baseline}% on the old version."
+}
+
+test "a thin bug in every group is reported with the same-mix rates" {
+  tab = open_story("Clean release")
+  tab.type("Bug size", "1")
+  tab.click("Skip ahead")
+  rates = tab.texts(css("#same-mix dd"))
+  expect rates[..2] != tab.texts(css("#overall dd"))[..2]
+  expect text_of(tab, "#reason")
+    == "No one group stands out, but at the same mix errors are clearly up: "
+      + "{rates[1]} on the canary, against {rates[0]} on the old version."
 }
 
 test "a thin crash in every group is reported with its missing reports at the same mix" {
@@ -151,114 +261,4 @@ test "each minute, advice to revert quotes the current rates of groups that aren
 
     expect sentence.contains(": {canary} on the canary, against {baseline} on the old version.")
   }
-}
-
-test "a group that may be crashing is named in the advice, and marked in the table" {
-  tab = open_story("Silent crash")
-  tab.type("Outage size", "9")
-  for _ in 0..10 { take_step(tab, :run_a_minute) }
-  expect tab.texts(css("#comparison .verdict"))[4] == "Maybe crashing"
-  expect text_of(tab, "#reason")
-    == "Phone · Europe · Fast loses more reports on the canary, but that could still be luck."
-}
-
-test "the wait names an unticked group that keeps the same-mix margin wide" {
-  tab = open_story("Blind spot")
-  tab.type("Bug size", "0")
-  tab.type("Outage size", "99")
-  tab.click("Require Desktop · Asia · Fast")
-  tab.click("Skip ahead")
-  expect (text_of(tab, "#advice"), text_of(tab, "#clock")) == ("Wait", "Minute 33 of 180")
-  expect text_of(tab, "#reason")
-    == "Desktop · Asia · Fast is unticked, but with 7 samples it keeps the same-mix margin "
-      + "too wide to rule out a gap of over +1.00 points."
-}
-
-test "advice to widen doesn't vouch for a clearly worse group that's held back" {
-  tab = open_story("Silent crash")
-  tab.type("Bug size", "50")
-  toggle_held(tab, :phone_europe_fast)
-  tab.click("Skip ahead")
-  expect text_of(tab, "#reason")
-    == "Every required group has its 200 samples, no group in the rollout is clearly worse, "
-      + "and a gap of over +1.00 points at the same mix is ruled out."
-}
-
-test "a wait for samples says how long, or that it won't finish in time" {
-  tab = open_story("Clean release")
-  expect text_of(tab, "#reason").contains("Desktop · Americas · Slow has 51 of the 200")
-  expect text_of(tab, "#outlook")
-    == "The wait is about 9 more minutes, for Desktop · Americas · Slow."
-  tab.type("Skew size", "20")
-  expect text_of(tab, "#outlook") == "At this pace, Phone · Europe · Slow won't finish in time."
-}
-
-test "after steering or widening, the estimate takes a minute and goes by the new pace alone" {
-  tab = open_story("Clean release")
-  before = shown_rows(tab)
-  change = each("Balance the canary", "Hold back Phone · Asia · Slow", "Widen")
-  if change == "Widen" { take_step(tab, :widen) } else { tab.click(change) }
-  expect text_of(tab, "#advice") == "Wait" and tab.count(css("#outlook")) == 0
-  take_step(tab, :run_a_minute)
-  expect text_of(tab, "#clock") == "Minute 4 of 180"
-
-  needed = if change == "Widen" { 1000 } else { 200 }
-  var longest = 0, slowest = ""
-  for at, row in shown_rows(tab) {
-    if change.ends_with(Group.all[at].label()) { continue }
-    gained = row.canary.known() - before[at].canary.known()
-    while row.canary.known() + longest * gained < needed {
-      longest += 1
-      slowest = Group.all[at].label()
-    }
-  }
-
-  expect text_of(tab, "#outlook") == "The wait is about {longest} more minutes, for {slowest}."
-}
-
-// The next slowest has 59 samples from 3 minutes, so its other 141 take 7.2 minutes.
-test "unticking the slowest group takes it out of the estimate, and doesn't restart the pace" {
-  tab = open_story("Clean release")
-  tab.click("Require Desktop · Americas · Slow")
-  expect text_of(tab, "#outlook") == "The wait is about 8 more minutes, for Desktop · Asia · Slow."
-}
-
-test "a wait of one minute is in the singular" {
-  tab = open_story("False alarm")
-  run_to_minute(tab, 10)
-  expect text_of(tab, "#advice") == "Wait"
-  expect text_of(tab, "#outlook") == "The wait is about 1 more minute, for Desktop · Asia · Fast."
-}
-
-test "a wait to rule out a gap has no estimate or offer, and vouches only for groups in the rollout" {
-  tab = open_story("False alarm")
-  run_to_minute(tab, 11)
-  rest = "is clearly worse, but a gap of over +1.00 points at the same mix can't be ruled out yet."
-  shown = css("#advice, #reason, #outlook, #offer")
-  expect tab.texts(shown) == ["Wait", "No group {rest}"]
-  toggle_held(tab, :phone_asia_slow)
-  expect tab.texts(shown) == ["Wait", "No group in the rollout {rest}"]
-}
-
-test "a group that may be worse is waited on even if it's unticked, but not if it's held back" {
-  tab = open_story("False alarm")
-  for minute in [14, 22] {
-    run_to_minute(tab, minute)
-    expect text_of(tab, "#advice") == "Widen"
-    take_step(tab, :widen)
-  }
-
-  run_to_minute(tab, 31)
-  suspect = Group.desktop_europe_slow
-  shown = css("#advice, #reason, #offer")
-  waiting: List<Text> = [
-    "Wait",
-    "Desktop · Europe · Slow looks worse on the canary, but that could still be luck.",
-  ]
-  expect tab.texts(shown) == waiting
-  expect tab.texts(css("#comparison .verdict"))[Int(suspect)] == "Maybe worse"
-  tab.click("Require {suspect.label()}")
-  expect tab.texts(shown) == waiting
-  toggle_held(tab, suspect)
-  expect text_of(tab, "#advice") == "Widen"
 }

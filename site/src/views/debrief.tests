@@ -38,6 +38,27 @@ test "reverting reveals the truth, the users hurt, and what the overall rate wou
   expect tab.attribute(css(".outcome:last-child .after"), "style") == "width: 99.04%;"
 }
 
+test "one user hurt is in the singular" {
+  tab = open_story("Clean release")
+  tab.type("Bug size", "1")
+  tab.type("Bug device", "Desktop")
+  tab.type("Bug region", "Europe")
+  tab.type("Bug connection", "Fast")
+  tab.click("Revert now")
+  expect text_of(tab, "#judgment") == "You stopped a real bug."
+  expect outcome(tab, 1)[..3] == ["Your rollout", "Reverted at minute 3", "1 user hurt"]
+}
+
+test "the truth doesn't say that everyone had the same chance, if she steered" {
+  (label, apart) =
+    each(("Balance the canary", ", apart from your steering"), ("Require Phone · Asia · Slow", ""))
+  tab = open_story("Clean release")
+  tab.click(label)
+  tab.click("Revert now")
+  expect tab.texts(css(".truth dd"))[1]
+    == "None. Everyone had the same chance of getting the canary{apart}."
+}
+
 test "following the advice ships a healthy release that the overall rate would revert" {
   tab = open_story("False alarm")
   _ = ship_on_advice(tab)
@@ -58,96 +79,6 @@ test "waiving the group that never reports ships its bug" {
   // That's 144,000 × 99.3% × 5%.
   expect outcome(tab, 1)[3] == "and about 7,150 more each hour"
   expect outcome(tab, 2)[1] == "Ran out of time at minute 180"
-}
-
-test "reverting while traffic runs stops it, and running again starts paused" {
-  tab = open_story("False alarm")
-  tab.click("Run traffic")
-  tab.click("Revert now")
-  wait(2s)
-  expect text_of(tab, "#judgment") == "You reverted a healthy release."
-  expect outcome(tab, 1)[1] == "Reverted at minute 3"
-  tab.click("Run it again")
-  wait(2s)
-  expect text_of(tab, "#clock") == "Minute 3 of 180" and tab.count(css(".truth")) == 0
-}
-
-test "a double click on Revert, far down the page, leaves the debrief in view" {
-  tab = open_story("Hidden bug")
-  tab.resize(1280, 800)
-  tab.click("Require Phone · Asia · Slow")
-  tab.double_click("Revert now")
-  expect 0.0 <= tab.bounding_box(css("#judgment")).y < 400.0
-}
-
-test "advice that waited to the end ran out of time, and didn't revert" {
-  tab = open_story("Blind spot")
-  tab.click("Revert now")
-  expect outcome(tab, 2) == [
-    "Following the advice",
-    "Ran out of time at minute 180",
-    "407 users hurt",
-    "and none after that",
-    "The canary was withdrawn. "
-      + "The advice was waiting for Desktop · Asia · Fast, which had 0 of its 200 samples.",
-  ]
-  expect tab.texts(css(".outcome.tone-neutral h3")) == ["Following the advice"]
-}
-
-test "with no reports at all, both replays run out of time, and her own revert stands" {
-  tab = open_story("Clean release")
-  tab.type("Outage size", "100")
-  tab.click("Revert now")
-  expect tab.texts(css(".ending"))
-    == ["Reverted at minute 3", "Ran out of time at minute 180", "Ran out of time at minute 180"]
-  expect tab.texts(css(".outcome.tone-neutral .withdrawn")) == [
-    "The canary was withdrawn. The advice was waiting for Desktop · Americas · Fast, "
-      + "which had 0 of its 200 samples, and for 11 other groups.",
-    "The canary was withdrawn.",
-  ]
-}
-
-test "her own revert, once time is up, is shown as a revert" {
-  tab = open_story("Blind spot")
-  for _ in 0..6 { tab.click("Skip ahead") }
-  tab.click("Revert now")
-  expect tab.texts(css(".outcome.tone-good .ending")) == ["Reverted at minute 180"]
-}
-
-// Under this outage, the last stage's samples come in at about minute 180.
-fn late_debrief(bug_percent: Percent, seed: Seed) -> BrowserTab {
-  users = Segment { device: :desktop, region: :europe, connection: :slow }
-  planted = Scenario {
-    bug: Bug { users, percent: bug_percent },
-    outage: Outage { percent: 80 },
-    seed,
-  }
-
-  tab = open_mystery(planted)
-  tab.click("Revert now")
-  tab
-}
-
-test "advice that ships in the last minute is shown as shipping" {
-  tab = late_debrief(0, 7)
-  expect text_of(tab, ".outcome:nth-child(2).tone-good .ending") == "Shipped at minute 180"
-  expect tab.count(css(".withdrawn")) == 0
-}
-
-test "advice that reverts in the last minute is shown as reverting" {
-  tab = late_debrief(1, 30)
-  expect text_of(tab, ".outcome:nth-child(2).tone-good .ending") == "Reverted at minute 180"
-  expect tab.count(css(".withdrawn")) == 0
-}
-
-test "advice that ran out of time on a suspicion names the group" {
-  (seed, suspicion) = each(
-    (8, "Desktop · Europe · Slow, which looked worse but not clearly so"),
-    (6, "Phone · Europe · Slow, which may have been crashing"),
-  )
-
-  expect text_of(late_debrief(1, seed), ".withdrawn")
-    == "The canary was withdrawn. The advice was waiting for {suspicion}."
 }
 
 test "shipping with the broken group held back contains the bug, and the replays don't steer" {
@@ -217,74 +148,92 @@ test "a revert is judged the same, whoever was held back" {
   expect text_of(tab, "#judgment") == "You stopped a real bug."
 }
 
-test "ticks and switches are listed, and a revert is marked unless it was advised" {
-  tab = open_story("Hidden bug")
-  tab.click("Require Phone · Asia · Slow")
-  tab.click("Skip ahead")
-  tab.click("Require Phone · Asia · Slow")
-  for _ in 0..2 { tab.click("Balance the canary") }
-  tab.click("Revert now")
-  expect tab.texts(css("#decisions li")) == [
-    "Minute 3 Unticked Phone · Asia · Slow",
-    "Minute 12 Ticked Phone · Asia · Slow",
-    "Minute 12 Balanced the canary",
-    "Minute 12 Stopped balancing the canary",
-    "Minute 12 Reverted",
-  ]
-  tab.click("Run it again")
-  tab.click("Revert now")
-  expect tab.texts(css("#decisions li")) == ["Minute 3 Reverted against the advice"]
-}
-
-test "an offer is one decision, and a widening that she cancels is none" {
-  tab = open_story("Blind spot")
-  tab.type("Outage device", "Any")
-  tab.click(css("#offer"))
-  for label in ["Widen to 10%", "Cancel", "Revert now"] { tab.click(label) }
-  expect tab.texts(css("#decisions li")) == [
-    "Minute 3 Held back Desktop · Asia · Fast and Phone · Asia · Fast",
-    "Minute 3 Reverted against the advice",
-  ]
-}
-
-test "the truth doesn't say that everyone had the same chance, if she steered" {
-  (label, apart) =
-    each(("Balance the canary", ", apart from your steering"), ("Require Phone · Asia · Slow", ""))
-  tab = open_story("Clean release")
-  tab.click(label)
-  tab.click("Revert now")
-  expect tab.texts(css(".truth dd"))[1]
-    == "None. Everyone had the same chance of getting the canary{apart}."
-}
-
-test "once time is up, a revert isn't marked for advice to wait, but still is for advice to widen" {
-  (title, skips, listed) = each(
-    ("Blind spot", 5, "Minute 153 Reverted against the advice"),
-    ("Blind spot", 6, "Minute 180 Reverted"),
-    ("Clean release", 7, "Minute 180 Reverted against the advice"),
-  )
-
-  tab = open_story(title)
-  for _ in 0..skips { tab.click("Skip ahead") }
-  tab.click("Revert now")
-  expect tab.texts(css("#decisions li")) == [listed]
-}
-
-test "once time is up, widening against advice to wait is still marked" {
+test "her own revert, once time is up, is shown as a revert" {
   tab = open_story("Blind spot")
   for _ in 0..6 { tab.click("Skip ahead") }
-  for label in ["Widen to 10%", "Widen anyway", "Revert now"] { tab.click(label) }
-  expect tab.texts(css("#decisions li"))
-    == ["Minute 180 Widened to 10% against the advice", "Minute 180 Reverted"]
+  tab.click("Revert now")
+  expect tab.texts(css(".outcome.tone-good .ending")) == ["Reverted at minute 180"]
 }
 
-test "one user hurt is in the singular" {
-  tab = open_story("Clean release")
-  tab.type("Bug size", "1")
-  tab.type("Bug device", "Desktop")
-  tab.type("Bug region", "Europe")
-  tab.type("Bug connection", "Fast")
+test "advice that waited to the end ran out of time, and didn't revert" {
+  tab = open_story("Blind spot")
   tab.click("Revert now")
-  expect text_of(tab, "#judgment") == "You stopped a real bug."
-  expect outcome(tab, 1)[..3] == ["Your rollout", "Reverted at minute 3", "1 user hurt"]
+  expect outcome(tab, 2) == [
+    "Following the advice",
+    "Ran out of time at minute 180",
+    "407 users hurt",
+    "and none after that",
+    "The canary was withdrawn. "
+      + "The advice was waiting for Desktop · Asia · Fast, which had 0 of its 200 samples.",
+  ]
+  expect tab.texts(css(".outcome.tone-neutral h3")) == ["Following the advice"]
+}
+
+test "with no reports at all, both replays run out of time, and her own revert stands" {
+  tab = open_story("Clean release")
+  tab.type("Outage size", "100")
+  tab.click("Revert now")
+  expect tab.texts(css(".ending"))
+    == ["Reverted at minute 3", "Ran out of time at minute 180", "Ran out of time at minute 180"]
+  expect tab.texts(css(".outcome.tone-neutral .withdrawn")) == [
+    "The canary was withdrawn. The advice was waiting for Desktop · Americas · Fast, "
+      + "which had 0 of its 200 samples, and for 11 other groups.",
+    "The canary was withdrawn.",
+  ]
+}
+
+// Under this outage, the last stage's samples come in at about minute 180.
+fn late_debrief(bug_percent: Percent, seed: Seed) -> BrowserTab {
+  users = Segment { device: :desktop, region: :europe, connection: :slow }
+  planted = Scenario {
+    bug: Bug { users, percent: bug_percent },
+    outage: Outage { percent: 80 },
+    seed,
+  }
+
+  tab = open_mystery(planted)
+  tab.click("Revert now")
+  tab
+}
+
+test "advice that ships in the last minute is shown as shipping" {
+  tab = late_debrief(0, 7)
+  expect text_of(tab, ".outcome:nth-child(2).tone-good .ending") == "Shipped at minute 180"
+  expect tab.count(css(".withdrawn")) == 0
+}
+
+test "advice that reverts in the last minute is shown as reverting" {
+  tab = late_debrief(1, 30)
+  expect text_of(tab, ".outcome:nth-child(2).tone-good .ending") == "Reverted at minute 180"
+  expect tab.count(css(".withdrawn")) == 0
+}
+
+test "advice that ran out of time on a suspicion names the group" {
+  (seed, suspicion) = each(
+    (8, "Desktop · Europe · Slow, which looked worse but not clearly so"),
+    (6, "Phone · Europe · Slow, which may have been crashing"),
+  )
+
+  expect text_of(late_debrief(1, seed), ".withdrawn")
+    == "The canary was withdrawn. The advice was waiting for {suspicion}."
+}
+
+test "reverting while traffic runs stops it, and running again starts paused" {
+  tab = open_story("False alarm")
+  tab.click("Run traffic")
+  tab.click("Revert now")
+  wait(2s)
+  expect text_of(tab, "#judgment") == "You reverted a healthy release."
+  expect outcome(tab, 1)[1] == "Reverted at minute 3"
+  tab.click("Run it again")
+  wait(2s)
+  expect text_of(tab, "#clock") == "Minute 3 of 180" and tab.count(css(".truth")) == 0
+}
+
+test "a double click on Revert, far down the page, leaves the debrief in view" {
+  tab = open_story("Hidden bug")
+  tab.resize(1280, 800)
+  tab.click("Require Phone · Asia · Slow")
+  tab.double_click("Revert now")
+  expect 0.0 <= tab.bounding_box(css("#judgment")).y < 400.0
 }

@@ -55,6 +55,13 @@ test "the same mix says when it leaves a group out" {
     == "Covers only the 11 of 12 groups with samples of both versions."
 }
 
+test "the same mix counts out a group that's held back, as well as one with no samples" {
+  tab = open_story("Blind spot")
+  tab.click("Hold back Phone · Asia · Slow")
+  expect text_of(tab, "#same-mix .note")
+    == "Covers only the 10 of 12 groups not held back and with samples of both versions."
+}
+
 test "after each step, both cards agree with the raw counts" {
   set_time_limit(120s)
   tab = open_story(each(Story.all).title)
@@ -67,11 +74,4 @@ test "after each step, both cards agree with the raw counts" {
     expect tab.texts(css("#same-mix dd"))[..2]
       == [plain_same_mix(judged, :baseline, :errors), plain_same_mix(judged, :canary, :errors)]
   }
-}
-
-test "the same mix counts out a group that's held back, as well as one with no samples" {
-  tab = open_story("Blind spot")
-  tab.click("Hold back Phone · Asia · Slow")
-  expect text_of(tab, "#same-mix .note")
-    == "Covers only the 10 of 12 groups not held back and with samples of both versions."
 }

@@ -24,6 +24,20 @@ test "each press deals a new mystery, and a story unseals the setup" {
   expect tab.value("Bug size") == "12"
 }
 
+test "a mystery that's dealt after a debrief is sealed" {
+  tab = open_story("Mystery")
+  tab.click("Revert now")
+  tab.click("Mystery")
+  expect tab.count(css(".sealed")) == 1 and tab.count(css(".setup, .truth")) == 0
+}
+
+test "a mystery stays sealed when time is up, since there's still a decision to make" {
+  tab = open_mystery(healthy)
+  for _ in 0..6 { tab.click("Skip ahead") }
+  expect text_of(tab, "#clock") == "Time is up. Decide now."
+  expect tab.count(css(".sealed")) == 1 and tab.count(css(".setup, .truth")) == 0
+}
+
 // All the words and controls below the address, with the colors and the lines of the charts.
 fn appearance(tab: BrowserTab) -> List<Text> {
   var seen = tab.screen().lines()[1..].map(line => "{line}")
@@ -74,18 +88,4 @@ test "mysteries with the same measurements look the same, until they're over" {
 
   for tab in tabs { tab.click("Revert now") }
   expect appearance(tabs[0]) != appearance(tabs[1])
-}
-
-test "a mystery that's dealt after a debrief is sealed" {
-  tab = open_story("Mystery")
-  tab.click("Revert now")
-  tab.click("Mystery")
-  expect tab.count(css(".sealed")) == 1 and tab.count(css(".setup, .truth")) == 0
-}
-
-test "a mystery stays sealed when time is up, since there's still a decision to make" {
-  tab = open_mystery(healthy)
-  for _ in 0..6 { tab.click("Skip ahead") }
-  expect text_of(tab, "#clock") == "Time is up. Decide now."
-  expect tab.count(css(".sealed")) == 1 and tab.count(css(".setup, .truth")) == 0
 }

@@ -36,6 +36,20 @@ test "a skew sends the canary to the users she picks" {
   expect 1500 < requests[6..12].sum() < 1725 and 140 < requests[..6].sum() < 240
 }
 
+test "a skew that favors everyone is no skew, in the setup, the table and the debrief" {
+  tab = open_story("Clean release")
+  unskewed = tab.texts(css("#comparison td"))
+  tab.type("Skew size", "9")
+  expect tab.texts(css("#comparison td")) != unskewed
+  tab.type("Skew connection", "Any")
+  expect tab.texts(css(".amount"))[1] == "No skew until you pick who's favored"
+  expect tab.texts(css("#comparison td")) == unskewed
+  tab.click("Revert now")
+  truth = tab.texts(css(".truth dd"))
+  expect truth[1] == "None. Everyone had the same chance of getting the canary."
+  expect truth[3] == "Nobody, during the rollout."
+}
+
 test "with every report lost, nothing looks healthy and widening isn't advised" {
   tab = open_story("Clean release")
   tab.type("Outage size", "100")
@@ -63,20 +77,6 @@ test "rerolling brings different traffic" {
   before = tab.texts(css(".rates dd"))
   tab.click("Reroll")
   expect text_of(tab, "#seed") == "Traffic seed 2" and tab.texts(css(".rates dd")) != before
-}
-
-test "a skew that favors everyone is no skew, in the setup, the table and the debrief" {
-  tab = open_story("Clean release")
-  unskewed = tab.texts(css("#comparison td"))
-  tab.type("Skew size", "9")
-  expect tab.texts(css("#comparison td")) != unskewed
-  tab.type("Skew connection", "Any")
-  expect tab.texts(css(".amount"))[1] == "No skew until you pick who's favored"
-  expect tab.texts(css("#comparison td")) == unskewed
-  tab.click("Revert now")
-  truth = tab.texts(css(".truth dd"))
-  expect truth[1] == "None. Everyone had the same chance of getting the canary."
-  expect truth[3] == "Nobody, during the rollout."
 }
 
 test "rerolling the last seed goes round to the first" {

@@ -25,14 +25,6 @@ test "reweighted, a group is as wide on both sides, and the averages are the sam
   }
 }
 
-test "with no samples, there are no bars and no average" {
-  tab = open_story("Clean release")
-  tab.type("Outage size", "100")
-  tab.click(each("As served", "Reweighted"))
-  expect tab.count(css(".slot, .average")) == 0
-  expect tab.texts(css("figcaption .note")) == ["No samples", "No samples"]
-}
-
 test "a group that's held back stays as served, and is left out when reweighted" {
   tab = open_story("Hidden bug")
   tab.click("Skip ahead")
@@ -40,4 +32,12 @@ test "a group that's held back stays as served, and is left out when reweighted"
   expect tab.texts(css(".average")) == ["Average 2.30%", "Average 1.21%"]
   tab.click("Reweighted")
   expect tab.texts(css(".average")) == ["Average 1.76%", "Average 1.52%"]
+}
+
+test "with no samples, there are no bars and no average" {
+  tab = open_story("Clean release")
+  tab.type("Outage size", "100")
+  tab.click(each("As served", "Reweighted"))
+  expect tab.count(css(".slot, .average")) == 0
+  expect tab.texts(css("figcaption .note")) == ["No samples", "No samples"]
 }

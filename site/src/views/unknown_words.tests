@@ -72,12 +72,6 @@ test "an unticked group with no samples is called unchecked" {
   ]
 }
 
-test "up to three groups are named, and the rest are counted" {
-  expect name_some(Group.all[..2]) == "Desktop · Americas · Fast and Desktop · Europe · Fast"
-  expect name_some(Group.all[..3]).ends_with(", Desktop · Europe · Fast and Desktop · Asia · Fast")
-  expect name_some(Group.all[..4]).ends_with(", Desktop · Asia · Fast and 1 other group")
-}
-
 // They have 5%, 4%, 3% and 3% of the users.
 test "the largest unchecked groups are named first, and the share covers them all" {
   expect text_of(open_wordiest_advice(), "#unknowns li:nth-child(3)")
