@@ -3,9 +3,8 @@ import ./challenge
 import ./rules/advice { Advice }
 import ./rules/groups { Group }
 import ./rules/mystery
-import ./rules/rollout { Rollout }
+import ./rules/rollout { Rollout, Schedule }
 import ./rules/scenario { Scenario, seed_count }
-import ./rules/schedule { Schedule }
 import ./rules/stories { Story }
 
 const time_for_a_minute = 250ms

@@ -1,8 +1,7 @@
 // What the tests of the rules share: made-up counts, and the engineer's moves.
 import ./counts { Ledger, Pair, Tally }
 import ./groups { Group, Segment }
-import ./rollout { Rollout }
-import ./schedule { Schedule }
+import ./rollout { Rollout, Schedule }
 
 const healthy = Tally { successes: 9900, errors: 100 }
 

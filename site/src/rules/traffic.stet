@@ -2,8 +2,8 @@
 import random { Rng }
 import ./counts { Pair, Tally }
 import ./groups { Group }
+import ./rollout { Steering }
 import ./scenario { Scenario, Skew }
-import ./steering { Steering }
 
 pub const users_a_minute = 30_000
 

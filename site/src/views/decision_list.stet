@@ -1,4 +1,4 @@
-import ../rules/decisions { Choice, Decision }
+import ../rules/rollout { Choice, Decision }
 import ./group_words { name_all }
 
 fn describe(choice: Choice) -> Text {

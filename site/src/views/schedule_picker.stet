@@ -1,6 +1,5 @@
 // Where the engineer picks a schedule, and sees when it's due.
-import ../rules/rollout { Rollout, window_minutes }
-import ../rules/schedule { Schedule }
+import ../rules/rollout { Rollout, Schedule, window_minutes }
 import ../session
 
 fn describe_due(current: Rollout) -> Text? {

@@ -1,7 +1,5 @@
-import ./fixtures { Move, make_move }
-import ./rollout { Rollout }
-import ./scenario { Scenario }
-import ./stories { Story }
+import ../fixtures { Move, make_move }
+import ../stories { Story }
 
 fn widenings(rollout: Rollout) -> List<Int> {
   rollout.decisions.filter(made => made.choice is :widen_to(_)).map(made => made.minute)
