@@ -6,9 +6,9 @@ import ./compare { Comparison }
 import ./counts { Ledger }
 import ./groups { Group, group_count }
 import ./pace { Checkpoint, Outlook }
-import ./scenario { Scenario }
+import ./scenario { Scenario, Skew }
 import ./stages { Stage }
-import ./traffic
+import ./traffic { arrivals_a_minute, skewed_chance }
 import ./truth { Truth }
 import ./unknowns { Unknowns }
 
@@ -53,7 +53,7 @@ pub type Rollout {
   // Each user who has arrived is counted exactly once, and in their own group.
   claim @ledger.total.requests() == @history.size * traffic.users_a_minute
   claim every group: Group {
-    @ledger.pair(group).requests() == @history.size * traffic.arrivals_a_minute(group)
+    @ledger.pair(group).requests() == @history.size * arrivals_a_minute(group)
   }
   // Some group always gets the release, and one that's held back is never waived as well.
   claim any group: Group { not @steering.held.has(group) }

@@ -2,7 +2,6 @@
 import random { Rng }
 import ./counts { Pair, Tally }
 import ./groups { Group }
-import ./rollout { Steering }
 import ./scenario { Scenario, Skew }
 
 pub const users_a_minute = 30_000
@@ -35,36 +34,8 @@ fn usual_error_rate(group: Group) -> F64 { usual(group).1 }
 
 pub fn share_of_users(chosen: [Group]) -> F64 { chosen.sum(part_of_users) }
 
-// The chance that one of a group's users gets the canary.
-fn canary_chance(skew: Skew, steered: Steering, group: Group, percent: Int) -> F64 {
-  // Unless the canary is balanced, holding one group back changes no other's chance.
-  claim if not steered.is_balanced and not steered.held.has(group) {
-    identical(result, skewed_chance(skew, group, F64(percent) / 100.0))
-  }
-
-  if steered.held.has(group) { return 0.0 }
-  if steered.is_balanced { return balanced_chance(steered.held, group, percent) }
-  skewed_chance(skew, group, F64(percent) / 100.0)
-}
-
-// The groups share the canary's users equally. One whose part would be half its users or more
-// takes just half, and the others share what's left. It's counted in hundredths of a user, so that
-// rounding never decides which groups are full.
-fn balanced_chance(held: [Group], group: Group, percent: Int) -> F64 {
-  sharing = Group.all.filter(other => not held.has(other))
-  var left = percent * sharing.sum(arrivals_a_minute), parts: Int = sharing.size
-  for users in sharing.map(arrivals_a_minute).sorted() {
-    if left < parts * 50 * users { break }
-    if users == arrivals_a_minute(group) { return 0.5 }
-    left -= 50 * users
-    parts -= 1
-  }
-
-  F64(left) / F64(parts * 100 * arrivals_a_minute(group))
-}
-
 // A skew changes who gets the canary, while its share of all the users stays the same.
-fn skewed_chance(skew: Skew, group: Group, share: F64) -> F64 {
+pub fn skewed_chance(skew: Skew, group: Group, share: F64) -> F64 {
   if Group.all.all(other => skew.users.has(other)) { return share }
 
   favored = share_of_users(skew.users.groups())
@@ -123,14 +94,8 @@ fn report(edit rng: Rng, worked: Size, failed: Size, crashed: Size, loss: F64) -
 // A user is hurt if the canary fails them where the old version would have worked.
 pub data Served { measured: Pair, hurt: Size }
 
-// Serves one minute of a group's users, at a stage that gives the canary `percent` of the traffic.
-pub fn serve(
-  edit rng: Rng,
-  scenario: Scenario,
-  steered: Steering,
-  group: Group,
-  percent: Int,
-) -> Served {
+// Serves one minute of a group's users, each of whom has this chance of getting the canary.
+pub fn serve(edit rng: Rng, scenario: Scenario, group: Group, canary_chance: F64) -> Served {
   // Each user who arrives is counted once: on one version, and with one outcome.
   claim result.measured.requests() == arrivals_a_minute(group)
 
@@ -143,10 +108,10 @@ pub fn serve(
     result.measured.baseline.successes == 0 and result.measured.canary.successes == 0
   }
 
-  claim if steered.held.has(group) { result.measured.canary.requests() == 0 and result.hurt == 0 }
+  claim if canary_chance <= 0.0 { result.measured.canary.requests() == 0 and result.hurt == 0 }
 
   users = arrivals_a_minute(group)
-  on_canary = draw(edit rng, users, canary_chance(scenario.skew, steered, group, percent))
+  on_canary = draw(edit rng, users, canary_chance)
   on_baseline = users - on_canary
   loss = 1.0 - (1.0 - usual_loss) * (1.0 - scenario.outage.chance(group))
 

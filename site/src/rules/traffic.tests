@@ -32,14 +32,8 @@ test "draws have the mean and the spread of a binomial" {
 test "a bug shows as errors or as silence, and only on the canary" {
   var rng = random.new(7)
   bug = Bug { users: slow_phones, percent: 100 }
-  loud = serve(edit rng, Scenario { bug }, Steering {}, :phone_asia_slow, 50)
-  quiet = serve(
-    edit rng,
-    Scenario { bug: Bug { ..bug, symptom: :crash } },
-    Steering {},
-    :phone_asia_slow,
-    50,
-  )
+  loud = serve(edit rng, Scenario { bug }, :phone_asia_slow, 0.5)
+  quiet = serve(edit rng, Scenario { bug: Bug { ..bug, symptom: :crash } }, :phone_asia_slow, 0.5)
 
   // Each version gets about 1,350 users, of whom the old one would fail about 108.
   for served in [loud, quiet] {
@@ -54,46 +48,11 @@ test "a bug shows as errors or as silence, and only on the canary" {
 test "a total outage leaves no samples, and hurts nobody" {
   var rng = random.new(7)
   scenario = Scenario { outage: Outage { users: slow_phones, percent: 100 } }
-  dark = serve(edit rng, scenario, Steering {}, :phone_asia_slow, 50)
+  dark = serve(edit rng, scenario, :phone_asia_slow, 0.5)
   expect (dark.measured.baseline.samples(), dark.measured.canary.samples(), dark.hurt) == (0, 0, 0)
-  expect serve(edit rng, scenario, Steering {}, :phone_asia_fast, 50).measured.fewest_samples()
-    > 1600
+  expect serve(edit rng, scenario, :phone_asia_fast, 0.5).measured.fewest_samples() > 1600
 }
 
 // That's 162,000 users, of whom 92% would have succeeded.
 const asia_bug = Bug { users: Segment { ..slow_phones, region: :asia }, percent: 10 }
 expect hurt_an_hour(Scenario { bug: asia_bug }, Group.all) == 14_904
-
-test "holding groups back changes no other's chance" (skew: Skew, held: List<Group>, group: Group) {
-  expected = if held.has(group) { 0.0 } else { skewed_chance(skew, group, 0.1) }
-  expect canary_chance(skew, Steering { held }, group, 10) == expected
-}
-
-fn balanced_users(held: [Group], percent: Int, skew: Skew = Skew {}) -> List<F64> {
-  steered = Steering { held, is_balanced: true }
-  Group.all.map(
-    group => canary_chance(skew, steered, group, percent) * F64(arrivals_a_minute(group))
-  )
-}
-
-test "a balanced canary has as many users of each group as it can, under any skew" (skew: Skew) {
-  expect balanced_users([], 2, skew).all(users => users.is_near(50.0, 1e-9))
-  expect balanced_users([], 25, skew).map(users => users.to_fixed(2)).join(" ")
-    == "666.67 666.67 666.67 666.67 666.67 666.67 450.00 450.00 600.00 666.67 666.67 666.67"
-  eleven = balanced_users([:phone_asia_slow], 2, skew)
-  expect eleven[..11].all(users => users.is_near(546.0 / 11.0, 1e-9)) and eleven[11] == 0.0
-}
-
-test "whoever is held back, balancing keeps the share, and only a full group has fewer" {
-  percent = each(2, 10, 25, 50)
-  for choice in 0..4095 {
-    held = Group.all.filter(group => (choice >> Int(group)) % 2 == 1)
-    sharing = Group.all.filter(group => not held.has(group))
-    users = balanced_users(held, percent)
-    most = users.max() else panic("there are groups")
-    expect users.sum().is_near(F64(percent * sharing.sum(arrivals_a_minute)) / 100.0, 1e-6)
-    expect sharing.all(
-      group => users[Int(group)].is_near(min(most, F64(arrivals_a_minute(group)) / 2.0), 1e-9)
-    )
-  }
-}

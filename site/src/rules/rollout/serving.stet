@@ -24,13 +24,14 @@ pub fn Rollout.run_minute(edit self) {
   var rng = random.stream(@scenario.seed, @minute())
   for at, group in Group.all {
     invariant @ledger.total.requests()
-      == old @ledger.total.requests() + Group.all[..at].sum(traffic.arrivals_a_minute)
+      == old @ledger.total.requests() + Group.all[..at].sum(arrivals_a_minute)
     invariant every other: Group {
-      spec arrived = if Int(other) < at { traffic.arrivals_a_minute(other) } else { 0 }
+      spec arrived = if Int(other) < at { arrivals_a_minute(other) } else { 0 }
       @ledger.pair(other).requests() == old @ledger.pair(other).requests() + arrived
     }
 
-    served = traffic.serve(edit rng, @scenario, @steering, group, @stage.percent)
+    chance = @steering.canary_chance(@scenario.skew, group, @stage.percent)
+    served = traffic.serve(edit rng, @scenario, group, chance)
     @ledger.record(group, served.measured)
     @hurt_by_group[Int(group)] += served.hurt
   }

@@ -5,6 +5,34 @@ part of rollout
 // to as many users of each other group, whatever the skew.
 pub data Steering { held: List<Group> = [], is_balanced: Bool = false }
 
+// The chance that one of a group's users gets the canary.
+fn Steering.canary_chance(self, skew: Skew, group: Group, percent: Int) -> F64 {
+  // Unless the canary is balanced, holding one group back changes no other's chance.
+  claim if not @is_balanced and not @held.has(group) {
+    identical(result, skewed_chance(skew, group, F64(percent) / 100.0))
+  }
+
+  if @held.has(group) { return 0.0 }
+  if @is_balanced { return balanced_chance(@held, group, percent) }
+  skewed_chance(skew, group, F64(percent) / 100.0)
+}
+
+// The groups share the canary's users equally. One whose part would be half its users or more
+// takes just half, and the others share what's left. It's counted in hundredths of a user, so that
+// rounding never decides which groups are full.
+fn balanced_chance(held: [Group], group: Group, percent: Int) -> F64 {
+  sharing = Group.all.filter(other => not held.has(other))
+  var left = percent * sharing.sum(arrivals_a_minute), parts: Int = sharing.size
+  for users in sharing.map(arrivals_a_minute).sorted() {
+    if left < parts * 50 * users { break }
+    if users == arrivals_a_minute(group) { return 0.5 }
+    left -= 50 * users
+    parts -= 1
+  }
+
+  F64(left) / F64(parts * 100 * arrivals_a_minute(group))
+}
+
 pub fn Rollout.is_held(self, group: Group) -> Bool { @steering.held.has(group) }
 
 // The groups that get the release if it ships.

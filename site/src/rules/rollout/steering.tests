@@ -55,3 +55,37 @@ test "the last group can't be held back, and nothing is steered after the end" {
   rollout.set_balanced(true)
   expect rollout.steering == Steering { held: [broken] }
 }
+
+test "holding groups back changes no other's chance" (skew: Skew, held: List<Group>, group: Group) {
+  expected = if held.has(group) { 0.0 } else { skewed_chance(skew, group, 0.1) }
+  expect Steering { held }.canary_chance(skew, group, 10) == expected
+}
+
+fn balanced_users(held: [Group], percent: Int, skew: Skew = Skew {}) -> List<F64> {
+  steered = Steering { held, is_balanced: true }
+  Group.all.map(
+    group => steered.canary_chance(skew, group, percent) * F64(arrivals_a_minute(group))
+  )
+}
+
+test "a balanced canary has as many users of each group as it can, under any skew" (skew: Skew) {
+  expect balanced_users([], 2, skew).all(users => users.is_near(50.0, 1e-9))
+  expect balanced_users([], 25, skew).map(users => users.to_fixed(2)).join(" ")
+    == "666.67 666.67 666.67 666.67 666.67 666.67 450.00 450.00 600.00 666.67 666.67 666.67"
+  eleven = balanced_users([:phone_asia_slow], 2, skew)
+  expect eleven[..11].all(users => users.is_near(546.0 / 11.0, 1e-9)) and eleven[11] == 0.0
+}
+
+test "whoever is held back, balancing keeps the share, and only a full group has fewer" {
+  percent = each(2, 10, 25, 50)
+  for choice in 0..4095 {
+    held = Group.all.filter(group => (choice >> Int(group)) % 2 == 1)
+    sharing = Group.all.filter(group => not held.has(group))
+    users = balanced_users(held, percent)
+    most = users.max() else panic("there are groups")
+    expect users.sum().is_near(F64(percent * sharing.sum(arrivals_a_minute)) / 100.0, 1e-6)
+    expect sharing.all(
+      group => users[Int(group)].is_near(min(most, F64(arrivals_a_minute(group)) / 2.0), 1e-9)
+    )
+  }
+}
