@@ -4,6 +4,11 @@ part of rollout
 // How things stood at the end of a minute, after any steering in it.
 pub data Snapshot { stage: Stage, overall: Comparison?, same_mix: Comparison? }
 
+fn Snapshot.new(stage: Stage, ledger: Ledger, steering: Steering) -> Snapshot {
+  same_mix = compare.same_mix(steering.judged(ledger), :errors)
+  Snapshot { stage, overall: compare.overall(ledger), same_mix }
+}
+
 // The two ways to compare the versions over all the groups.
 pub type Measure = overall | same_mix
 

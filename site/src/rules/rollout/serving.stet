@@ -36,9 +36,5 @@ pub fn Rollout.run_minute(edit self) {
     @hurt_by_group[Int(group)] += served.hurt
   }
 
-  @history.push(Snapshot {
-    stage: @stage,
-    overall: compare.overall(@ledger),
-    same_mix: compare.same_mix(@ledger.without(@steering.held), :errors),
-  })
+  @history.push(Snapshot(@stage, @ledger, @steering))
 }

@@ -5,6 +5,10 @@ part of rollout
 // to as many users of each other group, whatever the skew.
 pub data Steering { held: List<Group> = [], is_balanced: Bool = false }
 
+// The counts that the advice and the same mix go by. It's on Steering so that a method can use it
+// partway through changing a Rollout, when that can't be passed on.
+fn Steering.judged(self, ledger: Ledger) -> Ledger { ledger.without(@held) }
+
 // The chance that one of a group's users gets the canary.
 fn Steering.canary_chance(self, skew: Skew, group: Group, percent: Int) -> F64 {
   // Unless the canary is balanced, holding one group back changes no other's chance.
@@ -38,8 +42,7 @@ pub fn Rollout.is_held(self, group: Group) -> Bool { @steering.held.has(group) }
 // The groups that get the release if it ships.
 pub fn Rollout.released_to(self) -> List<Group> { Group.all.filter(group => not @is_held(group)) }
 
-// The counts that the advice and the same mix go by.
-pub fn Rollout.judged(self) -> Ledger { @ledger.without(@steering.held) }
+pub fn Rollout.judged(self) -> Ledger { @steering.judged(@ledger) }
 
 pub fn Rollout.can_hold_back(self, chosen: [Group]) -> Bool {
   claim result
@@ -105,5 +108,6 @@ fn Rollout.steer(edit self, take next: Steering, take choice: Choice) {
   @note(choice)
   @last_change = @now()
   @steering = next
-  @history[@history.size - 1].same_mix = compare.same_mix(@ledger.without(@steering.held), :errors)
+  edit latest = @history[@history.size - 1]
+  latest = Snapshot(latest.stage, @ledger, @steering)
 }
