@@ -22,7 +22,7 @@ claim before session.widen() {
 
 // Nothing else widens it but the schedule, which claims to do so only on advice. A replay has a
 // rollout of its own.
-claim never uses Rollout.widen except [session.widen, Rollout.pass_minute, replay]
+claim never uses Rollout.widen except [session.widen, Rollout.serve_minute_and_widen_if_due, replay]
 
 // Every change of the schedule goes through the function that claims to stop the clock.
 claim never uses Rollout.set_schedule except [session.set_schedule]

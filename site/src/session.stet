@@ -24,14 +24,14 @@ task clock {
 
   loop {
     await sleep(time_for_a_minute)
-    @is_running = pass_minute()
+    @is_running = advance_clock()
   }
 }
 
 // Returns false once there's something new to decide, so that the clock doesn't run past it.
-fn pass_minute() -> Bool {
+fn advance_clock() -> Bool {
   before = @current.advice()
-  @current.pass_minute()
+  @current.serve_minute_and_widen_if_due()
   @current.can_wait() and not is_news(before, @current.advice(), @is_scheduled)
 }
 
@@ -85,7 +85,7 @@ pub fn pause() { @is_running = false }
 pub fn skip_ahead() {
   pause()
   for _ in 0..minutes_in_a_skip {
-    if not pass_minute() { break }
+    if not advance_clock() { break }
   }
 }
 

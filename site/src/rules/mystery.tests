@@ -32,7 +32,7 @@ test "a mystery's outage leaves time for every stage's samples" {
   while rollout.can_wait() {
     needed = rollout.stage.samples_needed
     has_samples = Group.all.all(group => rollout.ledger.pair(group).fewest_samples() >= needed)
-    if has_samples { rollout.widen() } else { rollout.run_minute() }
+    if has_samples { rollout.widen() } else { rollout.serve_minute() }
   }
 
   expect rollout.ending == :shipped

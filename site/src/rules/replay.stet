@@ -34,7 +34,7 @@ pub fn replay(scenario: Scenario, habit: Habit) -> Rollout {
 
     match next_move {
       :widen => rollout.widen()
-      :wait if rollout.can_wait() => rollout.run_minute()
+      :wait if rollout.can_wait() => rollout.serve_minute()
       :wait => rollout.run_out_of_time()
       :revert => rollout.revert()
     }

@@ -84,7 +84,7 @@ pub fn Rollout.new(scenario: Scenario, is_mystery: Bool = false) -> Rollout {
 
   hurt_by_group = List.filled(group_count, 0)
   var rollout = Rollout { is_mystery, ledger: Ledger(), scenario, hurt_by_group }
-  for _ in 0..opening_minutes { rollout.run_minute() }
+  for _ in 0..opening_minutes { rollout.serve_minute() }
   rollout
 }
 

@@ -16,7 +16,7 @@ test "every user who arrives is counted once, whatever is planted or decided" (
   for at, (move, waits) in steps {
     if at == revert_at { rollout.revert() }
     make_move(edit rollout, move)
-    if waits { rollout.run_minute() }
+    if waits { rollout.serve_minute() }
   }
 
   expect rollout.ledger.total.requests() == 30_000 * rollout.minute()
@@ -25,7 +25,7 @@ test "every user who arrives is counted once, whatever is planted or decided" (
 test "a whole window, through every stage, counts 5,400,000 users" {
   var rollout = Rollout(Scenario { bug: Bug { percent: 3, symptom: :crash } })
   for minute in 1..200 {
-    rollout.run_minute()
+    rollout.serve_minute()
     if minute % 50 == 0 { rollout.widen() }
   }
 
@@ -40,13 +40,13 @@ test "the fourth widening ships it, and that's final" {
   expect rollout.stage.percent == 50 and not rollout.is_over()
   rollout.widen()
   rollout.revert()
-  rollout.run_minute()
+  rollout.serve_minute()
   expect rollout.ending == :shipped and rollout.minute() == 3
 }
 
 test "the clock stops when the window closes" {
   var rollout = Rollout(Scenario {})
-  for _ in 0..200 { rollout.run_minute() }
+  for _ in 0..200 { rollout.serve_minute() }
   expect rollout.minute() == 180 and not rollout.is_over()
 }
 
@@ -70,7 +70,7 @@ test "users whose canary crashed are hurt, and none of them is a success" {
 fn fingerprint(scenario: Scenario) -> Int {
   var rollout = Rollout(scenario), folded = 0
   while not rollout.is_over() {
-    rollout.pass_minute()
+    rollout.serve_minute_and_widen_if_due()
     var figures: List<Int> = [
       match rollout.advice() {
         :widen => 0

@@ -246,7 +246,7 @@ test "each minute, advice to revert quotes the current rates of groups that aren
   var rollout = Rollout(Scenario { bug: Bug { percent: 1, symptom }, skew, outage, seed })
   rollout.hold_back(held)
   for _ in 0..30 {
-    rollout.run_minute()
+    rollout.serve_minute()
     if rollout.advice() is not :revert(_) { continue }
     sentence = reason(rollout.advice(), rollout)
     signal = if sentence.contains("reports") { Signal.silence } else { :errors }

@@ -31,7 +31,7 @@ pub fn Rollout.due_at(self) -> Int? {
 
 // A minute of the engineer's own rollout: its traffic, and then any widening that's due. The canary
 // is never widened against the advice without asking her, so a stage that's due waits for advice.
-pub fn Rollout.pass_minute(edit self) {
+pub fn Rollout.serve_minute_and_widen_if_due(edit self) {
   spec served = after_traffic(old self)
   spec has_had_its_time = match old @schedule {
     :off => false
@@ -60,13 +60,13 @@ pub fn Rollout.pass_minute(edit self) {
   claim if @stage != old @stage or @ending != old @ending { old @due_at() == @minute() }
 
   is_due = @can_wait() and @due_at() == @minute() + 1
-  @run_minute()
+  @serve_minute()
   if is_due and @advice() is :widen { @widen(is_on_schedule: true) }
 }
 
 spec fn after_traffic(before: Rollout) -> Rollout {
   var after = before
-  after.run_minute()
+  after.serve_minute()
   after
 }
 

@@ -8,7 +8,7 @@ fn widenings(rollout: Rollout) -> List<Int> {
 fn run_to_the_end(scenario: Scenario, schedule: Schedule) -> Rollout {
   var rollout = Rollout(scenario)
   rollout.set_schedule(schedule)
-  while rollout.can_wait() { rollout.pass_minute() }
+  while rollout.can_wait() { rollout.serve_minute_and_widen_if_due() }
   rollout
 }
 
@@ -32,17 +32,17 @@ test "left alone, a schedule never widens a story's bug" {
 test "a stage that's due waits for advice to widen, and the next one's time counts from then" {
   var rollout = Rollout(Story.blind_spot.scenario())
   rollout.set_schedule(:every_15)
-  for _ in 3..20 { rollout.pass_minute() }
+  for _ in 3..20 { rollout.serve_minute_and_widen_if_due() }
   rollout.hold_back([:desktop_asia_fast])
   expect rollout.stage == :first and rollout.due_at() == 21
-  rollout.pass_minute()
+  rollout.serve_minute_and_widen_if_due()
   expect widenings(rollout) == [21] and rollout.due_at() == 36
 }
 
 test "once time is up, a schedule widens nothing" {
   var rollout = run_to_the_end(Scenario {}, :off)
   rollout.set_schedule(:every_15)
-  rollout.pass_minute()
+  rollout.serve_minute_and_widen_if_due()
   expect rollout.advice() is :widen and rollout.stage == :first and rollout.due_at() == 181
 }
 
@@ -79,8 +79,8 @@ test "a schedule does what she would do by hand, with a stopwatch" (
         expect rollout.due_at() == max(began + time, by_hand.minute() + 1)
       }
 
-      rollout.pass_minute()
-      by_hand.run_minute()
+      rollout.serve_minute_and_widen_if_due()
+      by_hand.serve_minute()
       if by_hand.minute() - began >= time and by_hand.advice() is :widen { by_hand.widen() }
     }
   }

@@ -1,7 +1,8 @@
 // Serves a minute of traffic, and counts it.
 part of rollout
 
-pub fn Rollout.run_minute(edit self) {
+// This ignores the schedule, as a replay does. For the engineer's own minutes, see schedule.stet.
+pub fn Rollout.serve_minute(edit self) {
   claim if old @can_wait() { @minute() == old @minute() + 1 } else { identical(self, old self) }
   claim if old @can_wait() { @minutes_in_stage() == old @minutes_in_stage() + 1 }
 

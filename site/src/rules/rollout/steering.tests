@@ -4,7 +4,7 @@ const broken = Group.phone_asia_slow
 
 fn hidden_bug_at_minute_12() -> Rollout {
   var rollout = Rollout(Story.hidden_bug.scenario())
-  for _ in 3..12 { rollout.run_minute() }
+  for _ in 3..12 { rollout.serve_minute() }
   rollout
 }
 
@@ -13,7 +13,7 @@ test "a group that's held back keeps its counts, and gets only the old version" 
   before = rollout.ledger.pair(broken)
   rollout.hold_back([broken])
   for _ in 0..4 {
-    rollout.run_minute()
+    rollout.serve_minute()
     rollout.widen()
   }
 
