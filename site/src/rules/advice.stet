@@ -55,19 +55,21 @@ pub type Doubt =
 
 pub type Advice = widen | wait(Doubt) | revert(Fault)
 
-// Every group is required to have enough samples, unless the engineer has waived it.
-pub fn advise(ledger: Ledger, stage: Stage, waived: [Group]) -> Advice {
+// The groups that are `not_required` needn't have enough samples. Those are the unticked ones, and
+// also the ones that are held back, whose counts the caller has taken out of the ledger.
+pub fn advise(ledger: Ledger, stage: Stage, not_required: [Group]) -> Advice {
   // Widening is never advised while a required group has too few samples of either version, and a
   // missing report isn't a sample.
   claim every group: Group {
     spec (baseline, canary) = (ledger.pair(group).baseline, ledger.pair(group).canary)
-    if result is :widen and not waived.has(group) {
+    if result is :widen and not not_required.has(group) {
       baseline.successes + baseline.errors >= stage.samples_needed
         and canary.successes + canary.errors >= stage.samples_needed
     }
   }
 
-  // A group that's clearly worse, in errors or in missing reports, means reverting, even if waived.
+  // A group that's clearly worse, in errors or in missing reports, means reverting, required or
+  // not.
   claim every group: Group {
     if is_clearly_worse(compare.errors(ledger.pair(group))) { result is :revert(_) }
   }
@@ -107,9 +109,9 @@ pub fn advise(ledger: Ledger, stage: Stage, waived: [Group]) -> Advice {
       and c.canary - c.baseline + c.margin <= stage.tolerance
   }
 
-  // A group that's blamed for the margin is waived and short of samples.
+  // A group that's blamed for the margin is short of samples, and isn't required.
   claim if result is :wait(:margin_kept_wide_by(blamed)) {
-    waived.has(blamed) and ledger.pair(blamed).fewest_samples() < stage.samples_needed
+    not_required.has(blamed) and ledger.pair(blamed).fewest_samples() < stage.samples_needed
   }
 
   // It isn't merely timid: when nothing is wrong, it does advise widening.
@@ -127,10 +129,10 @@ pub fn advise(ledger: Ledger, stage: Stage, waived: [Group]) -> Advice {
   if is_clearly_worse(same_mix) { return :revert(:at_same_mix(:errors)) }
   if is_clearly_worse(compare.same_mix(ledger, :silence)) { return :revert(:at_same_mix(:silence)) }
 
-  too_few = groups_with(:too_few, ledger, stage).filter(group => not waived.has(group))
+  too_few = groups_with(:too_few, ledger, stage).filter(group => not not_required.has(group))
   if not too_few.is_empty() { return :wait(:too_few_in(too_few)) }
   prove every group: Group {
-    waived.has(group)
+    not_required.has(group)
       or finding(ledger.pair(group), stage) is :suspect | :maybe_silent | :no_harm_seen
   }
 
@@ -139,18 +141,18 @@ pub fn advise(ledger: Ledger, stage: Stage, waived: [Group]) -> Advice {
   maybe_silent = groups_with(:maybe_silent, ledger, stage)
   if not maybe_silent.is_empty() { return :wait(:maybe_silent_in(maybe_silent)) }
   if same_mix is some(found) and found.worst_case() <= stage.tolerance { return :widen }
-  if waived_holdup(ledger, stage, waived) is some(group) {
+  if thin_holdup(ledger, stage, not_required) is some(group) {
     return :wait(:margin_kept_wide_by(group))
   }
 
   :wait(:could_be_worse)
 }
 
-// The group that adds most to the same-mix margin, if it's waived and short of samples.
-fn waived_holdup(ledger: Ledger, stage: Stage, waived: [Group]) -> Group? {
+// The group that adds most to the same-mix margin, if it's short of samples and isn't required.
+fn thin_holdup(ledger: Ledger, stage: Stage, not_required: [Group]) -> Group? {
   group = try compare.noisiest_in_mix(ledger)
   is_short = ledger.pair(group).fewest_samples() < stage.samples_needed
-  if waived.has(group) and is_short { group } else { none }
+  if not_required.has(group) and is_short { group } else { none }
 }
 
 fn groups_with(wanted: Finding, ledger: Ledger, stage: Stage) -> List<Group> {

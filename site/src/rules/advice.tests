@@ -19,7 +19,7 @@ test "missing reports never make up the samples" {
     == :wait(:too_few_in([odd_one]))
 }
 
-test "waiving a group excuses its samples, but not its errors" {
+test "unticking a group excuses its samples, but not its errors" {
   expect advise(ledger_with([odd_one], canary: Tally {}), :first, [odd_one]) == :widen
   expect advise(ledger_with([odd_one], canary: Tally {}), :first, [:phone_asia_fast]) is :wait(_)
   broken = ledger_with([odd_one], canary: Tally { successes: 20, errors: 20 })
@@ -116,11 +116,11 @@ test "equal rates aren't enough while a large rise can't be ruled out" {
     == :wait(:could_be_worse)
 }
 
-test "with nothing measured, even waiving every group doesn't widen" {
+test "with nothing measured, even unticking every group doesn't widen" {
   expect advise(Ledger(), :first, Group.all) == :wait(:could_be_worse)
 }
 
-test "a waived group is named as the holdup only while it's short of samples" {
+test "an unticked group is named as the holdup only while it's short of samples" {
   thin = Tally { successes: 100, errors: 99, missing: 9801 }
   enough = Tally { successes: 100, errors: 100, missing: 9800 }
   expect advise(ledger_with([odd_one], baseline: thin, canary: thin), :first, [odd_one])
@@ -132,7 +132,7 @@ test "a waived group is named as the holdup only while it's short of samples" {
 }
 
 // With 10 samples it has the widest margin, but a twentieth of the weight. With none it's left out.
-test "a waived group isn't named if another adds more to the margin" {
+test "an unticked group isn't named if another adds more to the margin" {
   thin = each(Tally { successes: 8, errors: 2 }, Tally { missing: 5000 })
   var ledger = Ledger()
   for group in Group.all {

@@ -36,7 +36,7 @@ pub type Rollout {
   pub readonly stage: Stage = :first,
   pub readonly ledger: Ledger,
   pub readonly history: List<Snapshot> = [],
-  pub readonly waived: List<Group> = [],
+  pub readonly unticked: List<Group> = [],
   pub readonly steering: Steering = Steering {},
   pub readonly schedule: Schedule = :off,
   // This is when the stage or the steering last changed, or else the start.
@@ -55,9 +55,9 @@ pub type Rollout {
   claim every group: Group {
     @ledger.pair(group).requests() == @history.size * arrivals_a_minute(group)
   }
-  // Some group always gets the release, and one that's held back is never waived as well.
+  // Some group always gets the release, and one that's held back is never unticked as well.
   claim any group: Group { not @steering.held.has(group) }
-  claim every group: Group { not (@steering.held.has(group) and @waived.has(group)) }
+  claim every group: Group { not (@steering.held.has(group) and @unticked.has(group)) }
   // The last snapshot is never behind the counts or the steering.
   claim if @history.last() is some(latest) {
     identical(latest.overall, compare.overall(@ledger))
@@ -78,7 +78,7 @@ pub proof fn every_rollout_is_within_bounds(rollout: Rollout) {
 
 pub fn Rollout.new(scenario: Scenario, is_mystery: Bool = false) -> Rollout {
   claim result.minute() == opening_minutes and not result.is_over()
-  claim result.stage == :first and result.waived.is_empty() and result.steering == Steering {}
+  claim result.stage == :first and result.unticked.is_empty() and result.steering == Steering {}
   claim result.schedule == :off and result.minutes_in_stage() == opening_minutes
   claim result.is_mystery == is_mystery and result.scenario == scenario
 

@@ -7,7 +7,7 @@ import ./stages { Stage }
 // The most harm that a group could be hiding, in tenths of a percent.
 pub data WorstCase { group: Group, tenths: Int }
 
-// The unchecked groups are waived and short of samples, and the largest comes first.
+// The unchecked groups are unticked and short of samples, and the largest comes first.
 pub data Unknowns { rise: WorstCase?, crash: WorstCase?, unchecked: List<Group> }
 
 // A figure of 100% covers anything.
@@ -30,7 +30,7 @@ spec fn is_its_groups_own(figure: WorstCase?, ledger: Ledger, signal: Signal) ->
   pair.fewest_samples() > 0 and worst.tenths == rounded_up(possible_harm(pair, signal))
 }
 
-pub fn Unknowns.new(ledger: Ledger, stage: Stage, waived: [Group]) -> Unknowns {
+pub fn Unknowns.new(ledger: Ledger, stage: Stage, unticked: [Group]) -> Unknowns {
   claim is_its_groups_own(result.rise, ledger, :errors)
   claim is_its_groups_own(result.crash, ledger, :silence)
   claim every group: Group {
@@ -41,17 +41,17 @@ pub fn Unknowns.new(ledger: Ledger, stage: Stage, waived: [Group]) -> Unknowns {
 
   claim every group: Group {
     result.unchecked.has(group)
-      == (waived.has(group) and ledger.pair(group).fewest_samples() < stage.samples_needed)
+      == (unticked.has(group) and ledger.pair(group).fewest_samples() < stage.samples_needed)
   }
 
   checked = Group.all.filter(group => ledger.pair(group).fewest_samples() >= stage.samples_needed)
-  unchecked = Group.all.filter(group => waived.has(group) and not checked.has(group))
+  unchecked = Group.all.filter(group => unticked.has(group) and not checked.has(group))
   prove every group: Group {
     checked.has(group) == (ledger.pair(group).fewest_samples() >= stage.samples_needed)
   }
 
   prove every group: Group {
-    unchecked.has(group) == (waived.has(group) and not checked.has(group))
+    unchecked.has(group) == (unticked.has(group) and not checked.has(group))
   }
 
   found = Unknowns {

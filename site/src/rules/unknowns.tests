@@ -38,7 +38,7 @@ test "a tie goes to the earlier group" {
   expect found.rise?.group == :phone_europe_fast and found.crash?.group == :phone_europe_fast
 }
 
-test "a waived group is in the figures once it has this stage's samples, and unchecked until then" {
+test "an unticked group is in the figures once it has this stage's samples, and unchecked until then" {
   (samples, stage, is_checked) =
     each((200, Stage.first, true), (199, Stage.first, false), (200, Stage.second, false))
   odd = Group.phone_asia_slow

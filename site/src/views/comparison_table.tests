@@ -1,5 +1,5 @@
 import test_tabs { css }
-import ../helpers { open_story, reach_last_widening, text_of, toggle_held }
+import ../helpers { open_story, reach_last_widening, run_to_minute, text_of, toggle_held }
 
 with test_tabs
 
@@ -30,7 +30,7 @@ test "a group with no reports shows no rate, and not a rate of zero" {
     == ["Desktop · Asia · Fast", "–", "–", "–", "0 / 200", "Too few samples"]
 }
 
-test "waiving a group lifts the wait, until it's required again or the rollout restarts" {
+test "unticking a group lifts the wait, until it's required again or the rollout restarts" {
   tab = open_story("Blind spot")
   tab.click("Skip ahead")
   tab.click("Require Desktop · Asia · Fast")
@@ -39,7 +39,7 @@ test "waiving a group lifts the wait, until it's required again or the rollout r
   expect text_of(tab, "#advice") == "Wait" and tab.is_checked("Require Desktop · Asia · Fast")
 }
 
-test "a waived group with a trickle of samples still widens the same-mix margin, as the note says" {
+test "an unticked group with a trickle of samples still widens the same-mix margin, as the note says" {
   tab = open_story("Blind spot")
   tab.type("Bug size", "0")
   (outage, advised) = each(("100", "Widen"), ("99", "Wait"))
@@ -52,7 +52,7 @@ test "a waived group with a trickle of samples still widens the same-mix margin,
   expect tab.screen().contains("having so few that the same-mix margin stays wide")
 }
 
-test "waiving a group that's clearly worse changes nothing" {
+test "unticking a group that's clearly worse changes nothing" {
   tab = open_story("Hidden bug")
   tab.click("Skip ahead")
   tab.click("Require Phone · Asia · Slow")
@@ -65,6 +65,22 @@ test "sorting by finding puts the gravest first" {
   tab.click("Finding")
   cells = tab.texts(css("#comparison tbody tr:first-child td"))
   expect (cells[0], cells[5]) == ("Phone · Europe · Fast", "Losing reports")
+}
+
+// The desktops all crash. Only errors get reported, so some of them are clearly worse as well.
+test "sorting by finding keeps errors and missing reports apart, and puts held-back groups last" {
+  tab = open_story("Clean release")
+  tab.type("Bug size", "100")
+  tab.type("Bug device", "Desktop")
+  tab.click("Crashes without a report")
+  toggle_held(tab, :phone_americas_fast)
+  run_to_minute(tab, 10)
+  order = ["Clearly worse", "Losing reports", "No harm seen", "Held back"]
+  findings = tab.texts(css("#comparison .verdict"))
+  expect order.all(kind => findings.has(kind))
+  tab.click("Finding")
+  expect tab.texts(css("#comparison .verdict"))
+    == order.flat_map(kind => findings.filter(found => found == kind))
 }
 
 test "a group that's held back keeps its figures, and has neither a finding nor a tick" {

@@ -68,7 +68,7 @@ test "following the advice ships a healthy release that the overall rate would r
   expect tab.texts(css(".outcome strong")) == ["0", "0", "0"]
 }
 
-test "waiving the group that never reports ships its bug" {
+test "unticking the group that never reports ships its bug" {
   tab = open_story("Blind spot")
   tab.click("Require Desktop · Asia · Fast")
   _ = ship_on_advice(tab)

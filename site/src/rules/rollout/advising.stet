@@ -6,7 +6,9 @@ pub fn Rollout.advice(self) -> Advice {
   claim identical(result, advice.advise(@judged(), @stage, @not_required()))
 
   // With nobody held back, it goes by all the counts.
-  claim if @steering.held.is_empty() { identical(result, advice.advise(@ledger, @stage, @waived)) }
+  claim if @steering.held.is_empty() {
+    identical(result, advice.advise(@ledger, @stage, @unticked))
+  }
 
   // Widening is never advised while a required group has too few samples.
   claim every group: Group {
@@ -55,7 +57,7 @@ pub proof fn a_harmed_group_is_never_widened(rollout: Rollout, group: Group) {
 }
 
 pub fn Rollout.unknowns(self) -> Unknowns {
-  claim identical(result, Unknowns(@judged(), @stage, @waived))
+  claim identical(result, Unknowns(@judged(), @stage, @unticked))
 
   // Advice to widen never understates what could be hidden.
   claim every group: Group {
@@ -75,7 +77,7 @@ pub fn Rollout.unknowns(self) -> Unknowns {
     }
   }
 
-  Unknowns(@judged(), @stage, @waived)
+  Unknowns(@judged(), @stage, @unticked)
 }
 
 // How long the advice will go on waiting for samples, if that's what it's waiting for.

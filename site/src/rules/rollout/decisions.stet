@@ -35,7 +35,7 @@ fn Rollout.note(
 pub fn Rollout.widen(edit self, is_on_schedule: Bool = false) {
   claim if old @is_over() { identical(self, old self) }
 
-  // Widening never wipes out the evidence against a canary, or waives a group.
+  // Widening never wipes out the evidence against a canary, or unticks a group.
   claim identical(self, Rollout {
     ..old self,
     stage: @stage,

@@ -25,7 +25,9 @@ pub fn Rollout.hurt_each_hour_after(self) -> Int {
 pub proof fn a_sealed_mystery_gives_nothing_away(one: Rollout, other: Rollout) {
   require one.is_mystery and other.is_mystery and one.ending is none and other.ending is none
   require identical(one.ledger, other.ledger) and identical(one.history, other.history)
-  require one.stage == other.stage and one.waived == other.waived and one.steering == other.steering
+  require one.stage == other.stage
+    and one.unticked == other.unticked
+    and one.steering == other.steering
   require identical(one.last_change, other.last_change) and one.schedule == other.schedule
   claim identical(one.unsealed_truth(), other.unsealed_truth())
   claim identical(one.advice(), other.advice())

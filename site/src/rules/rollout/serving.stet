@@ -7,7 +7,7 @@ pub fn Rollout.serve_minute(edit self) {
   claim if old @can_wait() { @minutes_in_stage() == old @minutes_in_stage() + 1 }
 
   // Time passing makes none of the engineer's decisions.
-  claim @stage == old @stage and @waived == old @waived and @ending == old @ending
+  claim @stage == old @stage and @unticked == old @unticked and @ending == old @ending
   claim @steering == old @steering and @decisions == old @decisions and @schedule == old @schedule
   claim @is_mystery == old @is_mystery and @scenario == old @scenario
 

@@ -76,7 +76,7 @@ pub fn Rollout.hold_back(edit self, chosen: [Group]) {
   }
 
   if not @can_hold_back(chosen) { return }
-  @waived.retain(group => not chosen.has(group))
+  @unticked.retain(group => not chosen.has(group))
   held = Group.all.filter(group => @is_held(group) or chosen.has(group))
   @steer(Steering { ..@steering, held }, :hold_back(chosen))
 }
@@ -85,7 +85,7 @@ pub fn Rollout.let_back_in(edit self, group: Group) {
   claim is_only_steered(old self, self) and @steering.is_balanced == old @steering.is_balanced
   claim if old @is_held(group) and not @is_over() { @is_required(group) }
   claim every other: Group { other == group or @is_held(other) == old @is_held(other) }
-  claim @waived == old @waived
+  claim @unticked == old @unticked
 
   held = @steering.held.filter(other => other != group)
   @steer(Steering { ..@steering, held }, :let_back_in(group))
@@ -93,15 +93,15 @@ pub fn Rollout.let_back_in(edit self, group: Group) {
 
 pub fn Rollout.set_balanced(edit self, is_balanced: Bool) {
   claim is_only_steered(old self, self) and (@is_over() or @steering.is_balanced == is_balanced)
-  claim @steering.held == old @steering.held and @waived == old @waived
+  claim @steering.held == old @steering.held and @unticked == old @unticked
 
   @steer(Steering { ..@steering, is_balanced }, :set_balanced(is_balanced))
 }
 
 fn Rollout.steer(edit self, take next: Steering, take choice: Choice) {
   proved require any group: Group { not next.held.has(group) }
-  proved require every group: Group { not (next.held.has(group) and @waived.has(group)) }
-  claim is_only_steered(old self, self) and @waived == old @waived
+  proved require every group: Group { not (next.held.has(group) and @unticked.has(group)) }
+  claim is_only_steered(old self, self) and @unticked == old @unticked
   claim @is_over() or @steering == next
 
   if @is_over() or next == @steering { return }

@@ -2,10 +2,11 @@
 part of rollout
 
 pub fn Rollout.is_required(self, group: Group) -> Bool {
-  not @waived.has(group) and not @is_held(group)
+  not @unticked.has(group) and not @is_held(group)
 }
 
-fn Rollout.not_required(self) -> List<Group> { @waived + @steering.held }
+// A group that's held back has no tick, so these two lists never overlap.
+fn Rollout.not_required(self) -> List<Group> { @unticked + @steering.held }
 
 pub fn Rollout.set_required(edit self, group: Group, is_required: Bool) {
   claim @is_required(group) == (is_required and not @is_held(group))
@@ -13,10 +14,10 @@ pub fn Rollout.set_required(edit self, group: Group, is_required: Bool) {
     other == group or @is_required(other) == old @is_required(other)
   }
 
-  claim identical(self, Rollout { ..old self, waived: @waived, decisions: @decisions })
+  claim identical(self, Rollout { ..old self, unticked: @unticked, decisions: @decisions })
 
   if @is_held(group) { return }
   @note(:set_required(group, is_required))
-  @waived.retain(other => other != group)
-  if not is_required { @waived.push(group) }
+  @unticked.retain(other => other != group)
+  if not is_required { @unticked.push(group) }
 }
