@@ -1,14 +1,14 @@
 // Decides whether to widen, wait or revert. It sees the measurements, and never what was planted.
 import ./compare { Comparison, Signal }
 import ./counts { Ledger, Pair }
-import ./groups { Group }
+import ./groups { Group, group_count }
 import ./stages { Stage }
 
 // A gap that's past this part of its margin isn't clear yet, but is worth waiting on.
 const suspicious_part = 0.7
 
 // What one group's measurements show, with the gravest first.
-pub type Finding = worse | silent | suspect | maybe_silent | too_few | no_harm_seen
+pub type Finding = worse(Signal) | suspect(Signal) | too_few | no_harm_seen
 
 fn is_clearly_worse(comparison: Comparison?) -> Bool {
   claim result == (comparison is some(c) and c.canary - c.baseline > c.margin)
@@ -21,17 +21,16 @@ fn is_suspicious(comparison: Comparison?) -> Bool {
 }
 
 pub fn finding(pair: Pair, stage: Stage) -> Finding {
-  claim if result is :suspect | :maybe_silent | :no_harm_seen {
-    pair.fewest_samples() >= stage.samples_needed
-  }
+  claim (result is :worse(_))
+    == any signal: Signal { is_clearly_worse(compare.in_group(pair, signal)) }
+  claim if result is :worse(signal) { is_clearly_worse(compare.in_group(pair, signal)) }
+  claim if result is :suspect(_) | :no_harm_seen { pair.fewest_samples() >= stage.samples_needed }
 
-  (errors, silence) = (compare.errors(pair), compare.missing_reports(pair))
-  if is_clearly_worse(errors) { return :worse }
-  if is_clearly_worse(silence) { return :silent }
+  worse = Signal.all.first_where(signal => is_clearly_worse(compare.in_group(pair, signal)))
+  if worse is some(signal) { return :worse(signal) }
   if pair.fewest_samples() < stage.samples_needed { return :too_few }
-  if is_suspicious(errors) { return :suspect }
-  if is_suspicious(silence) { return :maybe_silent }
-  :no_harm_seen
+  suspect = Signal.all.first_where(signal => is_suspicious(compare.in_group(pair, signal)))
+  if suspect is some(signal) { :suspect(signal) } else { :no_harm_seen }
 }
 
 // `advise` claims to widen when every group shows no harm, and this says that groups do show that.
@@ -44,25 +43,24 @@ pub proof fn a_healthy_group_shows_no_harm(pair: Pair, stage: Stage) {
   compare.a_canary_that_is_no_worse_is_never_blamed(pair)
 }
 
-pub type Fault = errors_in(List<Group>) | silence_in(List<Group>) | at_same_mix(Signal)
+pub type Fault = worse_in(Signal, List<Group>) | at_same_mix(Signal)
 
 pub type Doubt =
   | too_few_in(List<Group>)
-  | suspect_in(List<Group>)
-  | maybe_silent_in(List<Group>)
+  | suspect_in(Signal, List<Group>)
   | could_be_worse
   | margin_kept_wide_by(Group)
 
 pub type Advice = widen | wait(Doubt) | revert(Fault)
 
-// The groups that are `not_required` needn't have enough samples. Those are the unticked ones, and
-// also the ones that are held back, whose counts the caller has taken out of the ledger.
-pub fn advise(ledger: Ledger, stage: Stage, not_required: [Group]) -> Advice {
+// The `excused` groups needn't have enough samples. They're all that aren't required: the unticked
+// ones, and also those that are held back, whose counts the caller has taken out of the ledger.
+pub fn advise(ledger: Ledger, stage: Stage, excused: [Group]) -> Advice {
   // Widening is never advised while a required group has too few samples of either version, and a
   // missing report isn't a sample.
   claim every group: Group {
     spec (baseline, canary) = (ledger.pair(group).baseline, ledger.pair(group).canary)
-    if result is :widen and not not_required.has(group) {
+    if result is :widen and not excused.has(group) {
       baseline.successes + baseline.errors >= stage.samples_needed
         and canary.successes + canary.errors >= stage.samples_needed
     }
@@ -71,11 +69,9 @@ pub fn advise(ledger: Ledger, stage: Stage, not_required: [Group]) -> Advice {
   // A group that's clearly worse, in errors or in missing reports, means reverting, required or
   // not.
   claim every group: Group {
-    if is_clearly_worse(compare.errors(ledger.pair(group))) { result is :revert(_) }
-  }
-
-  claim every group: Group {
-    if is_clearly_worse(compare.missing_reports(ledger.pair(group))) { result is :revert(_) }
+    every signal: Signal {
+      if is_clearly_worse(compare.in_group(ledger.pair(group), signal)) { result is :revert(_) }
+    }
   }
 
   // So does being clearly worse at the same mix, in either way.
@@ -95,10 +91,8 @@ pub fn advise(ledger: Ledger, stage: Stage, not_required: [Group]) -> Advice {
   // The reason that it gives is true.
   claim if result is :revert(fault) {
     match fault {
-      :errors_in(found) =>
-        found.first() is some(group) and is_clearly_worse(compare.errors(ledger.pair(group)))
-      :silence_in(found) => found.first() is some(group)
-        and is_clearly_worse(compare.missing_reports(ledger.pair(group)))
+      :worse_in(signal, found) => found.first() is some(group)
+        and is_clearly_worse(compare.in_group(ledger.pair(group), signal))
       :at_same_mix(signal) => is_clearly_worse(compare.same_mix(ledger, signal))
     }
   }
@@ -111,7 +105,7 @@ pub fn advise(ledger: Ledger, stage: Stage, not_required: [Group]) -> Advice {
 
   // A group that's blamed for the margin is short of samples, and isn't required.
   claim if result is :wait(:margin_kept_wide_by(blamed)) {
-    not_required.has(blamed) and ledger.pair(blamed).fewest_samples() < stage.samples_needed
+    excused.has(blamed) and ledger.pair(blamed).fewest_samples() < stage.samples_needed
   }
 
   // It isn't merely timid: when nothing is wrong, it does advise widening.
@@ -121,27 +115,30 @@ pub fn advise(ledger: Ledger, stage: Stage, not_required: [Group]) -> Advice {
     (result is :widen) == (c.worst_case() <= stage.tolerance)
   }
 
-  worse = groups_with(:worse, ledger, stage)
-  if not worse.is_empty() { return :revert(:errors_in(worse)) }
-  silent = groups_with(:silent, ledger, stage)
-  if not silent.is_empty() { return :revert(:silence_in(silent)) }
-  same_mix = compare.same_mix(ledger, :errors)
-  if is_clearly_worse(same_mix) { return :revert(:at_same_mix(:errors)) }
-  if is_clearly_worse(compare.same_mix(ledger, :silence)) { return :revert(:at_same_mix(:silence)) }
-
-  too_few = groups_with(:too_few, ledger, stage).filter(group => not not_required.has(group))
-  if not too_few.is_empty() { return :wait(:too_few_in(too_few)) }
-  prove every group: Group {
-    not_required.has(group)
-      or finding(ledger.pair(group), stage) is :suspect | :maybe_silent | :no_harm_seen
+  findings = Group.all.map(group => finding(ledger.pair(group), stage))
+  worse = Signal.all.first_where(signal => findings.has(:worse(signal)))
+  if worse is some(signal) {
+    return :revert(:worse_in(signal, groups_with(:worse(signal), findings)))
   }
 
-  suspects = groups_with(:suspect, ledger, stage)
-  if not suspects.is_empty() { return :wait(:suspect_in(suspects)) }
-  maybe_silent = groups_with(:maybe_silent, ledger, stage)
-  if not maybe_silent.is_empty() { return :wait(:maybe_silent_in(maybe_silent)) }
+  worse_in_mix =
+    Signal.all.first_where(signal => is_clearly_worse(compare.same_mix(ledger, signal)))
+  if worse_in_mix is some(signal) { return :revert(:at_same_mix(signal)) }
+
+  too_few = groups_with(:too_few, findings).filter(group => not excused.has(group))
+  if not too_few.is_empty() { return :wait(:too_few_in(too_few)) }
+  prove every group: Group {
+    excused.has(group) or finding(ledger.pair(group), stage) is :suspect(_) | :no_harm_seen
+  }
+
+  suspect = Signal.all.first_where(signal => findings.has(:suspect(signal)))
+  if suspect is some(signal) {
+    return :wait(:suspect_in(signal, groups_with(:suspect(signal), findings)))
+  }
+
+  same_mix = compare.same_mix(ledger, :errors)
   if same_mix is some(found) and found.worst_case() <= stage.tolerance { return :widen }
-  if thin_holdup(ledger, stage, not_required) is some(group) {
+  if thin_holdup(ledger, stage, excused) is some(group) {
     return :wait(:margin_kept_wide_by(group))
   }
 
@@ -149,16 +146,15 @@ pub fn advise(ledger: Ledger, stage: Stage, not_required: [Group]) -> Advice {
 }
 
 // The group that adds most to the same-mix margin, if it's short of samples and isn't required.
-fn thin_holdup(ledger: Ledger, stage: Stage, not_required: [Group]) -> Group? {
+fn thin_holdup(ledger: Ledger, stage: Stage, excused: [Group]) -> Group? {
   group = try compare.noisiest_in_mix(ledger)
   is_short = ledger.pair(group).fewest_samples() < stage.samples_needed
-  if not_required.has(group) and is_short { group } else { none }
+  if excused.has(group) and is_short { group } else { none }
 }
 
-fn groups_with(wanted: Finding, ledger: Ledger, stage: Stage) -> List<Group> {
-  claim every group: Group {
-    result.has(group) == (finding(ledger.pair(group), stage) == wanted)
-  }
+fn groups_with(wanted: Finding, findings: [Finding]) -> List<Group> {
+  proved require findings.size == group_count
+  claim every group: Group { result.has(group) == (findings[Int(group)] == wanted) }
 
-  Group.all.filter(group => finding(ledger.pair(group), stage) == wanted)
+  Group.all.filter(group => findings[Int(group)] == wanted)
 }

@@ -23,12 +23,12 @@ test "unticking a group excuses its samples, but not its errors" {
   expect advise(ledger_with([odd_one], canary: Tally {}), :first, [odd_one]) == :widen
   expect advise(ledger_with([odd_one], canary: Tally {}), :first, [:phone_asia_fast]) is :wait(_)
   broken = ledger_with([odd_one], canary: Tally { successes: 20, errors: 20 })
-  expect advise(broken, :first, [odd_one]) == :revert(:errors_in([odd_one]))
+  expect advise(broken, :first, [odd_one]) == :revert(:worse_in(:errors, [odd_one]))
 }
 
-test "a canary that goes silent is reverted, though it reports no errors" {
+test "a canary whose reports go missing is reverted, though it reports no errors" {
   ledger = ledger_with([odd_one], canary: Tally { successes: 900, missing: 100 })
-  expect advise(ledger, :first, []) == :revert(:silence_in([odd_one]))
+  expect advise(ledger, :first, []) == :revert(:worse_in(:missing_reports, [odd_one]))
 }
 
 // One run in 135 loses all 22, and the page looks at 12 groups every minute.
@@ -64,7 +64,7 @@ test "a canary that fails a fifth more of a group's users is never widened" (
 
 test "a group that's nearly clearly worse is waited on" {
   ledger = ledger_with([odd_one], canary: Tally { successes: 974, errors: 26 })
-  expect advise(ledger, :first, []) == :wait(:suspect_in([odd_one]))
+  expect advise(ledger, :first, []) == :wait(:suspect_in(:errors, [odd_one]))
 }
 
 // The gap is 3 points, and its margin 3.2.
@@ -72,7 +72,7 @@ test "a group that's nearly clearly losing reports is waited on" {
   canary = Tally { successes: 2820, missing: 3180 }
   ledger =
     ledger_with([odd_one], baseline: Tally { successes: 3000, missing: 3000 }, canary: canary)
-  expect advise(ledger, :first, []) == :wait(:maybe_silent_in([odd_one]))
+  expect advise(ledger, :first, []) == :wait(:suspect_in(:missing_reports, [odd_one]))
 }
 
 type Small = Int where 0 <= it <= 40

@@ -112,13 +112,13 @@ pub fn missing_reports(pair: Pair) -> Comparison? {
 }
 
 // The two ways in which harm shows. A canary that crashes before it can report shows no errors,
-// only silence.
-pub type Signal = errors | silence
+// only missing reports. Where both show, the advice names the one that comes first here.
+pub type Signal = errors | missing_reports
 
 pub fn in_group(pair: Pair, signal: Signal) -> Comparison? {
   match signal {
     :errors => errors(pair)
-    :silence => missing_reports(pair)
+    :missing_reports => missing_reports(pair)
   }
 }
 

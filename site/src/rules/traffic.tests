@@ -29,7 +29,7 @@ test "draws have the mean and the spread of a binomial" {
   expect (variance / expected_variance - 1.0).abs() < 0.1
 }
 
-test "a bug shows as errors or as silence, and only on the canary" {
+test "a bug shows as errors or as missing reports, and only on the canary" {
   var rng = random.new(7)
   bug = Bug { users: slow_phones, percent: 100 }
   loud = serve(edit rng, Scenario { bug }, :phone_asia_slow, 0.5)

@@ -32,7 +32,7 @@ spec fn is_its_groups_own(figure: WorstCase?, ledger: Ledger, signal: Signal) ->
 
 pub fn Unknowns.new(ledger: Ledger, stage: Stage, unticked: [Group]) -> Unknowns {
   claim is_its_groups_own(result.rise, ledger, :errors)
-  claim is_its_groups_own(result.crash, ledger, :silence)
+  claim is_its_groups_own(result.crash, ledger, :missing_reports)
   claim every group: Group {
     if ledger.pair(group).fewest_samples() >= stage.samples_needed {
       is_within_both(result, ledger.pair(group))
@@ -56,7 +56,7 @@ pub fn Unknowns.new(ledger: Ledger, stage: Stage, unticked: [Group]) -> Unknowns
 
   found = Unknowns {
     rise: worst_among(checked, ledger, :errors),
-    crash: worst_among(checked, ledger, :silence),
+    crash: worst_among(checked, ledger, :missing_reports),
     unchecked: unchecked.sorted_by(group => -ledger.pair(group).requests()),
   }
 
@@ -96,7 +96,8 @@ fn possible_harm(pair: Pair, signal: Signal) -> F64 {
   match signal {
     :errors => found.worst_case()
     // A crash only adds a missing report where that report would have arrived.
-    :silence => found.worst_case() / (F64(pair.baseline.samples()) / F64(pair.baseline.requests()))
+    :missing_reports =>
+      found.worst_case() / (F64(pair.baseline.samples()) / F64(pair.baseline.requests()))
   }
 }
 
@@ -115,6 +116,6 @@ proof fn scaling_keeps_order(low: F64, high: F64) {
 proof fn both_harms_are_as_defined(found: Unknowns, pair: Pair) {
   require pair.fewest_samples() > 0
   require covers(found.rise, possible_harm(pair, :errors))
-  require covers(found.crash, possible_harm(pair, :silence))
+  require covers(found.crash, possible_harm(pair, :missing_reports))
   claim is_within_both(found, pair)
 }

@@ -32,11 +32,10 @@ fn judged_group(current: Rollout) -> Str {
 fn describe_doubt(doubt: Doubt, current: Rollout) -> Text {
   match doubt {
     :too_few_in(found) => describe_shortage(found, current)
-    :suspect_in(found) =>
-      "{found[0].label()} looks worse on the canary, but that could still be luck." + others(found)
-    :maybe_silent_in(found) =>
-      "{found[0].label()} loses more reports on the canary, but that could still be luck."
-        + others(found)
+    :suspect_in(signal, found) => {
+      symptom = if signal == :errors { "looks worse" } else { "loses more reports" }
+      "{found[0].label()} {symptom} on the canary, but that could still be luck." + others(found)
+    }
     :could_be_worse => "No {judged_group(current)} is clearly worse, "
       + "but {intolerable_rise(current)} can't be ruled out yet."
     :margin_kept_wide_by(group) => {
@@ -71,10 +70,15 @@ pub fn last_doubt(doubt: Doubt, run: Rollout) -> Text {
       thinnest = thinnest_of(found, run)
       "for {thinnest.label()}, which had {samples_so_far(thinnest, run)}{and_for_others(found)}."
     }
-    :suspect_in(found) =>
-      "for {found[0].label()}, which looked worse but not clearly so{and_for_others(found)}."
-    :maybe_silent_in(found) =>
-      "for {found[0].label()}, which may have been crashing{and_for_others(found)}."
+    :suspect_in(signal, found) => {
+      suspicion = if signal == :errors {
+        "looked worse but not clearly so"
+      } else {
+        "may have been crashing"
+      }
+
+      "for {found[0].label()}, which {suspicion}{and_for_others(found)}."
+    }
     :could_be_worse | :margin_kept_wide_by(_) => "to rule out {intolerable_rise(run)}."
   }
 }
@@ -99,9 +103,15 @@ fn describe_fault(fault: Fault, current: Rollout) -> Text {
   rates =
     "{percent(quoted.canary)} on the canary, against {percent(quoted.baseline)} on the old version"
   match fault {
-    :errors_in(found) => "{found[0].label()} fails clearly more often: {rates}." + others(found)
-    :silence_in(found) =>
-      "{found[0].label()} is losing reports, as a crash would: {rates}." + others(found)
+    :worse_in(signal, found) => {
+      symptom = if signal == :errors {
+        "fails clearly more often"
+      } else {
+        "is losing reports, as a crash would"
+      }
+
+      "{found[0].label()} {symptom}: {rates}." + others(found)
+    }
     :at_same_mix(signal) => {
       what = if signal == :errors { "errors" } else { "missing reports" }
       "No one {judged_group(current)} stands out, but at the same mix {what} are clearly up: {rates}."
@@ -122,8 +132,7 @@ fn rates_behind(fault: Fault, current: Rollout) -> compare.Comparison? {
 
   counts = current.judged()
   match fault {
-    :errors_in(found) => compare.errors(counts.pair(found[0]))
-    :silence_in(found) => compare.missing_reports(counts.pair(found[0]))
+    :worse_in(signal, found) => compare.in_group(counts.pair(found[0]), signal)
     :at_same_mix(signal) => compare.same_mix(counts, signal)
   }
 }

@@ -141,7 +141,7 @@ test "the wait names an unticked group that keeps the same-mix margin wide" {
       + "too wide to rule out a gap of over +1.00 points."
 }
 
-test "silence is reported as missing requests out of all requests" {
+test "missing reports are quoted as a share of all requests" {
   tab = open_story("Silent crash")
   tab.click("Skip ahead")
   tab.click("Raw counts")
@@ -172,8 +172,8 @@ test "a thin crash in every group is reported with its missing reports at the sa
   rows = shown_rows(tab)
   expect text_of(tab, "#reason")
     == "No one group stands out, but at the same mix missing reports are clearly up: "
-      + "{plain_same_mix(rows, :canary, :silence)} on the canary, "
-      + "against {plain_same_mix(rows, :baseline, :silence)} on the old version."
+      + "{plain_same_mix(rows, :canary, :missing_reports)} on the canary, "
+      + "against {plain_same_mix(rows, :baseline, :missing_reports)} on the old version."
 }
 
 test "with the slow groups held back, a same-mix revert quotes the card's rates, and so does the question" {
@@ -249,7 +249,7 @@ test "each minute, advice to revert quotes the current rates of groups that aren
     rollout.serve_minute()
     if rollout.advice() is not :revert(_) { continue }
     sentence = reason(rollout.advice(), rollout)
-    signal = if sentence.contains("reports") { Signal.silence } else { :errors }
+    signal = if sentence.contains("reports") { Signal.missing_reports } else { :errors }
     judged = Group.all.filter(group => not held.has(group))
     (canary, baseline) = if sentence.contains("same mix") {
       rows = rows_of(rollout, judged)

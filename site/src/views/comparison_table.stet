@@ -9,6 +9,26 @@ import ../session
 import ./axes { axis_end }
 import ./figures { percent_or_dash, plus_or_minus, points }
 
+// A finding as the table shows it. A column sorts by the order of its cases, whatever they hold, so
+// each signal has a case of its own here.
+table Verdict    | label: Str        | tone: Literal {
+  worse          | "Clearly worse"   | "tone-bad"
+  losing_reports | "Losing reports"  | "tone-bad"
+  maybe_worse    | "Maybe worse"     | "tone-doubt"
+  maybe_crashing | "Maybe crashing"  | "tone-doubt"
+  too_few        | "Too few samples" | "tone-neutral"
+  no_harm_seen   | "No harm seen"    | "tone-good"
+}
+
+table verdict_on(finding: Finding) -> Verdict {
+  :worse(:errors)            => :worse
+  :worse(:missing_reports)   => :losing_reports
+  :suspect(:errors)          => :maybe_worse
+  :suspect(:missing_reports) => :maybe_crashing
+  :too_few                   => :too_few
+  :no_harm_seen              => :no_harm_seen
+}
+
 // A group that's held back has no finding, since the advice doesn't judge it.
 data Row {
   group: Group,
@@ -17,7 +37,7 @@ data Row {
   canary: F64?,
   gap: F64?,
   samples: Int,
-  finding: Finding?,
+  finding: Verdict?,
 }
 
 Row is fields.Fields
@@ -31,18 +51,12 @@ fn row_for(group: Group, current: Rollout) -> Row {
     canary: compare.error_rate(pair.canary)?.rate,
     gap: compare.errors(pair)?.gap(),
     samples: pair.fewest_samples(),
-    finding: if current.is_held(group) { none } else { advice.finding(pair, current.stage) },
+    finding: if current.is_held(group) {
+      none
+    } else {
+      verdict_on(advice.finding(pair, current.stage))
+    },
   }
-}
-
-table describe(finding: Finding?) -> (Str, Literal) {
-  some(:worse)        => ("Clearly worse", "tone-bad")
-  some(:silent)       => ("Losing reports", "tone-bad")
-  some(:suspect)      => ("Maybe worse", "tone-doubt")
-  some(:maybe_silent) => ("Maybe crashing", "tone-doubt")
-  some(:too_few)      => ("Too few samples", "tone-neutral")
-  some(:no_harm_seen) => ("No harm seen", "tone-good")
-  none                => ("Held back", "held")
 }
 
 pub view ComparisonTable() {
@@ -73,7 +87,6 @@ pub view ComparisonTable() {
 
 view Cell(row: Row, field: Str, reach: F64) {
   needed = session.current.stage.samples_needed
-  (verdict, tone) = describe(row.finding)
 
   match field {
     "name" => "{row.name}"
@@ -88,7 +101,9 @@ view Cell(row: Row, field: Str, reach: F64) {
       "{row.samples.with_commas()} / {needed.with_commas()}"
       <progress aria-hidden="true" value={row.samples} max={needed}></progress>
     </span>
-    "finding" => <span class="verdict {tone}">{verdict}</span>
+    "finding" => <span class="verdict {row.finding?.tone else "held"}">
+      {row.finding?.label else "Held back"}
+    </span>
     "required" => if session.current.is_held(row.group) {
       "–"
     } else {

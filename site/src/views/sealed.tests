@@ -1,5 +1,7 @@
 import test_tabs { BrowserTab, css }
-import ../helpers { open_mystery, open_story, scheduled_tour, steered_tour, take_step, text_of, tour }
+import ../helpers {
+  open_mystery, open_story, scheduled_tour, steered_tour, take_step, text_of, tour,
+}
 import ../rules/groups { Segment }
 import ../rules/scenario { Bug, Outage, Scenario, Skew }
 import ../rules/stories { Story }

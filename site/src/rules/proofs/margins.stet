@@ -20,7 +20,7 @@ pub spec fn errors_are_up_by(points: Int, pair: Pair) -> Bool {
   is_ahead_by(points, canary.errors, canary.samples(), baseline.errors, baseline.samples())
 }
 
-pub spec fn silence_is_up_by(points: Int, pair: Pair) -> Bool {
+pub spec fn missing_reports_are_up_by(points: Int, pair: Pair) -> Bool {
   (canary, baseline) = (pair.canary, pair.baseline)
   is_ahead_by(points, canary.missing, canary.requests(), baseline.missing, baseline.requests())
 }
@@ -35,10 +35,10 @@ pub proof fn a_wide_gap_in_errors_is_clearly_worse(pair: Pair, points: Int) {
 }
 
 // This counts requests and not samples, so it covers a canary that never reports at all.
-pub proof fn a_wide_gap_in_silence_is_clearly_worse(pair: Pair, points: Int) {
+pub proof fn a_wide_gap_in_missing_reports_is_clearly_worse(pair: Pair, points: Int) {
   require pair.requests() <= most_requests
   require is_beyond_luck(min(pair.baseline.requests(), pair.canary.requests()), points)
-  require silence_is_up_by(points, pair)
+  require missing_reports_are_up_by(points, pair)
   claim missing_reports(pair)?.reading() == :worse
 
   spec (canary, baseline) = (pair.canary, pair.baseline)

@@ -3,7 +3,7 @@ part of rollout
 
 // The advice that the page shows. It has no parameters, so it can't be given the wrong ones.
 pub fn Rollout.advice(self) -> Advice {
-  claim identical(result, advice.advise(@judged(), @stage, @not_required()))
+  claim identical(result, advice.advise(@judged(), @stage, @excused()))
 
   // With nobody held back, it goes by all the counts.
   claim if @steering.held.is_empty() {
@@ -28,7 +28,7 @@ pub fn Rollout.advice(self) -> Advice {
     }
   }
 
-  advice.advise(@judged(), @stage, @not_required())
+  advice.advise(@judged(), @stage, @excused())
 }
 
 // The harm that the advice must never do, in numbers that don't come from the code.
@@ -45,14 +45,15 @@ pub proof fn a_harmed_group_is_never_widened(rollout: Rollout, group: Group) {
 
   spec (samples, points) = (bar.0, bar.1)
   claim pair.baseline.samples() >= samples and pair.canary.samples() >= samples
-  claim not compare.errors_are_up_by(points, pair) and not compare.silence_is_up_by(points, pair)
+  claim not compare.errors_are_up_by(points, pair)
+    and not compare.missing_reports_are_up_by(points, pair)
 
   if compare.errors_are_up_by(points, pair) {
     compare.a_wide_gap_in_errors_is_clearly_worse(pair, points)
   }
 
-  if compare.silence_is_up_by(points, pair) {
-    compare.a_wide_gap_in_silence_is_clearly_worse(pair, points)
+  if compare.missing_reports_are_up_by(points, pair) {
+    compare.a_wide_gap_in_missing_reports_is_clearly_worse(pair, points)
   }
 }
 
@@ -94,7 +95,7 @@ pub fn Rollout.way_out(self) -> List<Group> {
   culprits = if @outlook() is some(:no_reports(unheard)) {
     unheard
   } else {
-    @released_to().filter(group => advice.finding(@ledger.pair(group), @stage) is :worse | :silent)
+    @released_to().filter(group => advice.finding(@ledger.pair(group), @stage) is :worse(_))
   }
 
   if @can_hold_back(culprits) { culprits } else { [] }

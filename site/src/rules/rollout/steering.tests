@@ -31,7 +31,8 @@ test "holding back changes the same mix at once, and leaves its earlier minutes"
   expect rollout.series(:same_mix)[..11] == same_mix[..11]
   expect rollout.series(:same_mix)[11] != same_mix[11]
   rollout.let_back_in(broken)
-  expect rollout.advice() == :revert(:errors_in([broken])) and rollout.series(:same_mix) == same_mix
+  expect rollout.advice() == :revert(:worse_in(:errors, [broken]))
+    and rollout.series(:same_mix) == same_mix
 }
 
 test "a group that's let back in is required, whatever its tick was" {

@@ -5,8 +5,8 @@ pub fn Rollout.is_required(self, group: Group) -> Bool {
   not @unticked.has(group) and not @is_held(group)
 }
 
-// A group that's held back has no tick, so these two lists never overlap.
-fn Rollout.not_required(self) -> List<Group> { @unticked + @steering.held }
+// The groups that aren't required, for either reason.
+fn Rollout.excused(self) -> List<Group> { @unticked + @steering.held }
 
 pub fn Rollout.set_required(edit self, group: Group, is_required: Bool) {
   claim @is_required(group) == (is_required and not @is_held(group))
