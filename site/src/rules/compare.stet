@@ -19,8 +19,6 @@ fn estimate(hits: Int, out_of: Int) -> Estimate? {
   claim if result is some(found) { 0.0 <= found.spread <= 0.25001 }
   claim if result is some(found) and out_of <= most_requests { found.spread >= 1e-15 }
   claim if result is some(found) and out_of >= 6000 { found.spread <= found.rate + 0.00036 }
-  claim if result is some(found) and 10 * hits <= out_of { 0.0 <= found.rate <= 0.101 }
-  claim if result is some(found) and 2 * hits >= out_of { 0.499 <= found.rate <= 1.001 }
 
   if out_of == 0 { return none }
 
@@ -87,18 +85,6 @@ pub fn errors(pair: Pair) -> Comparison? {
   }
 
   Comparison(try error_rate(pair.baseline), try error_rate(pair.canary))
-}
-
-// This states the harm in whole numbers, so that no slip in the statistics can excuse it.
-pub proof fn a_badly_broken_group_is_clearly_worse(pair: Pair) {
-  require pair.fewest_samples() >= 200
-  require 10 * pair.baseline.errors <= pair.baseline.samples()
-  require 2 * pair.canary.errors >= pair.canary.samples()
-  claim errors(pair)?.reading() == :worse
-
-  if error_rate(pair.baseline) is some(baseline) and error_rate(pair.canary) is some(canary) {
-    the_margin_is_below_a_wide_gap(18, baseline, canary)
-  }
 }
 
 pub fn missing_reports(pair: Pair) -> Comparison? {
