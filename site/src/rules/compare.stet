@@ -102,6 +102,9 @@ pub fn missing_reports(pair: Pair) -> Comparison? {
 pub type Signal = errors | missing_reports
 
 pub fn in_group(pair: Pair, signal: Signal) -> Comparison? {
+  claim if signal == :errors { identical(result, errors(pair)) }
+  claim if signal == :missing_reports { identical(result, missing_reports(pair)) }
+
   match signal {
     :errors => errors(pair)
     :missing_reports => missing_reports(pair)

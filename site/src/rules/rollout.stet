@@ -2,7 +2,7 @@
 // each part has one subject's methods and claims.
 import random
 import ./advice { Advice }
-import ./compare { Comparison }
+import ./compare { Comparison, Signal }
 import ./counts { Ledger }
 import ./groups { Group, group_count }
 import ./pace { Checkpoint, Outlook }

@@ -21,10 +21,10 @@ pub fn Rollout.advice(self) -> Advice {
 
   // Any group that's clearly worse means reverting, unless it's held back.
   claim every group: Group {
-    spec errors = compare.errors(@ledger.pair(group))
-    spec missing = compare.missing_reports(@ledger.pair(group))
-    if errors?.reading() == :worse or missing?.reading() == :worse {
-      @is_held(group) or result is :revert(_)
+    every signal: Signal {
+      if compare.in_group(@ledger.pair(group), signal)?.reading() == :worse {
+        @is_held(group) or result is :revert(_)
+      }
     }
   }
 
@@ -48,6 +48,8 @@ pub proof fn a_harmed_group_is_never_widened(rollout: Rollout, group: Group) {
   claim not compare.errors_are_up_by(points, pair)
     and not compare.missing_reports_are_up_by(points, pair)
 
+  prove compare.in_group(pair, :errors)?.reading() != :worse
+  prove compare.in_group(pair, :missing_reports)?.reading() != :worse
   if compare.errors_are_up_by(points, pair) {
     compare.a_wide_gap_in_errors_is_clearly_worse(pair, points)
   }
