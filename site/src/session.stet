@@ -13,7 +13,6 @@ pub const minutes_in_a_skip = 30
 pub var current = Rollout(Story.hidden_bug.scenario())
 pub var is_running = false
 
-pub live latest_advice = @current.advice()
 live is_scheduled = @current.schedule != :off
 
 // What was planted, or none while that's sealed.
@@ -93,7 +92,7 @@ pub fn widen() {
   @current.widen()
 
   // After a long wait, the samples may already be enough for the next stage too.
-  if @latest_advice is :widen and not @is_scheduled { pause() } else { resume() }
+  if @current.advice() is :widen and not @is_scheduled { pause() } else { resume() }
 }
 
 pub fn revert() {

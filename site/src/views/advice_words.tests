@@ -248,7 +248,7 @@ test "each minute, advice to revert quotes the current rates of groups that aren
   for _ in 0..30 {
     rollout.serve_minute()
     if rollout.advice() is not :revert(_) { continue }
-    sentence = reason(rollout.advice(), rollout)
+    sentence = reason(rollout)
     signal = if sentence.contains("reports") { Signal.missing_reports } else { :errors }
     judged = Group.all.filter(group => not held.has(group))
     (canary, baseline) = if sentence.contains("same mix") {

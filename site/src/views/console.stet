@@ -17,14 +17,14 @@ table tone(advised: Advice) -> Literal {
 }
 
 pub view RolloutConsole() {
-  advised = session.latest_advice
+  advised = session.current.advice()
   outlook = session.current.outlook()
 
   <section class="panel console {tone(advised)}" aria-label="Rollout">
     // Whatever changes height goes below the buttons, so that they hold still under her finger.
     <div class="controls">
       <Progress/>
-      <Choices/>
+      <Choices advised={advised}/>
     </div>
     // This takes the focus when an offer is taken, and its button goes.
     <div class="advice" tabindex="-1">
@@ -32,7 +32,7 @@ pub view RolloutConsole() {
         <small>"Advice"</small><strong id="advice">{headline(advised)}</strong>
       </h2>
       <div class.compact={advised is :widen | :wait(:too_few_in(_))}>
-        <p id="reason">{reason(advised, session.current)}</p>
+        <p id="reason">{reason(session.current)}</p>
         if outlook is some(found) { <p id="outlook">{describe_outlook(found)}</p> }
         if advised is :widen {
           <ul id="unknowns" aria-label="What could still be hidden">
@@ -87,8 +87,7 @@ view Progress() {
   </p>
 }
 
-view Choices() {
-  advised = session.latest_advice
+view Choices(advised: Advice) {
   can_wait = session.current.can_wait()
 
   <div class="choices">
@@ -125,13 +124,11 @@ view Choices() {
 action widen() {
   skip if running
 
-  advised = session.current.advice()
-  if advised is not :widen {
+  if session.current.advice() is not :widen {
     session.pause()
-    detail = reason(advised, session.current)
     is_sure = await dialog.confirm(
       "Widen against the advice?",
-      detail: detail,
+      detail: reason(session.current),
       accept: "Widen anyway",
       is_destructive: true,
     )

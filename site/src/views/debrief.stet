@@ -1,14 +1,14 @@
 // Once the rollout is over: what was planted, who was hurt, and how other habits would have fared.
 import icons { Icon }
-import ../rules/advice { Advice }
+import ../rules/advice { Advice, Doubt }
 import ../rules/groups { Group }
 import ../rules/replay { replay }
 import ../rules/rollout { Rollout }
 import ../rules/truth { Truth }
 import ../session
-import ./advice_words { last_doubt }
+import ./advice_words { intolerable_rise, worst_shortage }
 import ./decision_list { DecisionList }
-import ./group_words { describe_share }
+import ./group_words { count_others, describe_share }
 import ./truth_words { describe_bug, describe_outage, describe_skew }
 
 fn judge(run: Rollout) -> (Text, Literal) {
@@ -129,4 +129,25 @@ view Outcome(title: Str, run: Rollout, most_hurt: Int, last_advice: Advice? = no
       </p>
     }
   </div>
+}
+
+// What the advice was still waiting for when time ran out.
+fn last_doubt(doubt: Doubt, run: Rollout) -> Text {
+  awaited = match doubt {
+    :too_few_in(found) => {
+      worst = worst_shortage(found, run)
+      for_groups(found, worst.label, "had {worst.samples} of its {worst.needed} samples")
+    }
+    :suspect_in(:errors, found) =>
+      for_groups(found, found[0].label(), "looked worse but not clearly so")
+    :suspect_in(:missing_reports, found) =>
+      for_groups(found, found[0].label(), "may have been crashing")
+    :could_be_worse | :margin_kept_wide_by(_) => "to rule out {intolerable_rise(run)}"
+  }
+
+  "The advice was waiting {awaited}."
+}
+
+fn for_groups(found: [Group], named: Str, state: Str) -> Text {
+  "for {named}, which {state}" + count_others(found, ", and for ")
 }
