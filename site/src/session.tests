@@ -43,8 +43,9 @@ test "running and skipping both stop when the advice turns, and can then go on" 
   expect text_of(tab, "#clock") == "Minute 13 of 180"
 }
 
-// The minutes were taken before there was a schedule. She widens whenever that's advised.
-test "without a schedule, the clock stops at the minutes that it always did" {
+// She widens whenever that's advised. Change these minutes only when a story, the traffic, the
+// advice or what stops the clock is meant to change.
+test "without a schedule, Skip ahead stops at fixed minutes in each story" {
   set_time_limit(120s)
   (title, minutes) = each(
     ("Hidden bug", [12, 42, 72, 102, 132]),
@@ -84,7 +85,7 @@ test "taking an offer stops the clock if the advice turns to widen" {
     tab.click(label)
   }
 
-  expect (text_of(tab, "#advice"), text_of(tab, ".wait")) == ("Widen", "Run traffic")
+  expect (text_of(tab, "#advice"), text_of(tab, "#run-or-pause")) == ("Widen", "Run traffic")
 }
 
 test "holding back and letting in stop the clock just when they turn the advice to a decision" {
@@ -98,7 +99,7 @@ test "holding back and letting in stop the clock just when they turn the advice 
   for expected in clocks {
     if tab.is_visible("Run traffic") { tab.click("Run traffic") }
     toggle_held(tab, group)
-    expect text_of(tab, ".wait") == expected
+    expect text_of(tab, "#run-or-pause") == expected
   }
 }
 
@@ -115,9 +116,9 @@ test "the clock stops whenever the advice turns to widen or revert, whatever tur
     after = text_of(tab, "#advice")
     if after != before and after != "Wait" {
       turns += 1
-      expect text_of(tab, ".wait") == "Run traffic"
+      expect text_of(tab, "#run-or-pause") == "Run traffic"
     } else if step is :run_a_minute | :toggle_required(_) {
-      expect text_of(tab, ".wait") == "Pause"
+      expect text_of(tab, "#run-or-pause") == "Pause"
     }
   }
 

@@ -94,8 +94,9 @@ fn fingerprint(scenario: Scenario) -> Int {
   folded + rollout.hurt_each_hour_after()
 }
 
-// The figure was taken before there was any steering, or a schedule.
-test "without steering or a schedule, the counts, users hurt and advice are as they always were" {
+// A link is only a setup and a seed, so this pins what old links show. Change the figure only when
+// the traffic or the advice is meant to change, and then check the figures in README.md too.
+test "without steering or a schedule, 65 setups give fixed counts, users hurt and advice" {
   scenarios =
     Story.all.map(story => story.scenario()) + List.filled_by(60, seed => mystery.invent(seed))
   expect scenarios.sum(fingerprint) == 33_408_462_505

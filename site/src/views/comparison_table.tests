@@ -118,7 +118,8 @@ test "on a laptop, every column fits, even with the last stage's long numbers" {
   expect not tab.overflows_horizontally(css("#comparison"))
 }
 
-// Before there was any steering, it was 4,107 pixels long at a width of 390.
+// The limit pins the cards' compact layout. Raise it for something new on the page, but not to make
+// room for taller cards.
 test "on a phone, the cards fit and keep the page short" {
   tab = open_story("Hidden bug")
   tab.resize(each(320, 360, 390), 800)

@@ -1,4 +1,4 @@
-// The rollout's progress, the advice, and the engineer's three choices.
+// The rollout's progress, the engineer's four buttons, and the advice.
 import icons { Icon }
 import widgets/dialog
 import ../rules/advice { Advice }
@@ -92,7 +92,7 @@ view Choices(advised: Advice) {
 
   <div class="choices">
     <button
-      class="wait"
+      id="run-or-pause"
       class.primary={advised is :wait(_)}
       disabled={not can_wait}
       on.click={if session.is_running { session.pause() } else { session.resume() }}

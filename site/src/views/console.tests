@@ -50,7 +50,7 @@ test "a double click or a held key on Widen does just what one click does, and s
     tabs[1].key_up(key)
   }
 
-  shown = css("[aria-current=step], .wait, dialog")
+  shown = css("[aria-current=step], #run-or-pause, dialog")
   expect tabs[1].texts(shown) == tabs[0].texts(shown)
   expect text_of(tabs[1], "[aria-current=step]") == "{share}%"
 }

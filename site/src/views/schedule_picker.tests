@@ -160,11 +160,11 @@ test "turning the schedule off by the arrow keys doesn't ship the release on the
   pick(tab, "45 minutes")
   tab.click("Run traffic")
   wait(4100ms)
-  expect text_of(tab, ".wait") == "Pause"
+  expect text_of(tab, "#run-or-pause") == "Pause"
   for passed in ["every_30", "every_15", "off"] {
     tab.press_in("Widen every", "up")
     wait(333ms)
-    expect tab.value("Widen every") == passed and text_of(tab, ".wait") == "Run traffic"
+    expect tab.value("Widen every") == passed and text_of(tab, "#run-or-pause") == "Run traffic"
   }
 
   expect progress(tab) == ["50%", "Minute 48 of 180"]
@@ -187,7 +187,8 @@ test "every change of the schedule leaves the clock stopped, whether or not it w
     if is_running { tab.click("Run traffic") }
     pick(tab, ["Off", "15 minutes", "30 minutes", "45 minutes"][at])
     wait(1s)
-    expect (text_of(tab, ".wait"), text_of(tab, "#clock")) == ("Run traffic", "Minute 14 of 180")
+    expect (text_of(tab, "#run-or-pause"), text_of(tab, "#clock"))
+      == ("Run traffic", "Minute 14 of 180")
   }
 }
 
@@ -197,9 +198,9 @@ test "on a schedule, advice to widen that follows a tick, an offer or a widening
   pick(tab, "45 minutes")
   tab.click("Run traffic")
   tab.click(each("Require Desktop · Asia · Fast", "Or hold back Desktop · Asia · Fast"))
-  expect (text_of(tab, "#advice"), text_of(tab, ".wait")) == ("Widen", "Pause")
+  expect (text_of(tab, "#advice"), text_of(tab, "#run-or-pause")) == ("Widen", "Pause")
   tab.click("Widen to 10%")
-  expect (text_of(tab, "#advice"), text_of(tab, ".wait")) == ("Widen", "Pause")
+  expect (text_of(tab, "#advice"), text_of(tab, "#run-or-pause")) == ("Widen", "Pause")
 }
 
 test "every rollout starts with the schedule off" {
