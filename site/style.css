@@ -93,11 +93,6 @@ h2 { font-size: 1.05rem }
   .group-table td { height: 2.1rem; padding-block: 0.1rem; font-size: 0.82rem }
 }
 
-/* This keeps a focused control from scrolling under the sticky console, even at its tallest. */
-@media (min-width: 60rem) and (min-height: 44rem) {
-  .console ~ * :is(input, button, [tabindex]) { scroll-margin-top: 20.5rem }
-}
-
 @media (max-width: 58rem) {
   #comparison td:first-child { white-space: normal; line-height: 1.15 }
 }

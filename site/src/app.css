@@ -16,15 +16,9 @@ h1 { display: flex; align-items: center; gap: 0.5rem; color: #fff; font-size: 1.
 h1 :global(svg) { width: 1.6rem; height: 1.6rem; color: #ffcd3c }
 
 main, .evidence, .trap { display: grid; grid-template-columns: minmax(0, 1fr); gap: 0.9rem }
-main { align-items: start; padding-block: 0.9rem 3rem }
 
-/* A page that got shorter while it was scrolled to its end would move the console's buttons. At this
-   height, its end is past the point where they stick or leave the window. */
-.evidence { position: relative; align-content: start; min-height: calc(100vh + 8rem) }
-
-/* When the advice changes height, a browser scrolls to keep the first thing in sight still, and passes
-   over a sticky console. Near the top it finds this, and so doesn't scroll the console loose. */
-.evidence::before { content: ""; position: absolute; width: 1px; height: 14rem }
+/* console.css counts this space toward how far the page can scroll. */
+main { --space-below-main: 3rem; align-items: start; padding-block: 0.9rem var(--space-below-main) }
 
 .unfold { justify-content: space-between; border: 1px solid var(--border); background: var(--panel) }
 .folded { display: none }

@@ -5,7 +5,7 @@ import widgets/tooltips
 import ./rules/replay { replay }
 import ./rules/rollout { Rollout }
 import ./session
-import ./views/console { RolloutConsole }
+import ./views/console { ConsoleColumn, RolloutConsole }
 import ./views/debrief { Debrief }
 import ./views/group_panel { GroupPanel }
 import ./views/help { Help }
@@ -46,12 +46,12 @@ view Page() {
   <main>
     <div class="picker"><StoryPicker/></div>
     <Trap/>
-    <div class="evidence">
+    <ConsoleColumn class="evidence">
       if session.current.is_over() { <Debrief/> } else { <RolloutConsole/> }
       <Rates/>
       <Skylines/>
       <GroupPanel/>
-    </div>
+    </ConsoleColumn>
   </main>
   if @shows_help { <Help on.close={@shows_help = false}/> }
   <dialog.ConfirmDialog/>

@@ -16,6 +16,9 @@ table tone(advised: Advice) -> Literal {
   :revert(_) => "tone-bad"
 }
 
+// Holds the console and all that's below it. Its height helps to keep the buttons still.
+pub view ConsoleColumn(children: view(), ...div) {<div class="console-column" ...>children()</div>}
+
 pub view RolloutConsole() {
   advised = session.current.advice()
   outlook = session.current.outlook()

@@ -101,6 +101,15 @@ test "at every width, the four buttons stay where they began, whatever the conso
   expect text_of(tab, "#clock") == "Time is up. Decide now."
 }
 
+// That's --buttons-depth in console.css, so raise the two together.
+test "at every width, the buttons end within 11rem of the top of their column" {
+  set_time_limit(120s)
+  for boxes in at_each_width(open_story("Hidden bug"), ".console-column, .choices") {
+    [column, buttons] = boxes else panic("there's one of each")
+    expect buttons.y + buttons.height - column.y <= 11.0 * 16.0
+  }
+}
+
 // A browser may scroll by itself when the console's height changes, to keep the evidence in place
 // or because the page has become shorter.
 test "however far the page is scrolled, buttons that are in sight hold still" {

@@ -9,9 +9,7 @@ pub fn name_all(found: [Group]) -> Text { in_a_list(found.map(group => group.lab
 
 pub fn name_some(found: [Group]) -> Text {
   var names = found[..min(found.size, most_named)].map(group => group.label())
-  if found.size > most_named {
-    names.push(other_groups(found.size - most_named))
-  }
+  if found.size > most_named { names.push(other_groups(found.size - most_named)) }
 
   in_a_list(names)
 }
