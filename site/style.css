@@ -82,6 +82,7 @@ h2 { font-size: 1.05rem }
   background: var(--version);
 }
 
+/* The comparison table and the raw counts share these. */
 .group-table { container-type: inline-size; margin-block: 0.5rem }
 .group-table tr { --row-background: var(--panel) }
 .group-table th { background: var(--panel); font-size: 0.82rem }
@@ -91,44 +92,4 @@ h2 { font-size: 1.05rem }
 @media (min-width: 40rem) {
   .group-table :is(td, th):not(:first-child, :last-child) { padding-inline: 0.3rem }
   .group-table td { height: 2.1rem; padding-block: 0.1rem; font-size: 0.82rem }
-}
-
-@media (max-width: 58rem) {
-  #comparison td:first-child { white-space: normal; line-height: 1.15 }
-}
-
-/* Where the table turns into cards, each has three rows: the group, its rates, and its controls. */
-@media (max-width: 48rem) {
-  #comparison tbody tr {
-    display: grid;
-    grid-template-areas:
-      "name name name finding finding"
-      "old canary gap gap gap"
-      "samples samples required required steer";
-    grid-template-columns: 3.3rem 3.3rem minmax(0, 1fr) 1.2rem 5.2rem;
-    align-items: center;
-    gap: 0.3rem 0;
-    padding-block: 0.45rem;
-  }
-
-  #comparison td {
-    display: grid;
-    justify-items: start;
-    height: auto;
-    margin: 0;
-    padding: 0;
-    font-size: 0.86rem;
-    line-height: 1.2;
-  }
-
-  #comparison td::before { width: auto; margin: 0; font-size: 0.72rem }
-  #comparison td:nth-child(1) { grid-area: name }
-  #comparison td:nth-child(2) { grid-area: old }
-  #comparison td:nth-child(3) { grid-area: canary }
-  #comparison td:nth-child(4) { grid-area: gap; justify-items: end }
-  #comparison td:nth-child(5) { grid-area: samples }
-  #comparison td:nth-child(6) { grid-area: finding; justify-items: end }
-  #comparison td:nth-child(7) { grid-area: required; justify-items: center; gap: 0.2rem }
-  #comparison td:nth-child(8) { grid-area: steer; justify-items: end }
-  #comparison td:nth-child(8)::before { content: none }
 }

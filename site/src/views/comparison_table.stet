@@ -62,15 +62,17 @@ fn row_for(group: Group, current: Rollout) -> Row {
 pub view ComparisonTable() {
   live rows = Group.all.map(group => row_for(group, session.current))
   live reach = axis_end(@rows.filter_map(row => row.gap.map(gap => gap * 2.0)))
+
+  // On a phone, comparison_table.css places each cell on a card by its class.
   live columns = [
-    column("name", "Group"),
-    column("baseline", "Old", numeric: true),
-    column("canary", "Canary", numeric: true),
-    column("gap", "Gap, in points", numeric: true),
-    column("samples", "Samples"),
-    column("finding", "Finding", cell_class: "card-top"),
-    column("required", "Required", has_data: false),
-    column("steer", "Steer", has_data: false),
+    column("name", "Group", cell_class: "name-cell"),
+    column("baseline", "Old", numeric: true, cell_class: "old-cell"),
+    column("canary", "Canary", numeric: true, cell_class: "canary-cell"),
+    column("gap", "Gap, in points", numeric: true, cell_class: "gap-cell"),
+    column("samples", "Samples", cell_class: "samples-cell"),
+    column("finding", "Finding", cell_class: "finding-cell card-top"),
+    column("required", "Required", cell_class: "required-cell", has_data: false),
+    column("steer", "Steer", cell_class: "steer-cell", has_data: false),
   ]
   live table = data_table.table(@rows, row => row.name, @columns)
 
