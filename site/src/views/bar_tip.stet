@@ -7,15 +7,33 @@ import ../rules/groups { Group }
 // This is how long the pointer rests before a tip opens, and how long it has to get onto the tip.
 const delay = 300ms
 
+// A bar's id goes by its position, which changes as others appear, so its tip follows this instead.
 pub data BarKey { version: Version, group: Group }
 
-pub var open_for: BarKey? = none
+var open_for: BarKey? = none
 
 // Bars also slide under a pointer that's at rest, and that mustn't take the tip from the focus.
 var is_from_focus = false
 
+// A box that has this tip while the pointer or the focus is on it. The text is also its label.
+pub view WithTip(id: HtmlName, bar: BarKey, text: Str, children: view(), ...div) {
+  <div
+    id={id}
+    aria-label={text}
+    on.pointerenter={point_at(bar)}
+    on.pointermove={move_over(bar)}
+    on.pointerleave={point_at(none)}
+    on.focus={focus_on(bar)}
+    on.blur={hide()}
+    ...
+  >
+    children()
+  </div>
+  if @open_for == bar { <BarTip bar_id={id} text={text}/> }
+}
+
 // The pointer has come to this bar, or has left one.
-pub action point_at(bar: BarKey?) {
+action point_at(bar: BarKey?) {
   restart if running
 
   if @is_from_focus { return }
@@ -23,13 +41,13 @@ pub action point_at(bar: BarKey?) {
   @open_for = bar
 }
 
-pub fn move_over(bar: BarKey) {
+fn move_over(bar: BarKey) {
   if not @is_from_focus { return }
   @is_from_focus = false
   point_at(bar)
 }
 
-pub fn focus_on(bar: BarKey) {
+fn focus_on(bar: BarKey) {
   // A press gives a bar the focus too, but closes its tip.
   if not Window.find(":focus:active", "id").is_empty() { return }
   point_at.stop()
@@ -37,13 +55,13 @@ pub fn focus_on(bar: BarKey) {
   @is_from_focus = true
 }
 
-pub fn hide() {
+fn hide() {
   point_at.stop()
   @open_for = none
   @is_from_focus = false
 }
 
-pub view BarTip(bar_id: Str, text: Str) {
+view BarTip(bar_id: HtmlName, text: Str) {
   // It doesn't close on a scroll as such, since the browser scrolls when the advice changes height.
   task close_on_input {
     // The key that brought the focus here may still be on its way to the window.

@@ -5,7 +5,7 @@ import ../rules/compare
 import ../rules/counts { Ledger, Version }
 import ../rules/groups { Group }
 import ../session
-import ./bar_tip { BarKey, BarTip }
+import ./bar_tip { BarKey, WithTip }
 import ./figures { percent }
 
 table Mix    | title: Str {
@@ -70,7 +70,7 @@ view Skyline(version: Version, title: Str, bars: List<Bar>, top: F64, flagged: L
     move = list_keys.move_for(pressed.key, :row) else return
     to = list_keys.item_after(move, from, bars.size, :stop, _ => true) else return
     pressed.prevent_default()
-    Window.focus("bar-{version.name}-{to}")
+    Window.focus(bar_id(version, to))
   }
 
   average = bars.sum(bar => bar.share * bar.rate)
@@ -80,31 +80,22 @@ view Skyline(version: Version, title: Str, bars: List<Bar>, top: F64, flagged: L
     <div class="plot">
       <span class="top note">{percent(top, places: 0)}</span>
       for at, bar in bars {
-        description = "{bar.group.label()}: {percent(bar.share, places: 1)} of the mix, {percent(bar.rate)} errors"
-        bar_key = BarKey { version, group: bar.group }
-        <div
-          id="bar-{version.name}-{at}"
+        <WithTip
+          id={bar_id(version, at)}
+          bar={BarKey { version, group: bar.group }}
+          text="{bar.group.label()}: {percent(bar.share, places: 1)} of the mix, {percent(bar.rate)} errors"
           class="slot"
           tabindex={if at == 0 { 0 } else { -1 }}
           role="img"
-          aria-label={description}
           style.width="{in_percent(bar.share)}%"
           on.keydown={move_focus(at, event)}
-          on.pointerenter={bar_tip.point_at(bar_key)}
-          on.pointermove={bar_tip.move_over(bar_key)}
-          on.pointerleave={bar_tip.point_at(none)}
-          on.focus={bar_tip.focus_on(bar_key)}
-          on.blur={bar_tip.hide()}
         >
           <div
             class="bar {bar.group.connection.name}"
             class.flagged={flagged.has(bar.group)}
             style.height="{in_percent(bar.rate / top)}%"
           ></div>
-        </div>
-        if bar_tip.open_for == bar_key {
-          <BarTip bar_id="bar-{version.name}-{at}" text={description}/>
-        }
+        </WithTip>
       }
       if not bars.is_empty() {
         <div class="average" style.bottom="{in_percent(average / top)}%">
@@ -124,5 +115,7 @@ view Skyline(version: Version, title: Str, bars: List<Bar>, top: F64, flagged: L
     </figcaption>
   </figure>
 }
+
+fn bar_id(version: Version, at: Size) -> HtmlName { "bar-{version.name}-{at}" }
 
 fn in_percent(part: F64) -> F64 { (part * 100.0).round_to(2) }
