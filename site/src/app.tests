@@ -14,6 +14,27 @@ test "the page opens paused, on a rollout that's three minutes old" {
   expect text_of(tab, ".story[aria-pressed=true] strong") == "Hidden bug"
 }
 
+// If a figure here changes, change it in README.md too.
+test "the README's example rollout goes just as it says" {
+  tab = open_tab("/")
+  expect tab.texts(css("[aria-current=step], #clock, #advice")) == ["2%", "Minute 3 of 180", "Wait"]
+  tab.click("Skip ahead")
+  expect tab.texts(css("#clock, #advice")) == ["Minute 12 of 180", "Revert"]
+  expect tab.texts(css("#overall dd"))[..2] == ["2.30%", "1.21%"]
+  expect text_of(tab, "#overall .verdict") == "Canary looks better"
+  expect tab.texts(css("figcaption .note")) == ["30% on slow connections", "6% on slow connections"]
+  expect tab.texts(css("#same-mix dd"))[..2] == ["2.28%", "3.20%"]
+  expect text_of(tab, "#reason")
+    == "Phone · Asia · Slow fails clearly more often: "
+      + "20.15% on the canary, against 7.58% on the old version."
+  tab.click("Revert now")
+  expect text_of(tab, "#judgment") == "You stopped a real bug."
+  expect tab.texts(css(".truth dd"))[0].starts_with("The canary broke 12% of the working requests")
+  expect text_of(tab, ".outcome:first-child strong") == "17"
+  expect tab.texts(css(".outcome:last-child p"))
+    == ["Shipped at minute 15", "173 users hurt", "and about 17,885 more each hour"]
+}
+
 table samples_needed_at(share: Str) -> Int {
   "2%"  => 200
   "10%" => 1000

@@ -46,6 +46,21 @@ test "a small rise in every group adds up to a revert" {
   expect advise(ledger, :first, []) == :revert(:at_same_mix(:errors))
 }
 
+test "advice to revert names single groups before the same mix, and errors before missing reports" {
+  crashing = Tally { successes: 900, missing: 100 }
+  failing = Tally { successes: 900, errors: 100 }
+  earlier = Group.desktop_americas_fast
+
+  // Every group is a little worse in both ways, which is clear only at the same mix.
+  var ledger = ledger_with(Group.all, canary: Tally { successes: 9862, errors: 130, missing: 8 })
+  expect compare.same_mix(ledger, :missing_reports)?.reading() == :worse
+  expect advise(ledger, :first, []) == :revert(:at_same_mix(:errors))
+  ledger.record(earlier, Pair { canary: crashing })
+  expect advise(ledger, :first, []) == :revert(:worse_in(:missing_reports, [earlier]))
+  ledger.record(odd_one, Pair { canary: failing })
+  expect advise(ledger, :first, []) == :revert(:worse_in(:errors, [odd_one]))
+}
+
 // This states the harm in whole numbers, without the statistics that the advice rests on.
 test "a canary that fails a fifth more of a group's users is never widened" (
   stage: Stage,

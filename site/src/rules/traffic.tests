@@ -53,6 +53,16 @@ test "a total outage leaves no samples, and hurts nobody" {
   expect serve(edit rng, scenario, :phone_asia_fast, 0.5).measured.fewest_samples() > 1600
 }
 
+// Each version gets about 1,350 users, and 40% of the 99.5% that would be reported are lost too.
+test "a partial outage loses about its share of the reports, on both versions" {
+  var rng = random.new(7)
+  scenario = Scenario { outage: Outage { users: slow_phones, percent: 40 } }
+  measured = serve(edit rng, scenario, :phone_asia_slow, 0.5).measured
+  for tally in [measured.baseline, measured.canary] {
+    expect (F64(tally.missing) / F64(tally.requests())).is_near(0.403, 0.04)
+  }
+}
+
 // That's 162,000 users, of whom 92% would have succeeded.
 const asia_bug = Bug { users: Segment { ..slow_phones, region: :asia }, percent: 10 }
 expect hurt_an_hour(Scenario { bug: asia_bug }, Group.all) == 14_904

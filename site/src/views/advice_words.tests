@@ -80,6 +80,13 @@ test "after steering or widening, the estimate takes a minute and goes by the ne
   expect text_of(tab, "#outlook") == "The wait is about {longest} more minutes, for {slowest}."
 }
 
+test "steering restarts the pace even if it's undone at once" {
+  tab = open_story("Clean release")
+  expect tab.count(css("#outlook")) == 1
+  for _ in 0..2 { tab.click("Balance the canary") }
+  expect tab.count(css("#outlook")) == 0
+}
+
 // The next slowest has 59 samples from 3 minutes, so its other 141 take 7.2 minutes.
 test "unticking the slowest group takes it out of the estimate, and doesn't restart the pace" {
   tab = open_story("Clean release")
