@@ -121,6 +121,13 @@ pub fn advise(ledger: Ledger, stage: Stage, excused: [Group]) -> Advice {
     return :revert(:worse_in(signal, groups_with(:worse(signal), findings)))
   }
 
+  prove every group: Group { finding(ledger.pair(group), stage) is not :worse(_) }
+  prove every group: Group {
+    every signal: Signal {
+      not is_clearly_worse(compare.in_group(ledger.pair(group), signal))
+    }
+  }
+
   worse_in_mix =
     Signal.all.first_where(signal => is_clearly_worse(compare.same_mix(ledger, signal)))
   if worse_in_mix is some(signal) { return :revert(:at_same_mix(signal)) }
