@@ -116,6 +116,10 @@ pub fn advise(ledger: Ledger, stage: Stage, excused: [Group]) -> Advice {
   }
 
   findings = Group.all.map(group => finding(ledger.pair(group), stage))
+  prove if shows_no_harm {
+    every found in findings { found == :no_harm_seen }
+  }
+
   worse = Signal.all.first_where(signal => findings.has(:worse(signal)))
   if worse is some(signal) {
     return :revert(:worse_in(signal, groups_with(:worse(signal), findings)))
